@@ -1,0 +1,52 @@
+// The command line, the files and the exit codes. No other module uses a port.
+import cli
+import io
+import ./roster
+
+// Plans a progressive dinner from a spreadsheet of pairs.
+data Options {
+  file: cli.FileOrDash,  // a CSV file with a row for each pair, or - for standard input
+}
+
+Options is cli.Cli { file as "FILE" }
+
+const bad_input: u8 = 2
+const lost_output: u8 = 3
+
+// Ends a run early.
+data Stop { exit_code: u8, message: Text }
+
+fn read_roster(file: cli.FileOrDash) -> roster.Roster {
+  bytes = io.reader_or_stdin(file.path()).read_all() catch e {
+    fail Stop { exit_code: bad_input, message: "{e}" }
+  }
+
+  text = bytes.utf8() else fail Stop {
+    exit_code: bad_input,
+    message: "the file isn't UTF-8. Save it as \"CSV UTF-8\"",
+  }
+
+  roster.read(text) catch e {
+    fail Stop { exit_code: bad_input, message: "line {e.line}: {e.message}" }
+  }
+}
+
+fn print(text: Str) {
+  io.with_stdout(add => add(text)) catch e {
+    fail Stop { exit_code: lost_output, message: "the output is incomplete: {e}" }
+  }
+}
+
+fn run(options: Options) {
+  for pair in read_roster(options.file).pairs { print("{pair.name}: {pair.home.coordinates()}\n") }
+}
+
+fn main() -> u8 {
+  options = cli.read<Options>("dinner") catch e { return cli.report(e) }
+  run(options) catch stop {
+    io.print_error("dinner: {stop.message}")
+    return stop.exit_code
+  }
+
+  0
+}

@@ -1,0 +1,38 @@
+// These tests run the real main on a simulated machine.
+import server/scenarios { CommandResult, run_command, write_file }
+
+const three_pairs = """
+  name,latitude,longitude,seats,languages
+  Ann & Bo,52.00,4,6,English
+  Cy & Di,52.01,4,6,Dutch; English
+  Ed & Flo,52.02,4,6,English
+  """
+
+fn with_tool(scene: fn()) {
+  scenarios.run(main, autostart: false, files: [("three.csv", three_pairs)], scene)
+}
+
+test "the pairs come from a file or from standard input" with scenarios {
+  with_tool(() => {
+    from_file = run_command("three.csv")
+    expect from_file.exit_code == 0 and from_file.stdout.contains("Cy & Di")
+    expect run_command("-", input: three_pairs) == from_file
+  })
+}
+
+test "input that can't be read exits with 2" with scenarios {
+  with_tool(() => {
+    expect run_command("x")
+      == CommandResult { exit_code: 2, stderr: "dinner: \"x\": no such file or folder\n" }
+    expect run_command("-", input: three_pairs.replace("Cy & Di", "")) == CommandResult {
+      exit_code: 2,
+      stderr: "dinner: line 3: name must be filled in, but is blank\n",
+    }
+
+    write_file("latin1.csv", [u8(0xe9)])
+    expect run_command("latin1.csv") == CommandResult {
+      exit_code: 2,
+      stderr: "dinner: the file isn't UTF-8. Save it as \"CSV UTF-8\"\n",
+    }
+  })
+}

@@ -1,0 +1,129 @@
+// Reads the organizer's spreadsheet, which has a row for each pair.
+import csv
+import unicode
+import ./pairs { Pair, Seats }
+import ./places { Latitude, Longitude, Place }
+
+pub data Roster { pairs: List<Pair> }
+
+// A mistake in the spreadsheet, on a line that's counted from 1.
+pub data Mistake { line: Int, message: Text }
+
+// Even a column that may be blank is required, so that a misspelled heading can't hide its cells.
+table Column | is_required: Bool {
+  name       | true
+  address    | false
+  latitude   | true
+  longitude  | true
+  seats      | true
+  languages  | true
+}
+
+// A row's cells, in the order of `Column.all`.
+type Row { line: Int, cells: List<Text> }
+
+fn Row.cell(self, column: Column) -> Str { @cells[Int(column)] }
+
+fn Row.mistake(self, column: Column, rule: Str) -> Mistake {
+  found = if @cell(column).is_empty() { "blank" } else { "\"{@cell(column)}\"" }
+  Mistake { line: @line, message: "{column.name} must be {rule}, but is {found}" }
+}
+
+// Returns the items of a cell that lists several things.
+fn Row.items(self, column: Column) -> List<Text> {
+  var items = List<Text>()
+  for item in @cell(column).replace(",", ";").split(';') {
+    if not item.is_blank() { items.push(item.trim()) }
+  }
+
+  items
+}
+
+// Some spreadsheets write a decimal comma.
+fn Row.degrees(self, column: Column) -> F64? { @cell(column).replace(",", ".").to_float() }
+
+fn Row.latitude(self) -> Latitude? { Latitude.of(try @degrees(:latitude)) }
+fn Row.longitude(self) -> Longitude? { Longitude.of(try @degrees(:longitude)) }
+fn Row.seats(self) -> Seats? { Seats.of(try @cell(:seats).to_int()) }
+
+// Puts a cell on one line, with single spaces and nothing that a terminal would act on.
+fn tidy(cell: Str) -> Text {
+  var plain = ""
+  for char in cell.chars {
+    if char.is_space() {
+      plain.push(' ')
+    } else if not char.is_unsafe_to_print() {
+      plain.push_char(char)
+    }
+  }
+
+  plain.words().list().join(" ")
+}
+
+fn read_rows(text: Str) -> List<Row> {
+  var reader = csv.named_reader(text, csv.guess_separator(text))
+  reader.rename_columns(heading => tidy(heading).lower_ascii().replace(" ", "_"))
+  missing = Column.all.filter(column => column.is_required and not reader.names.has(column.name))
+  if not missing.is_empty() {
+    fail Mistake {
+      line: 1,
+      message: "the headings lack {missing.map(column => column.name).join(", ")}",
+    }
+  }
+
+  var rows = List<Row>()
+  while reader.next() {
+    if reader.row.all(cell => cell.is_blank()) { continue }
+    cells = Column.all.map(column => tidy(reader.get(column.name) else ""))
+    rows.push(Row { line: reader.line, cells: copy cells })
+  }
+
+  rows
+}
+
+// `spellings` has the first spelling of each language that has been seen, by its key.
+fn read_pair(row: Row, edit spellings: Map<Text, Text>) -> Pair {
+  if row.cell(:name).is_empty() { fail row.mistake(:name, "filled in") }
+  latitude = row.latitude() else fail row.mistake(:latitude, "a number from -90 to 90")
+  longitude = row.longitude() else fail row.mistake(:longitude, "a number from -180 to 180")
+  seats = row.seats() else fail row.mistake(:seats, "4 or more people, counting the hosts")
+
+  var languages = List<Text>()
+  for language in row.items(:languages) {
+    languages.push_unique(spellings.get_or_insert(unicode.name_key(language), language))
+  }
+
+  if languages.is_empty() {
+    fail row.mistake(:languages, "a list of at least one language")
+  }
+
+  Pair {
+    name: row.cell(:name),
+    address: row.cell(:address),
+    home: Place { latitude, longitude },
+    seats,
+    languages,
+  }
+}
+
+pub fn read(text: Str) -> Roster {
+  rows = read_rows(text) catch csv.ParseError(e) {
+    fail Mistake { line: e.line, message: "{e.kind.message()}" }
+  }
+
+  var pairs = List<Pair>(), positions = Map<Text, Size>(), spellings = Map<Text, Text>()
+  for position, row in rows {
+    pair = read_pair(row, edit spellings)
+    first = positions.get_or_insert(unicode.name_key(pair.name), position)
+    if first != position {
+      fail Mistake {
+        line: row.line,
+        message: "\"{pair.name}\" is also the name on line {rows[first].line}",
+      }
+    }
+
+    pairs.push(pair)
+  }
+
+  Roster { pairs }
+}

@@ -1,0 +1,61 @@
+const headings = "name,latitude,longitude,seats,languages"
+
+// Reads rows that are under the usual headings.
+fn read_under_headings(rows: Str) -> Roster { read("{headings}\n{rows}") }
+
+fn mistake_in(rows: Str) -> Text {
+  _ = read_under_headings(rows) catch e { return "{e.line}: {e.message}" }
+  "no mistake"
+}
+
+test "a row becomes a pair" {
+  pair = read_under_headings("Ann & Bo,52.37,-4.9,8,English; Dutch").pairs[0]
+  expect pair.name == "Ann & Bo" and pair.address == "" and pair.seats == 8
+  expect pair.home == Place { latitude: 52.37, longitude: -4.9 }
+  expect pair.languages == ["English", "Dutch"]
+}
+
+test "a spreadsheet's own habits are accepted" {
+  text = "\u{feff}Phone; Address ;{headings.replace(",", ";").upper_ascii()}\r\n"
+    + "555;\"1 Elm St\nFlat 2\"; Zoë \u{1b} & Al ;52,5;4,25;6;Dutch, Thai\r\n"
+    + ";;;;;;\r\n"
+  [pair] = read(text).pairs else panic("expected one pair")
+  expect pair.name == "Zoë & Al" and pair.address == "1 Elm St Flat 2"
+  expect pair.home == Place { latitude: 52.5, longitude: 4.25 }
+  expect pair.languages == ["Dutch", "Thai"]
+}
+
+test "a language keeps its first spelling" {
+  pairs = read_under_headings("A,0,0,6,Français\nB,0,0,6,FRANÇAIS; français").pairs
+  expect pairs[1].languages == ["Français"]
+}
+
+test "each mistake is reported with its line" {
+  expect mistake_in(",0,0,6,en") == "2: name must be filled in, but is blank"
+  expect mistake_in("A,0,0,6,en\n\n a ,0,0,6,en") == `4: "a" is also the name on line 2`
+  expect mistake_in("A,0,181,6,en")
+    == `2: longitude must be a number from -180 to 180, but is "181"`
+  expect mistake_in("A,0,0,3,en")
+    == `2: seats must be 4 or more people, counting the hosts, but is "3"`
+  expect mistake_in("A,0,0,6,;")
+    == `2: languages must be a list of at least one language, but is ";"`
+  expect mistake_in("\"A,0,0,6,en") == "2: a quote isn't closed"
+
+  latitude = each("90.1", "-91", "nan", "inf", "1e999", "52N")
+  expect mistake_in("A,{latitude},0,6,en")
+    == "2: latitude must be a number from -90 to 90, but is \"{latitude}\""
+}
+
+test "a missing heading is a mistake" {
+  expect read(headings.replace("seats", "chairs")) fails Mistake {
+    line: 1,
+    message: "the headings lack seats",
+  }
+}
+
+test "damaged input is read or refused, and never panics" (position: u16, new_byte: u8?) {
+  var input = copy "{headings}\n\"A, B\",1.5,-2,6,en; nl\nC,0,0,8,en\n".bytes
+  index = Int(position) % input.size
+  if new_byte is some(byte) { input[index] = byte } else { input.truncate(index) }
+  _ = read(input.utf8_lossy()) catch _ { return }
+}
