@@ -38,7 +38,9 @@ fn print(text: Str) {
 }
 
 fn run(options: Options) {
-  for pair in read_roster(options.file).pairs { print("{pair.name}: {pair.home.coordinates()}\n") }
+  club = read_roster(options.file)
+  for warning in club.warnings { io.print_error("dinner: warning: {warning}") }
+  for pair in club.pairs { print("{pair.name}: {pair.home.coordinates()}\n") }
 }
 
 fn main() -> u8 {

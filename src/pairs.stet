@@ -1,4 +1,5 @@
 // A pair of members, who cook together and travel together.
+import ./animals { Animal }
 import ./places { Place }
 
 // A table has to seat its hosts and at least one other pair.
@@ -10,4 +11,15 @@ pub data Pair {
   home: Place,
   seats: Seats,           // This counts people, including the hosts.
   languages: List<Text>,  // Each language has one spelling across all the pairs.
+  pets: List<Animal> = [],
+  avoids: List<Animal> = [],
+}
+
+// Returns whether this pair's home has an animal that `guest` must avoid.
+pub fn Pair.is_unsafe_for(self, guest: Pair) -> Bool {
+  claim result == any pet in @pets {
+    any avoided in guest.avoids { animals.may_be(pet, avoided) }
+  }
+
+  @pets.any(pet => guest.avoids.any(avoided => animals.may_be(pet, avoided)))
 }

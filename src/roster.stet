@@ -1,22 +1,25 @@
 // Reads the organizer's spreadsheet, which has a row for each pair.
 import csv
 import unicode
+import ./animals { Animal }
 import ./pairs { Pair, Seats }
 import ./places { Latitude, Longitude, Place }
 
-pub data Roster { pairs: List<Pair> }
+pub data Roster { pairs: List<Pair>, warnings: List<Text> }
 
 // A mistake in the spreadsheet, on a line that's counted from 1.
 pub data Mistake { line: Int, message: Text }
 
 // Even a column that may be blank is required, so that a misspelled heading can't hide its cells.
-table Column | is_required: Bool {
-  name       | true
-  address    | false
-  latitude   | true
-  longitude  | true
-  seats      | true
-  languages  | true
+table Column    | is_required: Bool {
+  name          | true
+  address       | false
+  latitude      | true
+  longitude     | true
+  seats         | true
+  languages     | true
+  pets          | true
+  pet_allergies | true
 }
 
 // A row's cells, in the order of `Column.all`.
@@ -29,8 +32,14 @@ fn Row.mistake(self, column: Column, rule: Str) -> Mistake {
   Mistake { line: @line, message: "{column.name} must be {rule}, but is {found}" }
 }
 
+// What people write in place of leaving a cell blank.
+const words_for_nothing: List<Text> = ["-", "no", "none", "n/a"]
+
 // Returns the items of a cell that lists several things.
 fn Row.items(self, column: Column) -> List<Text> {
+  // Under languages, "no" is Norwegian.
+  if column != :languages and words_for_nothing.has(@cell(column).lower_ascii()) { return [] }
+
   var items = List<Text>()
   for item in @cell(column).replace(",", ";").split(';') {
     if not item.is_blank() { items.push(item.trim()) }
@@ -81,8 +90,26 @@ fn read_rows(text: Str) -> List<Row> {
   rows
 }
 
+// An animal that we don't know could be anything, as "labrador" or "fur" could, so it counts as
+// every kind. That may rule out a home that was safe, but never allows one that isn't.
+fn read_animals(row: Row, column: Column, edit warnings: List<Text>) -> List<Animal> {
+  var found = List<Animal>()
+  for item in row.items(column) {
+    known = animals.recognize(item)
+    if known is none {
+      warnings.push(
+        "line {row.line}: \"{item}\" under {column.name} isn't a known animal, so it counts as every animal"
+      )
+    }
+
+    found.push_unique(known else :any_kind)
+  }
+
+  found
+}
+
 // `spellings` has the first spelling of each language that has been seen, by its key.
-fn read_pair(row: Row, edit spellings: Map<Text, Text>) -> Pair {
+fn read_pair(row: Row, edit spellings: Map<Text, Text>, edit warnings: List<Text>) -> Pair {
   if row.cell(:name).is_empty() { fail row.mistake(:name, "filled in") }
   latitude = row.latitude() else fail row.mistake(:latitude, "a number from -90 to 90")
   longitude = row.longitude() else fail row.mistake(:longitude, "a number from -180 to 180")
@@ -103,6 +130,8 @@ fn read_pair(row: Row, edit spellings: Map<Text, Text>) -> Pair {
     home: Place { latitude, longitude },
     seats,
     languages,
+    pets: read_animals(row, :pets, edit warnings),
+    avoids: read_animals(row, :pet_allergies, edit warnings),
   }
 }
 
@@ -112,8 +141,9 @@ pub fn read(text: Str) -> Roster {
   }
 
   var pairs = List<Pair>(), positions = Map<Text, Size>(), spellings = Map<Text, Text>()
+  var warnings = List<Text>()
   for position, row in rows {
-    pair = read_pair(row, edit spellings)
+    pair = read_pair(row, edit spellings, edit warnings)
     first = positions.get_or_insert(unicode.name_key(pair.name), position)
     if first != position {
       fail Mistake {
@@ -125,5 +155,5 @@ pub fn read(text: Str) -> Roster {
     pairs.push(pair)
   }
 
-  Roster { pairs }
+  Roster { pairs, warnings }
 }

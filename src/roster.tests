@@ -1,7 +1,10 @@
-const headings = "name,latitude,longitude,seats,languages"
+const headings = "name,latitude,longitude,seats,languages,pets,pet_allergies"
 
-// Reads rows that are under the usual headings.
-fn read_under_headings(rows: Str) -> Roster { read("{headings}\n{rows}") }
+// Reads rows that are under the usual headings, and may leave off their last cells.
+fn read_under_headings(rows: Str) -> Roster {
+  whole_rows = rows.lines().map(row => "{row}{",".repeat(headings.count(",") - row.count(","))}")
+  read("{headings}\n{whole_rows.join("\n")}")
+}
 
 fn mistake_in(rows: Str) -> Text {
   _ = read_under_headings(rows) catch e { return "{e.line}: {e.message}" }
@@ -17,8 +20,8 @@ test "a row becomes a pair" {
 
 test "a spreadsheet's own habits are accepted" {
   text = "\u{feff}Phone; Address ;{headings.replace(",", ";").upper_ascii()}\r\n"
-    + "555;\"1 Elm St\nFlat 2\"; Zoë \u{1b} & Al ;52,5;4,25;6;Dutch, Thai\r\n"
-    + ";;;;;;\r\n"
+    + "555;\"1 Elm St\nFlat 2\"; Zoë \u{1b} & Al ;52,5;4,25;6;Dutch, Thai;;\r\n"
+    + ";;;;;;;;\r\n"
   [pair] = read(text).pairs else panic("expected one pair")
   expect pair.name == "Zoë & Al" and pair.address == "1 Elm St Flat 2"
   expect pair.home == Place { latitude: 52.5, longitude: 4.25 }
@@ -28,6 +31,22 @@ test "a spreadsheet's own habits are accepted" {
 test "a language keeps its first spelling" {
   pairs = read_under_headings("A,0,0,6,Français\nB,0,0,6,FRANÇAIS; français").pairs
   expect pairs[1].languages == ["Français"]
+}
+
+test "pets and allergies match however they're spelled" {
+  roster = read_under_headings("A,0,0,6,en,2 Kittens; fish\nB,0,0,6,no,None,cats\nC,0,0,6,en,-,dog")
+  [cat_owner, avoids_cats, avoids_dogs] = roster.pairs else panic("expected three pairs")
+  expect cat_owner.is_unsafe_for(avoids_cats) and not cat_owner.is_unsafe_for(avoids_dogs)
+  expect avoids_cats.pets.is_empty() and roster.warnings.is_empty()
+}
+
+test "an unknown animal counts as every animal, with a warning" {
+  roster = read_under_headings("A,0,0,6,en,labrador\nB,0,0,6,en,cat,dog\nC,0,0,6,en,,fur")
+  [labrador_owner, cat_owner, avoids_fur] = roster.pairs else panic("expected three pairs")
+  expect labrador_owner.is_unsafe_for(cat_owner) and cat_owner.is_unsafe_for(avoids_fur)
+  expect not avoids_fur.is_unsafe_for(cat_owner)
+  expect roster.warnings.size == 2
+  expect roster.warnings[0].starts_with(`line 2: "labrador" under pets isn't a known animal`)
 }
 
 test "each mistake is reported with its line" {
@@ -54,7 +73,7 @@ test "a missing heading is a mistake" {
 }
 
 test "damaged input is read or refused, and never panics" (position: u16, new_byte: u8?) {
-  var input = copy "{headings}\n\"A, B\",1.5,-2,6,en; nl\nC,0,0,8,en\n".bytes
+  var input = copy "{headings}\n\"A, B\",1.5,-2,6,en; nl,2 cats,\nC,0,0,8,en,,fur\n".bytes
   index = Int(position) % input.size
   if new_byte is some(byte) { input[index] = byte } else { input.truncate(index) }
   _ = read(input.utf8_lossy()) catch _ { return }
