@@ -1,0 +1,139 @@
+// A plan for the evening, and the rules that every plan keeps. The search only proposes routes, and
+// nothing is printed unless `Plan.check` accepts them.
+//
+// A pair is identified by its position in the list of pairs.
+import ./pairs { Pair }
+
+pub table Course | title: Str {
+  starter        | "Starter"
+  main           | "Main course"
+  dessert        | "Dessert"
+}
+
+// At whose home a pair eats each course. It has one place for each, so no pair can miss a course or
+// eat one twice. A pair cooks the course that it eats at home.
+pub data Route { starter: Size, main: Size, dessert: Size }
+
+pub fn Route.host(self, course: Course) -> Size {
+  match course {
+    :starter => @starter
+    :main => @main
+    :dessert => @dessert
+  }
+}
+
+pub type Plan { pub readonly pairs: List<Pair>, pub readonly routes: List<Route> }
+  claim keeps_the_rules(@pairs, @routes)
+
+// A broken rule.
+pub type Fault =
+  | not_cooking_once(pair: Size)
+  | nobody_serving(pair: Size, course: Course)
+  | unsafe_home(guest: Size, host: Size)
+  | no_guests(host: Size)
+  | too_few_seats(host: Size)
+  | no_shared_language(host: Size)
+
+spec fn keeps_the_rules(pairs: [Pair], routes: [Route]) -> Bool {
+  routes.size == pairs.size and every pair in 0..pairs.size {
+    cooks_once(routes[pair], pair)
+      and every course: Course { eats_well(pairs, routes, pair, course) }
+  }
+}
+
+spec fn cooks_once(route: Route, pair: Int) -> Bool {
+  Int(route.starter == pair) + Int(route.main == pair) + Int(route.dessert == pair) == 1
+}
+
+// The pair's host is at home for this course. A guest is safe there, and a host has a good table.
+spec fn eats_well(pairs: [Pair], routes: [Route], pair: Int, course: Course) -> Bool {
+  if routes.size != pairs.size or not (0 <= pair < pairs.size) { return false }
+  host = routes[pair].host(course)
+  host < pairs.size
+    and routes[host].host(course) == host
+    and if host == pair {
+      4 <= 2 * routes.count(route => route.host(course) == host) <= pairs[host].seats
+        and any language in pairs[host].languages {
+          all_speak(pairs, routes, host, course, language)
+        }
+    } else {
+      every pet in pairs[host].pets {
+        every avoided in pairs[pair].avoids {
+          pet != avoided and pet != :any_kind and avoided != :any_kind
+        }
+      }
+    }
+}
+
+spec fn all_speak(
+  pairs: [Pair],
+  routes: [Route],
+  host: Int,
+  course: Course,
+  language: Text,
+) -> Bool {
+  routes.size == pairs.size and every pair in 0..pairs.size {
+    if routes[pair].host(course) == host { pairs[pair].languages.has(language) }
+  }
+}
+
+fn is_spoken_at(
+  pairs: [Pair],
+  routes: [Route],
+  host: Size,
+  course: Course,
+  language: Text,
+) -> Bool {
+  require routes.size == pairs.size
+  claim result == all_speak(pairs, routes, host, course, language)
+
+  for pair, route in routes {
+    if route.host(course) == host and not pairs[pair].languages.has(language) { return false }
+  }
+
+  true
+}
+
+fn fault_at(pairs: [Pair], routes: [Route], pair: Size, course: Course) -> Fault? {
+  require routes.size == pairs.size, pair < pairs.size
+  claim (result is none) == eats_well(pairs, routes, pair, course)
+
+  host = routes[pair].host(course)
+  if host >= pairs.size or routes[host].host(course) != host {
+    return :nobody_serving(pair, course)
+  }
+
+  if host != pair {
+    return if pairs[host].is_unsafe_for(pairs[pair]) { :unsafe_home(pair, host) } else { none }
+  }
+
+  seated = routes.count(route => route.host(course) == host)
+  if seated < 2 { return :no_guests(host) }
+  if 2 * seated > pairs[host].seats { return :too_few_seats(host) }
+  for language in pairs[host].languages {
+    if is_spoken_at(pairs, routes, host, course, language) { return none }
+  }
+
+  :no_shared_language(host)
+}
+
+// Returns the plan in which each pair follows its route, or fails with a rule that it would break.
+pub fn Plan.check(pairs: [Pair], routes: [Route]) -> Plan {
+  require routes.size == pairs.size
+  claim succeeds == keeps_the_rules(pairs, routes)
+  claim if succeeds {
+    identical(result.pairs[..], pairs) and result.routes == routes
+  }
+
+  for pair, route in routes {
+    if Int(route.starter == pair) + Int(route.main == pair) + Int(route.dessert == pair) != 1 {
+      fail Fault.not_cooking_once(pair)
+    }
+
+    if fault_at(pairs, routes, pair, :starter) is some(fault) { fail fault }
+    if fault_at(pairs, routes, pair, :main) is some(fault) { fail fault }
+    if fault_at(pairs, routes, pair, :dessert) is some(fault) { fail fault }
+  }
+
+  Plan { pairs, routes }
+}

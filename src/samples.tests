@@ -1,0 +1,38 @@
+// Clubs and plans that several modules' tests use.
+import ./pairs { Pair }
+import ./places { Place }
+import ./plans { Route }
+
+// Returns pairs named P0, P1 and so on, who live about 1.1 km apart on a road that runs north. They
+// all speak English, seat eight and have no pets.
+pub fn plain_club(size: Size) -> List<Pair> {
+  List.filled_by(size, pair => Pair {
+    name: "P{pair}",
+    address: "",
+    home: Place { latitude: F64(pair) / 100.0, longitude: 0.0 },
+    seats: 8,
+    languages: ["English"],
+  })
+}
+
+pub fn routes_of(hosts: [(Size, Size, Size)]) -> List<Route> {
+  hosts.map(((starter, main, dessert)) => Route { starter, main, dessert })
+}
+
+// Routes for nine pairs, on which nobody meets twice. The tables, with their hosts first, are:
+//   starter  0 1 2    3 4 5    7 6 8
+//   main     6 0 3    1 4 7    8 2 5
+//   dessert  4 0 8    5 1 6    2 3 7
+pub fn nine_routes() -> List<Route> {
+  routes_of([
+    (0, 6, 4),
+    (0, 1, 5),
+    (0, 8, 2),
+    (3, 6, 2),
+    (3, 1, 4),
+    (3, 8, 5),
+    (7, 6, 5),
+    (7, 1, 2),
+    (7, 8, 4),
+  ])
+}
