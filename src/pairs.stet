@@ -13,6 +13,7 @@ pub data Pair {
   languages: List<Text>,  // Each language has one spelling across all the pairs.
   pets: List<Animal> = [],
   avoids: List<Animal> = [],
+  met_last_time: List<Size> = [],  // These are positions in the list of pairs.
 }
 
 // Returns whether this pair's home has an animal that `guest` must avoid.

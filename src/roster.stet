@@ -20,6 +20,7 @@ table Column    | is_required: Bool {
   languages     | true
   pets          | true
   pet_allergies | true
+  met_last_time | true
 }
 
 // A row's cells, in the order of `Column.all`.
@@ -40,8 +41,15 @@ fn Row.items(self, column: Column) -> List<Text> {
   // Under languages, "no" is Norwegian.
   if column != :languages and words_for_nothing.has(@cell(column).lower_ascii()) { return [] }
 
+  // A comma separates items too, except that a name may have one.
+  cell: Text = if column == :met_last_time {
+    @cell(column)
+  } else {
+    @cell(column).replace(",", ";")
+  }
+
   var items = List<Text>()
-  for item in @cell(column).replace(",", ";").split(';') {
+  for item in cell.split(';') {
     if not item.is_blank() { items.push(item.trim()) }
   }
 
@@ -153,6 +161,18 @@ pub fn read(text: Str) -> Roster {
     }
 
     pairs.push(pair)
+  }
+
+  for position, row in rows {
+    for name in row.items(:met_last_time) {
+      // This isn't a mistake, since a pair from last time needn't come again.
+      other = positions.get(unicode.name_key(name)) else {
+        warnings.push("line {row.line}: \"{name}\" under met_last_time isn't in this dinner")
+        continue
+      }
+
+      if other != position { pairs[position].met_last_time.push_unique(other) }
+    }
   }
 
   Roster { pairs, warnings }
