@@ -8,7 +8,7 @@ pub fn courses_together(one: Route, other: Route) -> List<Course> {
   Course.all.filter(course => one.host(course) == other.host(course))
 }
 
-fn times_together(one: Route, other: Route) -> Int {
+pub fn times_together(one: Route, other: Route) -> Int {
   Int(one.starter == other.starter)
     + Int(one.main == other.main)
     + Int(one.dessert == other.dessert)

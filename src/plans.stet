@@ -22,6 +22,14 @@ pub fn Route.host(self, course: Course) -> Size {
   }
 }
 
+pub fn Route.set_host(edit self, course: Course, host: Size) {
+  match course {
+    :starter => @starter = host
+    :main => @main = host
+    :dessert => @dessert = host
+  }
+}
+
 pub type Plan { pub readonly pairs: List<Pair>, pub readonly routes: List<Route> }
   claim keeps_the_rules(@pairs, @routes)
 

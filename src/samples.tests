@@ -15,6 +15,28 @@ pub fn plain_club(size: Size) -> List<Pair> {
   })
 }
 
+pub type Speaks = english | both | dutch
+pub type Cats = indifferent | has_one | allergic
+pub type Spare = Int where -4 <= it <= 4
+
+// A pair for tests to generate. It has few choices, so that pairs often clash.
+pub data Member { speaks: Speaks, cats: Cats, spare_seats: Spare, met: u8 }
+
+pub fn club_of(members: [Member]) -> List<Pair> {
+  var club = plain_club(members.size)
+  for position, member in members {
+    edit pair = club[position]
+    pair.seats = 8 + member.spare_seats
+    if member.speaks != :english { pair.languages = ["Dutch"] }
+    if member.speaks == :both { pair.languages.push("English") }
+    if member.cats == :has_one { pair.pets = [:cat] }
+    if member.cats == :allergic { pair.avoids = [:cat] }
+    if member.met < members.size and member.met != position { pair.met_last_time = [member.met] }
+  }
+
+  club
+}
+
 pub fn routes_of(hosts: [(Size, Size, Size)]) -> List<Route> {
   hosts.map(((starter, main, dessert)) => Route { starter, main, dessert })
 }

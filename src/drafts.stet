@@ -1,0 +1,139 @@
+// A seating that the search is working on. Unlike a Plan it may break rules, and it keeps a running
+// score of how bad it is.
+import ./meetings
+import ./pairs { Pair }
+import ./plans { Course, Route }
+
+const usual_table = 3  // This counts pairs, including the hosts.
+
+// Lower is better. Scores are compared a field at a time, so the order of the fields is the order
+// of the priorities.
+pub data Score {
+  faults: Int = 0,  // These are broken rules, and a plan has none.
+  repeats: Int = 0,
+  unevenness: Int = 0,  // This adds up the square of each table's difference from the usual size.
+  reunions: Int = 0,
+}
+
+pub Score is Ordered
+
+fn Score.add(edit self, other: Score, sign: Int) {
+  @faults += sign * other.faults
+  @repeats += sign * other.repeats
+  @unevenness += sign * other.unevenness
+  @reunions += sign * other.reunions
+}
+
+data Seat { pair: Size, course: Course, host: Size }
+
+pub type Draft {
+  pairs: [Pair],
+  pub readonly routes: List<Route>,
+  pub readonly score: Score = Score {},
+  tables: List<List<Size>>,  // These are the pairs at each table, by `table_index`.
+  kept_score: Score = Score {},
+  vacated: List<Seat> = [],  // These are the seats that pairs have left since the last `keep`.
+}
+
+fn table_index(course: Course, host: Size) -> Size { 3 * host + Int(course) }
+
+pub fn Draft.new(pairs: [Pair], routes: [Route]) -> Draft {
+  from pairs
+  require routes.size == pairs.size
+
+  // The pairs start alone at home, where their shares don't overlap and so add up to the score.
+  var draft = Draft {
+    pairs,
+    routes: List.filled_by(pairs.size, pair => Route { starter: pair, main: pair, dessert: pair }),
+    tables: List.filled_by(3 * pairs.size, index => [Size(index / 3)]),
+  }
+
+  for pair in 0..pairs.size {
+    for course in Course.all { draft.score.add(draft.share(pair, course), 1) }
+  }
+
+  for pair, route in routes {
+    for course in Course.all { draft.seat(pair, course, route.host(course)) }
+  }
+
+  draft.keep()
+  draft
+}
+
+// Returns the pairs at a host's table, including the host.
+pub fn Draft.seated(self, course: Course, host: Size) -> [Size] {
+  @tables[table_index(course, host)]
+}
+
+// Moves a pair to another table for one course.
+pub fn Draft.seat(edit self, pair: Size, course: Course, host: Size) {
+  old_host = @routes[pair].host(course)
+  if host == old_host { return }
+
+  @vacated.push(Seat { pair, course, host: old_host })
+  @score.add(@share(pair, course), -1)
+  @seat_unscored(Seat { pair, course, host })
+  @score.add(@share(pair, course), 1)
+}
+
+// Makes the moves so far permanent.
+pub fn Draft.keep(edit self) {
+  @vacated.clear()
+  @kept_score = @score
+}
+
+// Takes back every move since the last `keep`.
+pub fn Draft.undo(edit self) {
+  while @vacated.pop() is some(seat) { @seat_unscored(seat) }
+  @score = @kept_score
+}
+
+fn Draft.seat_unscored(edit self, seat: Seat) {
+  edit old_table = @tables[table_index(seat.course, @routes[seat.pair].host(seat.course))]
+  _ = old_table.swap_remove(old_table.find(seat.pair) else panic("a pair is at its host's table"))
+  @tables[table_index(seat.course, seat.host)].push(seat.pair)
+  @routes[seat.pair].set_host(seat.course, seat.host)
+}
+
+// Returns how much the score would fall if this pair weren't at its table for this course.
+fn Draft.share(self, pair: Size, course: Course) -> Score {
+  host = @routes[pair].host(course)
+  seated = @seated(course, host)
+  var share = size_score(seated.size, @pairs[host].seats)
+  share.add(size_score(seated.size - 1, @pairs[host].seats), -1)
+  share.faults += @language_share(pair, host, seated)
+  if pair != host and @pairs[host].is_unsafe_for(@pairs[pair]) { share.faults += 1 }
+
+  for other in seated {
+    if other == pair { continue }
+    if meetings.times_together(@routes[pair], @routes[other]) > 1 {
+      share.repeats += 1
+    } else if @pairs[pair].met_last_time.has(other) or @pairs[other].met_last_time.has(pair) {
+      share.reunions += 1
+    }
+  }
+
+  share
+}
+
+fn size_score(seated: Int, seats: Int) -> Score {
+  if seated == 0 { return Score {} }
+  Score {
+    faults: if seated == 1 { 1 } else { max(seated - seats / 2, 0) },
+    unevenness: (seated - usual_table) * (seated - usual_table),
+  }
+}
+
+// A table has a fault for each pair that doesn't speak the best of its host's languages. Counting
+// them, and not just the table, lets the search mend a table one pair at a time.
+fn Draft.language_share(self, pair: Size, host: Size, seated: [Size]) -> Int {
+  var with_pair = seated.size, without_pair = seated.size - 1
+  for language in @pairs[host].languages {
+    others = seated.count(other => other != pair and not @pairs[other].languages.has(language))
+    without_pair = min(without_pair, others)
+    with_pair = min(with_pair, others + Int(not @pairs[pair].languages.has(language)))
+    if with_pair == 0 { break }
+  }
+
+  with_pair - without_pair
+}

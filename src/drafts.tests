@@ -1,0 +1,69 @@
+import ./samples { Member, club_of, nine_routes, plain_club }
+
+const size = 6
+
+type Position = Int where 0 <= it < size
+type Step = seat(pair: Position, course: Course, host: Position) | keep | undo
+
+// Works out the score from nothing, a table and a meeting at a time.
+fn slow_score(pairs: [Pair], routes: [Route]) -> Score {
+  var score = Score {}
+  everyone = List.filled_by(pairs.size, pair => pair)
+  for host, home in pairs {
+    for course in Course.all {
+      seated = everyone.filter(pair => routes[pair].host(course) == host)
+      if seated.is_empty() { continue }
+      score.unevenness += (seated.size - 3).pow(2)
+      score.faults += Int(seated.size == 1) + max(seated.size - home.seats / 2, 0)
+      score.faults += seated.count(pair => pair != host and home.is_unsafe_for(pairs[pair]))
+      left_out = home.languages.map(
+        language => seated.count(pair => not pairs[pair].languages.has(language))
+      )
+      score.faults += left_out.min() else panic("a pair has a language")
+    }
+  }
+
+  for first in everyone {
+    for second in 0..first {
+      times = Course.all.count(course => routes[first].host(course) == routes[second].host(course))
+      if times == 0 { continue }
+      score.repeats += times - 1
+      score.reunions += Int(
+        pairs[first].met_last_time.has(second) or pairs[second].met_last_time.has(first)
+      )
+    }
+  }
+
+  score
+}
+
+test "a perfect seating scores nothing" {
+  expect Draft.new(plain_club(9), nine_routes()).score == Score {}
+}
+
+test "the running score is the one worked out from nothing" (
+  members: [Member; size],
+  steps: List<Step>,
+) {
+  club = club_of(members)
+  var kept = List.filled(size, Route { starter: 0, main: 1, dessert: 2 })
+  var draft = Draft.new(club, kept)
+  for step in steps {
+    match step {
+      :seat(pair, course, host) => {
+        draft.seat(pair, course, host)
+        expect draft.routes[pair].host(course) == host and draft.seated(course, host).has(pair)
+      }
+      :keep => {
+        draft.keep()
+        kept = draft.routes
+      }
+      :undo => {
+        draft.undo()
+        expect draft.routes == kept
+      }
+    }
+
+    expect draft.score == slow_score(club, draft.routes)
+  }
+}
