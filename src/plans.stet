@@ -30,6 +30,14 @@ pub fn Route.set_host(edit self, course: Course, host: Size) {
   }
 }
 
+// Returns the course that `pair`, whose route this is, eats at home.
+pub fn Route.course_cooked(self, pair: Size) -> Course {
+  require @starter == pair or @main == pair or @dessert == pair
+  claim @host(result) == pair
+
+  if @starter == pair { :starter } else if @main == pair { :main } else { :dessert }
+}
+
 pub type Plan { pub readonly pairs: List<Pair>, pub readonly routes: List<Route> }
   claim keeps_the_rules(@pairs, @routes)
 
