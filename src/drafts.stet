@@ -98,22 +98,29 @@ fn Draft.seat_unscored(edit self, seat: Seat) {
 // Returns how much the score would fall if this pair weren't at its table for this course.
 fn Draft.share(self, pair: Size, course: Course) -> Score {
   host = @routes[pair].host(course)
+  var share = @flaws(pair, course)
+  share.add(size_score(@seated(course, host).size - 1, @pairs[host].seats), -1)
+  share
+}
+
+// Returns what's wrong with the size of this pair's table, and with the pair's being there.
+pub fn Draft.flaws(self, pair: Size, course: Course) -> Score {
+  host = @routes[pair].host(course)
   seated = @seated(course, host)
-  var share = size_score(seated.size, @pairs[host].seats)
-  share.add(size_score(seated.size - 1, @pairs[host].seats), -1)
-  share.faults += @language_share(pair, host, seated)
-  if pair != host and @pairs[host].is_unsafe_for(@pairs[pair]) { share.faults += 1 }
+  var flaws = size_score(seated.size, @pairs[host].seats)
+  flaws.faults += @language_share(pair, host, seated)
+  if pair != host and @pairs[host].is_unsafe_for(@pairs[pair]) { flaws.faults += 1 }
 
   for other in seated {
     if other == pair { continue }
     if meetings.times_together(@routes[pair], @routes[other]) > 1 {
-      share.repeats += 1
+      flaws.repeats += 1
     } else if @pairs[pair].met_last_time.has(other) or @pairs[other].met_last_time.has(pair) {
-      share.reunions += 1
+      flaws.reunions += 1
     }
   }
 
-  share
+  flaws
 }
 
 fn size_score(seated: Int, seats: Int) -> Score {
