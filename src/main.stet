@@ -1,15 +1,21 @@
 // The command line, the files and the exit codes. No other module uses a port.
 import cli
 import io
+import ./overview
+import ./planner
 import ./roster
+import ./search
 
 // Plans a progressive dinner from a spreadsheet of pairs.
 data Options {
-  file: cli.FileOrDash,  // a CSV file with a row for each pair, or - for standard input
+  file: cli.FileOrDash,         // a CSV file with a row for each pair, or - for standard input
+  seed: Int = 1,                // another number gives another plan
+  effort: search.Effort = 200,  // how long to search
 }
 
 Options is cli.Cli { file as "FILE" }
 
+const no_plan: u8 = 1
 const bad_input: u8 = 2
 const lost_output: u8 = 3
 
@@ -40,7 +46,11 @@ fn print(text: Str) {
 fn run(options: Options) {
   club = read_roster(options.file)
   for warning in club.warnings { io.print_error("dinner: warning: {warning}") }
-  for pair in club.pairs { print("{pair.name}: {pair.home.coordinates()}\n") }
+  plan = planner.make_plan(club.pairs, options.seed, options.effort) catch e {
+    fail Stop { exit_code: no_plan, message: e.reason }
+  }
+
+  print(overview.page(plan))
 }
 
 fn main() -> u8 {

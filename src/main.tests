@@ -14,9 +14,9 @@ fn with_tool(scene: fn()) {
 
 test "the pairs come from a file or from standard input" with scenarios {
   with_tool(() => {
-    from_file = run_command("three.csv")
+    from_file = run_command("three.csv --effort 1")
     expect from_file.exit_code == 0 and from_file.stdout.contains("Cy & Di")
-    expect run_command("-", input: three_pairs) == from_file
+    expect run_command("- --effort 1", input: three_pairs) == from_file
   })
 }
 
@@ -34,5 +34,27 @@ test "input that can't be read exits with 2" with scenarios {
       exit_code: 2,
       stderr: "dinner: the file isn't UTF-8. Save it as \"CSV UTF-8\"\n",
     }
+  })
+}
+
+test "without a plan, it prints only the reason and exits with 1" with scenarios {
+  with_tool(() => {
+    expect run_command("-", input: three_pairs.lines()[..3].join("\n")) == CommandResult {
+      exit_code: 1,
+      stderr: "dinner: no plan is possible: three courses need at least three pairs\n",
+    }
+
+    allergic = run_command("- --effort 1", input: three_pairs.replace("dogs", "cats"))
+    expect allergic.exit_code == 1 and allergic.stdout == ""
+    expect allergic.stderr.contains("Ed & Flo")
+  })
+}
+
+test "a warning doesn't stop the plan" with scenarios {
+  with_tool(() => {
+    warned = run_command("- --effort 1", input: three_pairs + "Gus & Hal")
+    expect warned.exit_code == 0 and warned.stdout.starts_with("Progressive dinner for 3 pairs")
+    expect warned.stderr
+      == "dinner: warning: line 4: \"Gus & Hal\" under met_last_time isn't in this dinner\n"
   })
 }

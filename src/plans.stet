@@ -153,3 +153,31 @@ pub fn Plan.check(pairs: [Pair], routes: [Route]) -> Plan {
 
   Plan { pairs, routes }
 }
+
+// Returns the pairs who come to this pair's home.
+pub fn Plan.guests(self, host: Size) -> List<Size> {
+  claim every pair: Size {
+    result.has(pair)
+      == (pair < @routes.size
+        and pair != host
+        and any course: Course { @routes[pair].host(course) == host })
+  }
+
+  var guests = List<Size>()
+  for pair, route in @routes {
+    if pair != host and (route.starter == host or route.main == host or route.dessert == host) {
+      guests.push(pair)
+    }
+  }
+
+  guests
+}
+
+// Returns the languages that everyone speaks at this pair's table.
+pub fn Plan.shared_languages(self, host: Size) -> List<Text> {
+  require host < @pairs.size
+  claim not result.is_empty()
+
+  course = @routes[host].course_cooked(host)
+  @pairs[host].languages.filter(language => is_spoken_at(@pairs, @routes, host, course, language))
+}

@@ -74,7 +74,8 @@ fn anneal(pairs: [Pair], stage: Stage, effort: Effort, edit best: Best, edit rng
   }
 }
 
-fn attempt(pairs: [Pair], effort: Effort, take rng: Rng) -> Best {
+fn attempt(pairs: [Pair], effort: Effort, seed: Int, index: Int) -> Best {
+  var rng = random.stream(seed, index)
   routes = moves.deal(pairs.size, edit rng)
   var best = Best { score: Draft.new(pairs, routes).score, routes }
   for stage in Stage.all { anneal(pairs, stage, effort, edit best, edit rng) }
@@ -86,7 +87,6 @@ fn attempt(pairs: [Pair], effort: Effort, take rng: Rng) -> Best {
 pub fn best_routes(pairs: [Pair], seed: Int, effort: Effort) -> List<Route> {
   require pairs.size >= moves.min_pairs
 
-  attempts =
-    parallel.filled_by(attempt_count, index => attempt(pairs, effort, random.stream(seed, index)))
+  attempts = parallel.filled_by(attempt_count, index => attempt(pairs, effort, seed, index))
   (attempts.min_by(best => best.score) else panic("there's at least one attempt")).routes
 }

@@ -1,0 +1,42 @@
+// The organizer's page, which has every table and each compromise that the plan makes.
+import unicode
+import ./meetings { Meeting }
+import ./plans { Course, Plan }
+
+pub fn page(plan: Plan) -> Text {
+  var sections: List<Text> = ["Progressive dinner for {plan.pairs.size} pairs\n"]
+  for course in Course.all { sections.push(tables_section(plan, course)) }
+  sections.push(
+    meetings_section(plan, "Pairs who share a table more than once", meetings.repeats(plan))
+  )
+  sections.push(meetings_section(plan, "Pairs who also met last time", meetings.reunions(plan)))
+  sections.join("\n")
+}
+
+fn tables_section(plan: Plan, course: Course) -> Text {
+  var rows: List<List<Text>> = [["  Hosts", "Guests", "People", "Language"]]
+  for host, route in plan.routes {
+    if route.host(course) != host { continue }
+    guests = plan.guests(host)
+    rows.push([
+      "  {plan.pairs[host].name}",
+      guests.map(guest => plan.pairs[guest].name).join("; "),
+      "{2 * (guests.size + 1)}",
+      plan.shared_languages(host).join(" or "),
+    ])
+  }
+
+  "{course.title}\n{unicode.format_table(rows, [])}"
+}
+
+fn meetings_section(plan: Plan, title: Str, listed: [Meeting]) -> Text {
+  if listed.is_empty() { return "{title}: none\n" }
+  var section = "{title}:\n"
+  for meeting in listed {
+    courses = meetings.courses_together(plan.routes[meeting.first], plan.routes[meeting.second])
+    names = "{plan.pairs[meeting.first].name} with {plan.pairs[meeting.second].name}"
+    section.add("  {names} ({courses.map(course => course.name).join(", ")})\n")
+  }
+
+  section
+}

@@ -1,0 +1,33 @@
+// Finds a plan, or says what's in the way.
+import ./moves
+import ./pairs { Pair }
+import ./plans { Fault, Plan }
+import ./search { Effort }
+
+pub data NoPlan { reason: Text }
+
+pub fn make_plan(pairs: [Pair], seed: Int, effort: Effort) -> Plan {
+  claim if succeeds { identical(result.pairs[..], pairs) }
+
+  if pairs.size < moves.min_pairs {
+    fail NoPlan { reason: "no plan is possible: three courses need at least three pairs" }
+  }
+
+  Plan.check(pairs, search.best_routes(pairs, seed, effort)) catch fault {
+    fail NoPlan {
+      reason: "no plan was found. In the closest try, {describe(fault, pairs)}. "
+        + "If a larger --effort doesn't help, ask for more seats or languages",
+    }
+  }
+}
+
+fn describe(fault: Fault, pairs: [Pair]) -> Text {
+  match fault {
+    :unsafe_home(guest, host) =>
+      "{pairs[guest].name} had to visit an animal at the home of {pairs[host].name}"
+    :no_guests(host) => "{pairs[host].name} had no guests"
+    :too_few_seats(host) => "{pairs[host].name} had too few seats"
+    :no_shared_language(host) => "the table of {pairs[host].name} had no shared language"
+    :not_cooking_once(_) | :nobody_serving(_, _) => panic("no move breaks these rules")
+  }
+}
