@@ -2,6 +2,7 @@
 // score of how bad it is.
 import ./meetings
 import ./pairs { Pair }
+import ./places { Point }
 import ./plans { Course, Route }
 
 const usual_table = 3  // This counts pairs, including the hosts.
@@ -13,6 +14,8 @@ pub data Score {
   repeats: Int = 0,
   unevenness: Int = 0,  // This adds up the square of each table's difference from the usual size.
   reunions: Int = 0,
+  // This adds up the square of each journey, so one long one is worse than two short.
+  travel: Int = 0,
 }
 
 pub Score is Ordered
@@ -22,12 +25,14 @@ fn Score.add(edit self, other: Score, sign: Int) {
   @repeats += sign * other.repeats
   @unevenness += sign * other.unevenness
   @reunions += sign * other.reunions
+  @travel += sign * other.travel
 }
 
 data Seat { pair: Size, course: Course, host: Size }
 
 pub type Draft {
   pairs: [Pair],
+  homes: List<Point>,
   pub readonly routes: List<Route>,
   pub readonly score: Score = Score {},
   tables: List<List<Size>>,  // These are the pairs at each table, by `table_index`.
@@ -44,6 +49,7 @@ pub fn Draft.new(pairs: [Pair], routes: [Route]) -> Draft {
   // The pairs start alone at home, where their shares don't overlap and so add up to the score.
   var draft = Draft {
     pairs,
+    homes: pairs.map(pair => pair.home.point()),
     routes: List.filled_by(pairs.size, pair => Route { starter: pair, main: pair, dessert: pair }),
     tables: List.filled_by(3 * pairs.size, index => [Size(index / 3)]),
   }
@@ -95,11 +101,21 @@ fn Draft.seat_unscored(edit self, seat: Seat) {
   @routes[seat.pair].set_host(seat.course, seat.host)
 }
 
-// Returns how much the score would fall if this pair weren't at its table for this course.
+// Returns this pair's part of the score's `travel`.
+pub fn Draft.travel(self, pair: Size) -> Int {
+  route = @routes[pair]
+  @homes[pair].squared_distance(@homes[route.starter])
+    + @homes[route.starter].squared_distance(@homes[route.main])
+    + @homes[route.main].squared_distance(@homes[route.dessert])
+    + @homes[route.dessert].squared_distance(@homes[pair])
+}
+
+// Returns the part of the score that depends on where this pair eats this course.
 fn Draft.share(self, pair: Size, course: Course) -> Score {
   host = @routes[pair].host(course)
   var share = @flaws(pair, course)
   share.add(size_score(@seated(course, host).size - 1, @pairs[host].seats), -1)
+  share.travel = @travel(pair)
   share
 }
 

@@ -23,6 +23,12 @@ fn slow_score(pairs: [Pair], routes: [Route]) -> Score {
     }
   }
 
+  for pair, route in routes {
+    stops =
+      [pair, route.starter, route.main, route.dessert, pair].map(stop => pairs[stop].home.point())
+    for leg in 0..4 { score.travel += stops[leg].squared_distance(stops[leg + 1]) }
+  }
+
   for first in everyone {
     for second in 0..first {
       times = Course.all.count(course => routes[first].host(course) == routes[second].host(course))
@@ -37,8 +43,9 @@ fn slow_score(pairs: [Pair], routes: [Route]) -> Score {
   score
 }
 
-test "a perfect seating scores nothing" {
-  expect Draft.new(plain_club(9), nine_routes()).score == Score {}
+test "a perfect seating scores only its travel" {
+  score = Draft.new(plain_club(9), nine_routes()).score
+  expect score == Score { travel: score.travel }
 }
 
 test "the running score is the one worked out from nothing" (

@@ -10,6 +10,7 @@ pub fn page(plan: Plan) -> Text {
     meetings_section(plan, "Pairs who share a table more than once", meetings.repeats(plan))
   )
   sections.push(meetings_section(plan, "Pairs who also met last time", meetings.reunions(plan)))
+  sections.push(journeys_section(plan))
   sections.join("\n")
 }
 
@@ -39,4 +40,21 @@ fn meetings_section(plan: Plan, title: Str, listed: [Meeting]) -> Text {
   }
 
   section
+}
+
+fn journeys_section(plan: Plan) -> Text {
+  var total = 0.0, longest = 0.0, traveler = 0
+  for pair in 0..plan.pairs.size {
+    for km in plan.journeys(pair) {
+      total += km
+      if km > longest { (longest, traveler) = (km, pair) }
+    }
+  }
+
+  """
+    Journeys, as the crow flies
+      A pair's evening, from home to home: {(total / F64(plan.pairs.size)).to_fixed(1)} km on average
+      The longest single journey: {longest.to_fixed(1)} km, by {plan.pairs[traveler].name}
+
+    """
 }

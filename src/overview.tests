@@ -32,6 +32,10 @@ test "the page has every table and every compromise" {
     Pairs who also met last time:
       P0 with P3 (starter, main)
 
+    Journeys, as the crow flies
+      A pair's evening, from home to home: 5.6 km on average
+      The longest single journey: 3.3 km, by P3
+
     """
 }
 

@@ -173,6 +173,13 @@ pub fn Plan.guests(self, host: Size) -> List<Size> {
   guests
 }
 
+// Returns the lengths in km of a pair's four journeys: to each course, and back home.
+pub fn Plan.journeys(self, pair: Size) -> List<F64> {
+  route = @routes[pair]
+  stops = [pair, route.starter, route.main, route.dessert, pair].map(stop => @pairs[stop].home)
+  List.filled_by(4, leg => stops[leg].km_to(stops[leg + 1]))
+}
+
 // Returns the languages that everyone speaks at this pair's table.
 pub fn Plan.shared_languages(self, host: Size) -> List<Text> {
   require host < @pairs.size

@@ -10,32 +10,57 @@ import ./plans { Course, Route }
 // How long to search. The time is in proportion to this, and to the number of pairs.
 pub type Effort = Int where 1 <= it <= 1_000_000
 
-// This is fixed, and isn't the number of cores, so that every computer finds the same plan.
+// This is fixed, so that the plan doesn't depend on the number of cores.
 const attempt_count = 4
 
 const rounds_per_effort = 25
 const moves_per_pair = 4  // This is in each round.
+const neighbor_count = 16
 
-// The stages run in order, each from the best seating so far. The first looks only at the rules,
-// since no weight on a fault is sure to outweigh all the repeats that mending it may take.
-table Stage  | first_temperature: F64 | last_temperature: F64 {
-  keep_rules | 0.5                    | 0.1
-  mix_people | 4.0                    | 0.25
-}
+// The most that a change in travel counts for in one move, in temperatures. Without a limit, a home
+// far from the others would be worth breaking any rule for.
+const max_travel_harm = 8.0
+
+// A temperature at the start of a stage, and at its end.
+type Cooling = (F64, F64)
 
 // `progress` runs from 0 to 1.
-fn Stage.temperature(self, progress: F64) -> F64 {
-  @first_temperature * (@last_temperature / @first_temperature).pow(progress)
+fn temperature_at(cooling: Cooling, progress: F64) -> F64 {
+  cooling.0 * (cooling.1 / cooling.0).pow(progress)
+}
+
+// The stages run in order, each from the best seating so far.
+// - The first looks only at the rules, since no weight on a fault is sure to outweigh all the
+//   repeats that mending it may take.
+// - The third may wander into worse seatings on its way to shorter journeys, and may not come back.
+//   So the last is too cold to give up anything for them.
+//
+// Travel has a temperature of its own, in units of the median pair's travel.
+table Stage  | cooling: Cooling | travel_cooling: Cooling? {
+  keep_rules | (0.5, 0.1)       | none
+  mix_people | (4.0, 0.25)      | none
+  shorten    | (2.0, 0.15)      | (0.6, 0.05)
+  polish     | (0.01, 0.01)     | (0.15, 0.01)
 }
 
 fn Stage.penalty(self, score: Score) -> Int {
-  match self {
-    :keep_rules => score.faults
-    :mix_people => 20 * score.faults + 8 * score.repeats + 2 * score.unevenness + score.reunions
-  }
+  if self == :keep_rules { return score.faults }
+  20 * score.faults + 8 * score.repeats + 2 * score.unevenness + score.reunions
 }
 
 data Best { routes: List<Route>, score: Score }
+
+// What every attempt shares. `neighbors` has the pairs who live nearest to each pair.
+type Search { pairs: [Pair], neighbors: List<List<Size>>, seed: Int, effort: Effort }
+
+fn nearest_neighbors(pairs: [Pair]) -> List<List<Size>> {
+  homes = pairs.map(pair => pair.home.point())
+  parallel.map(homes, home => {
+    var others = List.filled_by(homes.size, other => Size(other))
+    others.sort_by_int(other => home.squared_distance(homes[other]))
+    copy others.first_items(neighbor_count)
+  })
+}
 
 // Returns the pairs whose seats add to this stage's penalty.
 fn troubled_pairs(draft: Draft, stage: Stage) -> List<Size> {
@@ -49,36 +74,52 @@ fn troubled_pairs(draft: Draft, stage: Stage) -> List<Size> {
   troubled
 }
 
-// Half of the picks are from `troubled`, or a large club's last few flaws would seldom be tried.
-fn pick_pair(pair_count: Size, troubled: [Size], edit rng: Rng) -> Size {
-  if rng.chance(0.5) and rng.choice(troubled) is some(pair) { pair } else { rng.below(pair_count) }
+// This is never 0, even if everyone lives in one building.
+fn median_travel(draft: Draft) -> F64 {
+  var travels = List.filled_by(draft.routes.size, pair => draft.travel(pair))
+  travels.sort()
+  F64(travels[travels.size / 2] + 1)
 }
 
-fn anneal(pairs: [Pair], stage: Stage, effort: Effort, edit best: Best, edit rng: Rng) {
-  var draft = Draft.new(pairs, best.routes)
-  rounds = rounds_per_effort * effort
+// Half of the picks are from `favored`, if it has any. In a large club, a move between any two
+// pairs would seldom mend a flaw or shorten a journey.
+fn Search.pick_pair(self, favored: [Size], edit rng: Rng) -> Size {
+  if rng.chance(0.5) and rng.choice(favored) is some(pair) { pair } else { rng.below(@pairs.size) }
+}
+
+fn Search.anneal(self, stage: Stage, edit best: Best, edit rng: Rng) {
+  var draft = Draft.new(@pairs, best.routes)
+  rounds = rounds_per_effort * @effort
   for round in 0..rounds {
-    if stage.penalty(best.score) == 0 { return }
-    temperature = stage.temperature(F64(round) / F64(rounds))
-    troubled = troubled_pairs(draft, stage)
-    for _ in 0..moves_per_pair * pairs.size {
+    if stage.travel_cooling is none and stage.penalty(best.score) == 0 { return }
+    progress = F64(round) / F64(rounds)
+    temperature = temperature_at(stage.cooling, progress)
+    travel_temperature =
+      stage.travel_cooling.map(cooling => temperature_at(cooling, progress) * median_travel(draft))
+    troubled = if travel_temperature is none { troubled_pairs(draft, stage) } else { [] }
+
+    for _ in 0..moves_per_pair * @pairs.size {
       before = draft.score
-      pair = pick_pair(pairs.size, troubled, edit rng)
-      other = pick_pair(pairs.size, troubled, edit rng)
+      pair = @pick_pair(troubled, edit rng)
+      other = @pick_pair(if troubled.is_empty() { @neighbors[pair] } else { troubled }, edit rng)
       moves.make_random_move(edit draft, pair, other, edit rng)
       if draft.score < best.score { best = Best { routes: draft.routes, score: draft.score } }
 
-      harm = F64(stage.penalty(draft.score) - stage.penalty(before)) / temperature
+      var harm = F64(stage.penalty(draft.score) - stage.penalty(before)) / temperature
+      if travel_temperature is some(scale) {
+        harm += max(F64(draft.score.travel - before.travel) / scale, -max_travel_harm)
+      }
+
       if harm <= 0.0 or rng.chance((-harm).exp()) { draft.keep() } else { draft.undo() }
     }
   }
 }
 
-fn attempt(pairs: [Pair], effort: Effort, seed: Int, index: Int) -> Best {
-  var rng = random.stream(seed, index)
-  routes = moves.deal(pairs.size, edit rng)
-  var best = Best { score: Draft.new(pairs, routes).score, routes }
-  for stage in Stage.all { anneal(pairs, stage, effort, edit best, edit rng) }
+fn Search.attempt(self, index: Int) -> Best {
+  var rng = random.stream(@seed, index)
+  routes = moves.deal(@pairs.size, edit rng)
+  var best = Best { score: Draft.new(@pairs, routes).score, routes }
+  for stage in Stage.all { @anneal(stage, edit best, edit rng) }
   best
 }
 
@@ -87,6 +128,7 @@ fn attempt(pairs: [Pair], effort: Effort, seed: Int, index: Int) -> Best {
 pub fn best_routes(pairs: [Pair], seed: Int, effort: Effort) -> List<Route> {
   require pairs.size >= moves.min_pairs
 
-  attempts = parallel.filled_by(attempt_count, index => attempt(pairs, effort, seed, index))
+  search = Search { pairs, neighbors: nearest_neighbors(pairs), seed, effort }
+  attempts = parallel.filled_by(attempt_count, index => search.attempt(index))
   (attempts.min_by(best => best.score) else panic("there's at least one attempt")).routes
 }

@@ -57,3 +57,35 @@ test "the seed alone decides the plan" {
   expect best_routes(club, 7, 1) == best_routes(club, 7, 1)
   expect best_routes(club, 7, 1) != best_routes(club, 8, 1)
 }
+
+fn longest_journey(plan: Plan) -> F64 {
+  var longest = 0.0
+  for pair in 0..plan.pairs.size {
+    for km in plan.journeys(pair) { longest = max(longest, km) }
+  }
+
+  longest
+}
+
+test "two towns that can each fill a dinner don't travel to each other" {
+  var club = plain_club(24)
+  for position, edit pair in club { pair.home.longitude = F64(position % 2) }
+  plan = plan_for(club, effort: 20)
+  expect meetings.repeats(plan).is_empty() and longest_journey(plan) < 30.0
+}
+
+test "along a road of 45 homes, nobody travels more than a quarter of it" {
+  expect longest_journey(plan_for(plain_club(45), effort: 20)) < 12.3
+}
+
+test "a home on the other side of the earth isn't worth a repeat" {
+  var club = plain_club(15)
+  club[0].home.longitude = 180.0
+  expect meetings.repeats(plan_for(club)).is_empty()
+}
+
+test "everyone may live in one building" {
+  var club = plain_club(12)
+  for edit pair in club { pair.home.latitude = 0.0 }
+  expect meetings.repeats(plan_for(club)).is_empty()
+}
