@@ -41,7 +41,7 @@ test "without a plan, it prints only the reason and exits with 1" with scenarios
   with_tool(() => {
     expect run_command("-", input: three_pairs.lines()[..3].join("\n")) == CommandResult {
       exit_code: 1,
-      stderr: "dinner: no plan is possible: three courses need at least three pairs\n",
+      stderr: "dinner: no plan is possible:\n  Three courses need at least three pairs.\n",
     }
 
     allergic = run_command("- --effort 1", input: three_pairs.replace("dogs", "cats"))

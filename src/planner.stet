@@ -1,5 +1,5 @@
 // Finds a plan, or says what's in the way.
-import ./moves
+import ./obstacles
 import ./pairs { Pair }
 import ./plans { Fault, Plan }
 import ./search { Effort }
@@ -9,8 +9,9 @@ pub data NoPlan { reason: Text }
 pub fn make_plan(pairs: [Pair], seed: Int, effort: Effort) -> Plan {
   claim if succeeds { identical(result.pairs[..], pairs) }
 
-  if pairs.size < moves.min_pairs {
-    fail NoPlan { reason: "no plan is possible: three courses need at least three pairs" }
+  reasons = obstacles.find(pairs)
+  if not reasons.is_empty() {
+    fail NoPlan { reason: "no plan is possible:\n  {reasons.join("\n  ")}" }
   }
 
   Plan.check(pairs, search.best_routes(pairs, seed, effort)) catch fault {
