@@ -1,8 +1,10 @@
 // The command line, the files and the exit codes. No other module uses a port.
 import cli
 import io
+import ./letters
 import ./overview
 import ./planner
+import ./plans { Plan }
 import ./roster
 import ./search
 
@@ -43,6 +45,10 @@ fn print(text: Str) {
   }
 }
 
+fn print_letters(plan: Plan) {
+  for pair in 0..plan.pairs.size { print("\n{"-".repeat(72)}\n\n{letters.letter(plan, pair)}") }
+}
+
 fn run(options: Options) {
   club = read_roster(options.file)
   for warning in club.warnings { io.print_error("dinner: warning: {warning}") }
@@ -51,6 +57,7 @@ fn run(options: Options) {
   }
 
   print(overview.page(plan))
+  print_letters(plan)
 }
 
 fn main() -> u8 {

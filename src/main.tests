@@ -58,3 +58,15 @@ test "a warning doesn't stop the plan" with scenarios {
       == "dinner: warning: line 4: \"Gus & Hal\" under met_last_time isn't in this dinner\n"
   })
 }
+
+test "every pair's letter follows the organizer's page" with scenarios {
+  with_tool(() => {
+    pages = run_command("three.csv --effort 1").stdout.split_text("\n{"-".repeat(72)}\n\n").list()
+    expect pages.map(page => page.cut('\n').0) == [
+      "Progressive dinner for 3 pairs",
+      "Itinerary for Ann & Bo",
+      "Itinerary for Cy & Di",
+      "Itinerary for Ed & Flo",
+    ]
+  })
+}

@@ -1,0 +1,55 @@
+// The letter that each pair receives.
+import ./plans { Course, Plan }
+
+pub fn letter(plan: Plan, pair: Size) -> Text {
+  "Itinerary for {plan.pairs[pair].name}\n\n{itinerary(plan, pair)}"
+}
+
+fn itinerary(plan: Plan, pair: Size) -> Text {
+  journeys = plan.journeys(pair)
+  var text = ""
+  for leg, course in Course.all {
+    host = plan.routes[pair].host(course)
+    guests = plan.guests(host)
+    other_guests =
+      guests.filter(guest => guest != pair).map(guest => plan.pairs[guest].name).join("; ")
+    if host == pair {
+      text.add(
+        "{course.title}: you cook at home, for {2 * (guests.size + 1)} people including you\n"
+      )
+      text.add("  Guests: {other_guests}\n")
+    } else {
+      text.add("{course.title}: at the home of {plan.pairs[host].name}\n")
+      text.add("  Where: {whereabouts(plan, host)}\n")
+      if not other_guests.is_empty() { text.add("  Other guests: {other_guests}\n") }
+    }
+
+    text.add("  Language: {plan.shared_languages(host).join(" or ")}\n")
+    if host != pair or course != :starter {
+      origin = if course == :starter {
+        "home"
+      } else {
+        "the {Course.all[leg - 1].title.lower_ascii()}"
+      }
+
+      text.add("  Journey: {journeys[leg].to_fixed(1)} km from {origin}\n")
+    }
+
+    text.add("\n")
+  }
+
+  if plan.routes[pair].dessert != pair {
+    text.add("The way home is {journeys[3].to_fixed(1)} km. ")
+  }
+
+  text + "Distances are as the crow flies.\n"
+}
+
+fn whereabouts(plan: Plan, host: Size) -> Text {
+  pair = plan.pairs[host]
+  if pair.address.is_empty() {
+    pair.home.coordinates()
+  } else {
+    "{pair.address} ({pair.home.coordinates()})"
+  }
+}
