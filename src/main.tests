@@ -2,10 +2,10 @@
 import server/scenarios { CommandResult, run_command, write_file }
 
 const three_pairs = """
-  name,latitude,longitude,seats,languages,pets,pet_allergies,met_last_time
-  Ann & Bo,52.00,4,6,English,,,
-  Cy & Di,52.01,4,6,Dutch; English,cat,,
-  Ed & Flo,52.02,4,6,English,,dogs,
+  name,latitude,longitude,seats,languages,diets,pets,pet_allergies,met_last_time
+  Ann & Bo,52.00,4,6,English,vegan,,,
+  Cy & Di,52.01,4,6,Dutch; English,,cat,,
+  Ed & Flo,52.02,4,6,English,no nuts,,dogs,
   """
 
 fn with_tool(scene: fn()) {

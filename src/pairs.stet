@@ -1,5 +1,6 @@
 // A pair of members, who cook together and travel together.
 import ./animals { Animal }
+import ./diets { Diet }
 import ./places { Place }
 
 // A table has to seat its hosts and at least one other pair.
@@ -11,6 +12,7 @@ pub data Pair {
   home: Place,
   seats: Seats,           // This counts people, including the hosts.
   languages: List<Text>,  // Each language has one spelling across all the pairs.
+  diets: List<Diet> = [],
   pets: List<Animal> = [],
   avoids: List<Animal> = [],
   met_last_time: List<Size> = [],  // These are positions in the list of pairs.

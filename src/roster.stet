@@ -2,6 +2,7 @@
 import csv
 import unicode
 import ./animals { Animal }
+import ./diets { Diet }
 import ./pairs { Pair, Seats }
 import ./places { Latitude, Longitude, Place }
 
@@ -18,6 +19,7 @@ table Column    | is_required: Bool {
   longitude     | true
   seats         | true
   languages     | true
+  diets         | true
   pets          | true
   pet_allergies | true
   met_last_time | true
@@ -138,6 +140,7 @@ fn read_pair(row: Row, edit spellings: Map<Text, Text>, edit warnings: List<Text
     home: Place { latitude, longitude },
     seats,
     languages,
+    diets: row.items(:diets).map(written => Diet.read(written)),
     pets: read_animals(row, :pets, edit warnings),
     avoids: read_animals(row, :pet_allergies, edit warnings),
   }

@@ -1,4 +1,4 @@
-const headings = "name,latitude,longitude,seats,languages,pets,pet_allergies,met_last_time"
+const headings = "name,latitude,longitude,seats,languages,pets,pet_allergies,met_last_time,diets"
 
 // Reads rows that are under the usual headings, and may leave off their last cells.
 fn read_under_headings(rows: Str) -> Roster {
@@ -20,8 +20,8 @@ test "a row becomes a pair" {
 
 test "a spreadsheet's own habits are accepted" {
   text = "\u{feff}Phone; Address ;{headings.replace(",", ";").upper_ascii()}\r\n"
-    + "555;\"1 Elm St\nFlat 2\"; Zoë \u{1b} & Al ;52,5;4,25;6;Dutch, Thai;;;\r\n"
-    + ";;;;;;;;;\r\n"
+    + "555;\"1 Elm St\nFlat 2\"; Zoë \u{1b} & Al ;52,5;4,25;6;Dutch, Thai;;;;\r\n"
+    + ";;;;;;;;;;\r\n"
   [pair] = read(text).pairs else panic("expected one pair")
   expect pair.name == "Zoë & Al" and pair.address == "1 Elm St Flat 2"
   expect pair.home == Place { latitude: 52.5, longitude: 4.25 }
@@ -50,9 +50,15 @@ test "an unknown animal counts as every animal, with a warning" {
 }
 
 test "pairs from last time are found by name, and a stranger gets a warning" {
-  roster = read("{headings}\nA,0,0,6,en,,,\"lee, b; A; Zed\"\n\"Lee, B\",0,0,6,en,,,")
+  roster = read("{headings}\nA,0,0,6,en,,,\"lee, b; A; Zed\",\n\"Lee, B\",0,0,6,en,,,,")
   expect roster.pairs[0].met_last_time == [1]
   expect roster.warnings == [`line 2: "Zed" under met_last_time isn't in this dinner`]
+}
+
+test "every diet is kept as it was written" {
+  pairs = read_under_headings("A,0,0,6,en,,,,Vegan; no kiwi\nB,0,0,6,en,,,,none").pairs
+  expect pairs[0].diets.map(diet => diet.written) == ["Vegan", "no kiwi"]
+  expect pairs[1].diets.is_empty()
 }
 
 test "each mistake is reported with its line" {
@@ -79,7 +85,7 @@ test "a missing heading is a mistake" {
 }
 
 test "damaged input is read or refused, and never panics" (position: u16, new_byte: u8?) {
-  var input = copy "{headings}\n\"A, B\",1.5,-2,6,en; nl,2 cats,,C\nC,0,0,8,en,,fur,\n".bytes
+  var input = copy "{headings}\n\"A, B\",1.5,-2,6,en; nl,2 cats,,C,vegan\nC,0,0,8,en,,fur,,\n".bytes
   index = Int(position) % input.size
   if new_byte is some(byte) { input[index] = byte } else { input.truncate(index) }
   _ = read(input.utf8_lossy()) catch _ { return }
