@@ -94,6 +94,8 @@ pub fn Diet.read(written: Str) -> Diet {
   }
 }
 
+pub fn Diet.allows(self, food: Food) -> Bool { @is_understood and not @excludes.has(food) }
+
 test "a food can be ruled out in several ways" {
   diet = Diet.read(each("no nuts", "Nut-free", "nut free", "NUT ALLERGY", "allergic to nuts"))
   expect diet.is_understood and diet.excludes == [:tree_nuts, :peanuts]

@@ -1,8 +1,9 @@
-// The letter that each pair receives.
+// The letter that each pair receives, which has its itinerary and a note on its guests' diets.
+import ./menus
 import ./plans { Course, Plan }
 
 pub fn letter(plan: Plan, pair: Size) -> Text {
-  "Itinerary for {plan.pairs[pair].name}\n\n{itinerary(plan, pair)}"
+  "Itinerary for {plan.pairs[pair].name}\n\n{itinerary(plan, pair)}\n{menus.note(plan, pair)}"
 }
 
 fn itinerary(plan: Plan, pair: Size) -> Text {

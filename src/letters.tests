@@ -31,3 +31,8 @@ test "a pair that starts or ends at home isn't sent there" {
   expect not letter(plan, 0).contains("from home") and letter(plan, 0).contains("The way home")
   expect letter(plan, 2).contains("from home") and not letter(plan, 2).contains("The way home")
 }
+
+test "a letter ends with the note about that pair's own guests" {
+  expect letter(Plan.check(plain_club(9), nine_routes()), 1)
+    .ends_with("\n\nWhat your guests can eat\n  P4: anything\n  P7: anything\n")
+}
