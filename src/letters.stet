@@ -1,9 +1,22 @@
 // The letter that each pair receives, which has its itinerary and a note on its guests' diets.
+import unicode
 import ./menus
 import ./plans { Course, Plan }
 
 pub fn letter(plan: Plan, pair: Size) -> Text {
   "Itinerary for {plan.pairs[pair].name}\n\n{itinerary(plan, pair)}\n{menus.note(plan, pair)}"
+}
+
+const max_file_title_bytes = 60  // This is well within any disk's limit on a name.
+
+// Returns a name such as "07-ann-bo.txt". The number keeps it apart from every other pair's.
+pub fn file_name(plan: Plan, pair: Size) -> Text {
+  var spaced = "{(pair + 1).zero_pad("{plan.pairs.size}".size)} "
+  for char in unicode.lower(plan.pairs[pair].name).first_bytes(max_file_title_bytes).chars {
+    spaced.push_char(if unicode.is_letter(char) or char.is_digit() { char } else { ' ' })
+  }
+
+  "{spaced.words().list().join("-")}.txt"
 }
 
 fn itinerary(plan: Plan, pair: Size) -> Text {

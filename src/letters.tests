@@ -36,3 +36,11 @@ test "a letter ends with the note about that pair's own guests" {
   expect letter(Plan.check(plain_club(9), nine_routes()), 1)
     .ends_with("\n\nWhat your guests can eat\n  P4: anything\n  P7: anything\n")
 }
+
+test "any name makes a plain file name" {
+  var club = plain_club(9)
+  for pair, name in ["Zoë & Al", "../../etc", "???", "é".repeat(200)] { club[pair].name = name }
+  plan = Plan.check(club, nine_routes())
+  expect List.filled_by(4, pair => file_name(plan, pair))
+    == ["1-zoë-al.txt", "2-etc.txt", "3.txt", "4-{"é".repeat(30)}.txt"]
+}

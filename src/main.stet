@@ -10,12 +10,13 @@ import ./search
 
 // Plans a progressive dinner from a spreadsheet of pairs.
 data Options {
-  file: cli.FileOrDash,         // a CSV file with a row for each pair, or - for standard input
-  seed: Int = 1,                // another number gives another plan
+  file: cli.FileOrDash,  // a CSV file with a row for each pair, or - for standard input
+  out: cli.File?,  // save the plan and a letter for each pair in this new or empty folder
+  seed: Int = 1,  // another number gives another plan
   effort: search.Effort = 200,  // how long to search
 }
 
-Options is cli.Cli { file as "FILE" }
+Options is cli.Cli { file as "FILE", out as "--out FOLDER" }
 
 const no_plan: u8 = 1
 const bad_input: u8 = 2
@@ -49,6 +50,22 @@ fn print_letters(plan: Plan) {
   for pair in 0..plan.pairs.size { print("\n{"-".repeat(72)}\n\n{letters.letter(plan, pair)}") }
 }
 
+// Letters from two plans must never be mixed, so the folder has to be empty, and other runs wait.
+// The organizer's page is saved last, so a folder that has it has every letter.
+fn save_letters(folder: Path, plan: Plan, page: Str) {
+  io.make_folders(folder)
+  _lock = io.lock("{folder}/")
+  if not io.list_names(folder).is_empty() {
+    fail Stop { exit_code: bad_input, message: "the folder for --out isn't empty" }
+  }
+
+  for pair in 0..plan.pairs.size {
+    io.save_new("{folder}/{letters.file_name(plan, pair)}", letters.letter(plan, pair))
+  }
+
+  io.save_new("{folder}/plan.txt", page)
+}
+
 fn run(options: Options) {
   club = read_roster(options.file)
   for warning in club.warnings { io.print_error("dinner: warning: {warning}") }
@@ -56,8 +73,15 @@ fn run(options: Options) {
     fail Stop { exit_code: no_plan, message: e.reason }
   }
 
-  print(overview.page(plan))
-  print_letters(plan)
+  page = overview.page(plan)
+  if options.out is some(folder) {
+    save_letters(folder.path(), plan, page) catch io.Error(e) {
+      fail Stop { exit_code: lost_output, message: "the letters weren't all saved: {e}" }
+    }
+  }
+
+  print(page)
+  if options.out is none { print_letters(plan) }
 }
 
 fn main() -> u8 {

@@ -1,5 +1,7 @@
 // These tests run the real main on a simulated machine.
-import server/scenarios { CommandResult, run_command, write_file }
+import server/scenarios {
+  CommandResult, check_concurrent, main_host, read_file, run_command, write_file,
+}
 
 const three_pairs = """
   name,latitude,longitude,seats,languages,diets,pets,pet_allergies,met_last_time
@@ -68,5 +70,42 @@ test "every pair's letter follows the organizer's page" with scenarios {
       "Itinerary for Cy & Di",
       "Itinerary for Ed & Flo",
     ]
+  })
+}
+
+test "--out saves the pages that would have been printed" with scenarios {
+  with_tool(() => {
+    pages = run_command("three.csv --effort 1").stdout.split_text("\n{"-".repeat(72)}\n\n").list()
+    expect run_command("three.csv --effort 1 --out june") == CommandResult { stdout: pages[0] }
+    for page, name in ["plan", "1-ann-bo", "2-cy-di", "3-ed-flo"] {
+      expect read_file("june/{name}.txt") == pages[page]
+    }
+  })
+}
+
+test "an earlier plan's letters are left alone" with scenarios {
+  with_tool(() => {
+    _ = run_command("three.csv --effort 1 --out june")
+    before = read_file("june/1-ann-bo.txt")
+    expect run_command("three.csv --effort 1 --seed 2 --out june")
+      == CommandResult { exit_code: 2, stderr: "dinner: the folder for --out isn't empty\n" }
+    expect read_file("june/1-ann-bo.txt") == before
+  })
+}
+
+test "two runs at once don't mix their letters" with scenarios {
+  with_tool(() => {
+    write_file("other.csv", three_pairs.replace("Ann", "Amy"))
+    check_concurrent("three.csv --effort 1 --out june", "other.csv --effort 1 --out june")
+  })
+}
+
+test "a full disk exits with 3, and leaves no plan.txt" with scenarios {
+  with_tool(() => {
+    main_host().edit_disk(disk => { disk.free_bytes = 1000 })
+    full = run_command("three.csv --effort 1 --out june")
+    expect full.exit_code == 3 and full.stdout == ""
+    expect full.stderr.starts_with("dinner: the letters weren't all saved: ")
+    expect read_file("june/plan.txt") is none
   })
 }
