@@ -108,7 +108,8 @@ fn read_animals(row: Row, column: Column, edit warnings: List<Text>) -> List<Ani
     known = animals.recognize(item)
     if known is none {
       warnings.push(
-        "line {row.line}: \"{item}\" under {column.name} isn't a known animal, so it counts as every animal"
+        "line {row.line}: \"{item}\" under {column.name} isn't a known animal, so it counts as "
+          + "every animal. If it's a food, move it to diets, or no cook will hear of it"
       )
     }
 
