@@ -19,3 +19,19 @@
 5. Every table has a language that all of its pairs speak.
 6. We never get more people than our table seats.
 7. Our note has every diet of every guest, and never calls a food fine that a guest can't eat.
+
+## Other rules
+- An animal that we don't know, under `pets` or `pet_allergies`, counts as every animal and gets a
+  warning. Related animals count as one, so a pair that avoids hamsters is kept from every rodent.
+- A pair may have a pet that it's allergic to. It still cooks at home.
+- Halal and kosher rule out some foods, but the cook is told to ask, and no food is called fine.
+- A pair's own diet isn't in its own note.
+- Two pairs met last time if either says so. A name that isn't in this dinner gets a warning.
+- Names, languages and headings match in any case. Languages aren't translated, so "Deutsch" and
+  "German" are different.
+- A comma also separates a list's items, except under `met_last_time`.
+- A cell that says only `-`, `no`, `none` or `n/a` is an empty list, except under `languages`.
+- A home with 4 or 5 seats hosts one other pair. Fewer than 4 seats is a mistake.
+- A course may have fewer tables than the others, and larger ones, if that's what the seats allow.
+- With `--out`, the organizer's page is printed too, and is saved last as plan.txt. If saving fails,
+  the letters that were saved stay, and the folder has to be emptied before another try.
