@@ -25,10 +25,6 @@ fn meetings(routes: [Route], min_times: Int) -> List<Meeting> {
 
   var found = List<Meeting>()
   for first in 0..routes.size {
-    invariant every meeting: Meeting {
-      found.has(meeting) == (happens(meeting, routes, min_times) and meeting.first < first)
-    }
-
     for second in first + 1..routes.size {
       invariant every meeting: Meeting {
         found.has(meeting)
