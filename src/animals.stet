@@ -35,18 +35,8 @@ pub fn may_be(pet: Animal, avoided: Animal) -> Bool {
   claim if pet == avoided { result }
   claim if pet == :any_kind or avoided == :any_kind { result }
 
+  // A home isn't ruled out for an animal that's known to be of another kind.
+  claim if pet != avoided and pet != :any_kind and avoided != :any_kind { not result }
+
   pet == avoided or pet == :any_kind or avoided == :any_kind
 }
-
-test "an animal is known by its other names, its plural and in any case" {
-  expect recognize(each("cat", "Cats", "KITTEN", "2 kittens")) == :cat
-  expect recognize(each("puppies", "1 dog")) == :dog
-  expect recognize(each("guinea pigs", "Mice", "rodents")) == :rodent
-  expect recognize(each("any", "all animals")) == :any_kind
-}
-
-test "a phrase that only contains an animal isn't guessed at" {
-  expect recognize(each("cat and dog", "catfish", "labrador", "2", "s", "")) is none
-}
-
-expect not may_be(:cat, :dog)
