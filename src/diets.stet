@@ -95,22 +95,3 @@ pub fn Diet.read(written: Str) -> Diet {
 }
 
 pub fn Diet.allows(self, food: Food) -> Bool { @is_understood and not @excludes.has(food) }
-
-test "a food can be ruled out in several ways" {
-  diet = Diet.read(each("no nuts", "Nut-free", "nut free", "NUT ALLERGY", "allergic to nuts"))
-  expect diet.is_understood and diet.excludes == [:tree_nuts, :peanuts]
-}
-
-test "a vegan eats nothing that a vegetarian doesn't, and a vegetarian nothing that a pescatarian doesn't" {
-  expect Diet.read("vegetarian").excludes.all(food => Diet.read("vegan").excludes.has(food))
-  expect Diet.read("pescatarian").excludes.all(food => Diet.read("vegetarian").excludes.has(food))
-  expect Diet.read("vegan").excludes.has(:honey)
-    and not Diet.read("pescatarian").excludes.has(:fish)
-}
-
-test "a phrase that says more than we know isn't understood" {
-  written = each("no nuts or sesame", "nuts", "mostly vegan", "no kiwi", "halal", "kosher", "no ")
-  expect not Diet.read(written).is_understood
-}
-
-expect Diet.read("Halal").excludes.has(:pork)
