@@ -100,9 +100,43 @@ fn read_rows(text: Str) -> List<Row> {
   rows
 }
 
+// `found` has the animal that each item names, and no other. An unknown one is every kind.
+spec fn are_animals_of(found: [Animal], items: [Text]) -> Bool {
+  every item in items { found.has(animals.recognize(item) else :any_kind) }
+    and every animal in found {
+      any item in items { animal == (animals.recognize(item) else :any_kind) }
+    }
+}
+
+// `found` has each item's language, in some spelling, and no other.
+spec fn are_languages_of(found: [Text], items: [Text]) -> Bool {
+  every item in items {
+    any language in found { unicode.name_key(language) == unicode.name_key(item) }
+  }
+    and every language in found {
+      any item in items { unicode.name_key(language) == unicode.name_key(item) }
+    }
+}
+
+// The pair has all that its row says about seats, languages, diets and animals, and nothing more.
+spec fn is_read_from(pair: Pair, row: Row) -> Bool {
+  pair.name == row.cell(:name)
+    and row.cell(:seats).to_int() == pair.seats
+    and are_languages_of(pair.languages, row.items(:languages))
+    and pair.diets == row.items(:diets).map(written => Diet.read(written))
+    and are_animals_of(pair.pets, row.items(:pets))
+    and are_animals_of(pair.avoids, row.items(:pet_allergies))
+}
+
+spec fn has_every_row(pairs: [Pair], rows: [Row]) -> Bool {
+  pairs.size == rows.size and every position, row in rows { is_read_from(pairs[position], row) }
+}
+
 // An animal that we don't know could be anything, as "labrador" or "fur" could, so it counts as
 // every kind. That may rule out a home that was safe, but never allows one that isn't.
 fn read_animals(row: Row, column: Column, edit warnings: List<Text>) -> List<Animal> {
+  claim are_animals_of(result, row.items(column))
+
   var found = List<Animal>()
   for item in row.items(column) {
     known = animals.recognize(item)
@@ -119,18 +153,33 @@ fn read_animals(row: Row, column: Column, edit warnings: List<Text>) -> List<Ani
   found
 }
 
-// `spellings` has the first spelling of each language that has been seen, by its key.
-fn read_pair(row: Row, edit spellings: Map<Text, Text>, edit warnings: List<Text>) -> Pair {
+// The first spelling of each language that has been seen.
+type Spellings { by_key: Map<Text, Text> = Map() }
+  claim every key, spelling in @by_key { unicode.name_key(spelling) == key }
+
+fn Spellings.first(edit self, language: Str) -> Text {
+  claim unicode.name_key(result) == unicode.name_key(language)
+
+  @by_key.get_or_insert(unicode.name_key(language), language)
+}
+
+fn read_languages(row: Row, edit spellings: Spellings) -> List<Text> {
+  claim are_languages_of(result, row.items(:languages))
+
+  var languages = List<Text>()
+  for language in row.items(:languages) { languages.push_unique(spellings.first(language)) }
+  languages
+}
+
+fn read_pair(row: Row, edit spellings: Spellings, edit warnings: List<Text>) -> Pair {
+  claim if succeeds { is_read_from(result, row) }
+
   if row.cell(:name).is_empty() { fail row.mistake(:name, "filled in") }
   latitude = row.latitude() else fail row.mistake(:latitude, "a number from -90 to 90")
   longitude = row.longitude() else fail row.mistake(:longitude, "a number from -180 to 180")
   seats = row.seats() else fail row.mistake(:seats, "4 or more people, counting the hosts")
 
-  var languages = List<Text>()
-  for language in row.items(:languages) {
-    languages.push_unique(spellings.get_or_insert(unicode.name_key(language), language))
-  }
-
+  languages = read_languages(row, edit spellings)
   if languages.is_empty() {
     fail row.mistake(:languages, "a list of at least one language")
   }
@@ -147,14 +196,14 @@ fn read_pair(row: Row, edit spellings: Map<Text, Text>, edit warnings: List<Text
   }
 }
 
-pub fn read(text: Str) -> Roster {
-  rows = read_rows(text) catch csv.ParseError(e) {
-    fail Mistake { line: e.line, message: "{e.kind.message()}" }
-  }
+fn roster_of(rows: [Row]) -> Roster {
+  claim if succeeds { has_every_row(result.pairs, rows) }
 
-  var pairs = List<Pair>(), positions = Map<Text, Size>(), spellings = Map<Text, Text>()
+  var pairs = List<Pair>(), positions = Map<Text, Size>(), spellings = Spellings {}
   var warnings = List<Text>()
   for position, row in rows {
+    invariant has_every_row(pairs, rows[..position])
+
     pair = read_pair(row, edit spellings, edit warnings)
     first = positions.get_or_insert(unicode.name_key(pair.name), position)
     if first != position {
@@ -168,6 +217,9 @@ pub fn read(text: Str) -> Roster {
   }
 
   for position, row in rows {
+    invariant has_every_row(pairs, rows)
+
+    var met = List<Size>()
     for name in row.items(:met_last_time) {
       // This isn't a mistake, since a pair from last time needn't come again.
       other = positions.get(unicode.name_key(name)) else {
@@ -175,9 +227,23 @@ pub fn read(text: Str) -> Roster {
         continue
       }
 
-      if other != position { pairs[position].met_last_time.push_unique(other) }
+      if other != position { met.push_unique(other) }
     }
+
+    pairs[position].met_last_time = met
   }
 
   Roster { pairs, warnings }
+}
+
+pub fn read(text: Str) -> Roster {
+  claim if succeeds {
+    if read_rows(text) returns rows { has_every_row(result.pairs, rows) }
+  }
+
+  rows = read_rows(text) catch csv.ParseError(e) {
+    fail Mistake { line: e.line, message: "{e.kind.message()}" }
+  }
+
+  roster_of(rows)
 }

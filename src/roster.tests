@@ -49,6 +49,13 @@ test "an unknown animal counts as every animal, with a warning" {
   expect roster.warnings[0].starts_with(`line 2: "labrador" under pets isn't a known animal`)
 }
 
+test "every animal of a cell counts, and not just the first" {
+  roster =
+    read_under_headings("A,0,0,6,en,fish; dog\nB,0,0,6,en,,cats; dogs\nC,0,0,6,en,,cats; birds")
+  [dog_owner, avoids_dogs, avoids_others] = roster.pairs else panic("expected three pairs")
+  expect dog_owner.is_unsafe_for(avoids_dogs) and not dog_owner.is_unsafe_for(avoids_others)
+}
+
 test "pairs from last time are found by name, and a stranger gets a warning" {
   roster = read("{headings}\nA,0,0,6,en,,,\"lee, b; A; Zed\",\n\"Lee, B\",0,0,6,en,,,,")
   expect roster.pairs[0].met_last_time == [1]
@@ -59,6 +66,18 @@ test "every diet is kept as it was written" {
   pairs = read_under_headings("A,0,0,6,en,,,,Vegan; no kiwi\nB,0,0,6,en,,,,none").pairs
   expect pairs[0].diets.map(diet => diet.written) == ["Vegan", "no kiwi"]
   expect pairs[1].diets.is_empty()
+}
+
+test "a long list is kept whole" {
+  diets = List.filled_by(300, number => "no additive E{number}")
+  pair = read_under_headings("A,0,0,6,en,,,,{diets.join("; ")}").pairs[0]
+  expect pair.diets.map(diet => diet.written) == diets
+}
+
+test "a word for nothing doesn't empty a cell that says more" {
+  pair = read_under_headings("A,0,0,6,en,none; cat,no cats,,no; no nuts").pairs[0]
+  expect pair.pets == [:any_kind, :cat] and pair.avoids == [:any_kind]
+  expect pair.diets.map(diet => diet.written) == ["no", "no nuts"]
 }
 
 test "each mistake is reported with its line" {
@@ -78,10 +97,23 @@ test "each mistake is reported with its line" {
 }
 
 test "a missing heading is a mistake" {
-  expect read(headings.replace("seats", "chairs")) fails Mistake {
+  heading = each(headings.split(',').list())
+  expect read(headings.replace(heading, "other")) fails Mistake {
     line: 1,
-    message: "the headings lack seats",
+    message: "the headings lack {heading}",
   }
+}
+
+test "a second column under the same heading is a mistake, since one of them would be lost" {
+  expect read("{headings},{each("pets", "Diets", "pet allergies")}") fails Mistake {
+    line: 1,
+    message: "two columns have the same name",
+  }
+}
+
+test "a row with too many or too few cells is a mistake, since they may be under the wrong headings" {
+  row = each("A,0,0,6,en,cat,dog,birds,,vegan", "A,0,0,6,en,birds,,vegan")
+  expect read("{headings}\n{row}") fails Mistake { line: 2, .. }
 }
 
 test "damaged input is read or refused, and never panics" (position: u16, new_byte: u8?) {
