@@ -79,9 +79,25 @@ fn tidy(cell: Str) -> Text {
   plain.words().list().join(" ")
 }
 
+fn column_name(heading: Str) -> Text { tidy(heading).lower_ascii().replace(" ", "_") }
+
+const separators: List<csv.Separator> = [',', ';', '\t', '|']
+
+// Only the headings decide. `csv.guess_separator` looks at the cells too, and a list that's written
+// over several lines can outvote the headings there.
+fn separator_of(text: Str) -> csv.Separator {
+  separators.max_by(separator => count_known_headings(text, separator)) else panic("there are four")
+}
+
+fn count_known_headings(text: Str, separator: csv.Separator) -> Int {
+  var reader = csv.reader(text, separator)
+  _ = reader.next() catch _ { return 0 }  // Quoted headings don't parse with the wrong separator.
+  reader.row.count(heading => Column.from_name(column_name(heading)) is not none)
+}
+
 fn read_rows(text: Str) -> List<Row> {
-  var reader = csv.named_reader(text, csv.guess_separator(text))
-  reader.rename_columns(heading => tidy(heading).lower_ascii().replace(" ", "_"))
+  var reader = csv.named_reader(text, separator_of(text))
+  reader.rename_columns(column_name)
   missing = Column.all.filter(column => column.is_required and not reader.names.has(column.name))
   if not missing.is_empty() {
     fail Mistake {

@@ -1,3 +1,5 @@
+import random
+
 const headings = "name,latitude,longitude,seats,languages,pets,pet_allergies,met_last_time,diets"
 
 // Reads rows that are under the usual headings, and may leave off their last cells.
@@ -26,6 +28,18 @@ test "a spreadsheet's own habits are accepted" {
   expect pair.name == "Zoë & Al" and pair.address == "1 Elm St Flat 2"
   expect pair.home == Place { latitude: 52.5, longitude: 4.25 }
   expect pair.languages == ["Dutch", "Thai"]
+}
+
+test "a list may be written over several lines of its cell" {
+  pairs = read("{headings}\nA,0,0,6,en,,\"cats ;\n; dogs ;\n; birds ;\n; mice\",,").pairs
+  expect pairs[0].avoids == [:cat, :dog, :bird, :rodent]
+}
+
+test "the headings say what separates the cells, even if they're quoted" {
+  separator = each(",", ";", "\t", "|")
+  quoted = headings.split(',').map(heading => "\"{heading}\"").join(separator)
+  text = "\u{feff}\n{quoted}\n{"A,0,0,6,en,cat,,,".replace(",", separator)}"
+  expect read(text).pairs[0].pets == [:cat]
 }
 
 test "a language keeps its first spelling" {
@@ -114,6 +128,81 @@ test "a second column under the same heading is a mistake, since one of them wou
 test "a row with too many or too few cells is a mistake, since they may be under the wrong headings" {
   row = each("A,0,0,6,en,cat,dog,birds,,vegan", "A,0,0,6,en,birds,,vegan")
   expect read("{headings}\n{row}") fails Mistake { line: 2, .. }
+}
+
+table Tongue | written: Str {
+  english    | "English"
+  norwegian  | "no"
+  sign       | "Sign language"
+  greek      | "Ελληνικά"
+}
+
+table Eating | written: Str {
+  vegan      | "Vegan"
+  no_nuts    | "no nuts"
+  no_gluten  | "gluten-free"
+  unknown    | "only \"raw\" food"
+}
+
+table Beast | written: Str | animal: Animal {
+  cats      | "Cats"       | :cat
+  dogs      | "2 dogs"     | :dog
+  parrot    | "parrot"     | :bird
+  rodent    | "guinea pig" | :rodent
+  unknown   | "llama"      | :any_kind
+}
+
+// What a pair tells the organizer.
+data Entry {
+  seats: Seats,
+  language: Tongue,
+  more_languages: List<Tongue>,
+  diets: List<Eating>,
+  pets: List<Beast>,
+  avoids: List<Beast>,
+}
+
+type Entries = List<Entry> where it.size <= 6
+
+fn Entry.languages(self) -> List<Text> {
+  ([@language] + @more_languages).map(tongue => "{tongue.written}")
+}
+
+// Writes the columns in a random order, with `between` between the items of a list.
+fn spreadsheet(entries: [Entry], separator: csv.Separator, between: Str, seed: Int) -> Text {
+  var rows: List<List<Text>> = [headings.split(',').map(heading => "{heading}")]
+  for number, entry in entries {
+    rows.push([
+      "P{number}",
+      "1.5",
+      "2,5",
+      "{entry.seats}",
+      entry.languages().join(between),
+      entry.pets.map(beast => beast.written).join(between),
+      entry.avoids.map(beast => beast.written).join(between),
+      "",
+      entry.diets.map(eating => eating.written).join(between),
+    ])
+  }
+
+  var order = List.filled_by(rows[0].size, column => column), rng = random.new(seed)
+  rng.shuffle(edit order)
+  var writer = csv.Writer.for_programs(separator)
+  for row in rows { writer.write_row(order.map(column => row[column])) }
+  writer.take_text()
+}
+
+test "all that the pairs tell the organizer is read back" (entries: Entries, seed: Int) {
+  pairs = read(spreadsheet(entries, each(',', ';', '\t'), each(";", ", ", " ;\n; "), seed)).pairs
+  expect pairs.size == entries.size
+  for number, entry in entries {
+    pair = pairs[number]
+    expect pair.name == "P{number}" and pair.seats == entry.seats
+    expect Set.of(pair.languages) == Set.of(entry.languages())
+    expect pair.diets.map(diet => diet.written) == entry.diets.map(eating => "{eating.written}")
+    expect Set.of(pair.pets) == Set.of(entry.pets.map(beast => beast.animal))
+    expect Set.of(pair.avoids) == Set.of(entry.avoids.map(beast => beast.animal))
+  }
 }
 
 test "damaged input is read or refused, and never panics" (position: u16, new_byte: u8?) {
