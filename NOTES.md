@@ -30,7 +30,8 @@
 - Names, languages and headings match in any case. Languages aren't translated, so "Deutsch" and
   "German" are different.
 - A comma also separates a list's items, except under `met_last_time`.
-- A cell that says only `-`, `no`, `none` or `n/a` is an empty list, except under `languages`.
+- A cell that says only `-`, `no`, `none` or `n/a` is an empty list. Under `languages`, `no` is
+  Norwegian, and the other three are never a language, even in a longer list.
 - A home with 4 or 5 seats hosts one other pair. Fewer than 4 seats is a mistake.
 - A course may have fewer tables than the others, and larger ones, if that's what the seats allow.
 - With `--out`, the organizer's page is printed too, and is saved last as plan.txt. If saving fails,

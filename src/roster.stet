@@ -38,10 +38,14 @@ fn Row.mistake(self, column: Column, rule: Str) -> Mistake {
 // What people write in place of leaving a cell blank.
 const words_for_nothing: List<Text> = ["-", "no", "none", "n/a"]
 
+fn means_nothing(written: Str, column: Column) -> Bool {
+  word = written.lower_ascii()
+  words_for_nothing.has(word) and not (column == :languages and word == "no")  // That's Norwegian.
+}
+
 // Returns the items of a cell that lists several things.
 fn Row.items(self, column: Column) -> List<Text> {
-  // Under languages, "no" is Norwegian.
-  if column != :languages and words_for_nothing.has(@cell(column).lower_ascii()) { return [] }
+  if means_nothing(@cell(column), column) { return [] }
 
   // A comma separates items too, except that a name may have one.
   cell: Text = if column == :met_last_time {
@@ -54,6 +58,9 @@ fn Row.items(self, column: Column) -> List<Text> {
   for item in cell.split(';') {
     if not item.is_blank() { items.push(item.trim()) }
   }
+
+  // Otherwise two pairs who both wrote "-" would have a language in common.
+  if column == :languages { items.retain(item => not means_nothing(item, column)) }
 
   items
 }

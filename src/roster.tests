@@ -47,6 +47,13 @@ test "a language keeps its first spelling" {
   expect pairs[1].languages == ["Français"]
 }
 
+test "a word for nothing isn't a language that a table could share" {
+  nothing = each("-", "None", "N/A")
+  expect read_under_headings("A,0,0,6,Thai; {nothing}; no").pairs[0].languages == ["Thai", "no"]
+  expect mistake_in("A,0,0,6,{nothing}")
+    == "2: languages must be a list of at least one language, but is \"{nothing}\""
+}
+
 test "pets and allergies match however they're spelled" {
   roster = read_under_headings("A,0,0,6,en,2 Kittens; fish\nB,0,0,6,no,None,cats\nC,0,0,6,en,-,dog")
   [cat_owner, avoids_cats, avoids_dogs] = roster.pairs else panic("expected three pairs")
