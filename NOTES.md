@@ -23,6 +23,7 @@
 ## Other rules
 - An animal that we don't know, under `pets` or `pet_allergies`, counts as every animal and gets a
   warning. Related animals count as one, so a pair that avoids hamsters is kept from every rodent.
+- `fish` or `chicken` under `pet_allergies` means the pet, and gets a warning that no cook hears of it.
 - A pair may have a pet that it's allergic to. It still cooks at home.
 - Halal and kosher rule out some foods, but the cook is told to ask, and no food is called fine.
 - A pair's own diet isn't in its own note.

@@ -48,6 +48,8 @@ table foods_called(word: Str) -> List<Food>? {
   else                           => none
 }
 
+pub fn is_food(word: Str) -> Bool { foods_called(word.lower_ascii()) is not none }
+
 table excluded_by_name(name: Str) -> List<Food>? {
   "vegan"                        => meats + seafood + [:dairy, :eggs, :honey]
   "vegetarian"                   => meats + seafood

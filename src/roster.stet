@@ -168,6 +168,11 @@ fn read_animals(row: Row, column: Column, edit warnings: List<Text>) -> List<Ani
         "line {row.line}: \"{item}\" under {column.name} isn't a known animal, so it counts as "
           + "every animal. If it's a food, move it to diets, or no cook will hear of it"
       )
+    } else if column == :pet_allergies and diets.is_food(item) {
+      warnings.push(
+        "line {row.line}: \"{item}\" under {column.name} is taken to be a pet. If it's a food, "
+          + "move it to diets, or no cook will hear of it"
+      )
     }
 
     found.push_unique(known else :any_kind)

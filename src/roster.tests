@@ -70,6 +70,15 @@ test "an unknown animal counts as every animal, with a warning" {
   expect roster.warnings[0].starts_with(`line 2: "labrador" under pets isn't a known animal`)
 }
 
+test "an allergy to a pet that's also a food gets a warning, since it won't reach the cook" {
+  food = each("Fish", "chicken")
+  roster = read_under_headings("A,0,0,6,en,{food}\nB,0,0,6,en,,{food}")
+  expect roster.pairs[0].is_unsafe_for(roster.pairs[1])
+  expect roster.warnings == [
+    "line 3: \"{food}\" under pet_allergies is taken to be a pet. If it's a food, move it to diets, or no cook will hear of it",
+  ]
+}
+
 test "every animal of a cell counts, and not just the first" {
   roster =
     read_under_headings("A,0,0,6,en,fish; dog\nB,0,0,6,en,,cats; dogs\nC,0,0,6,en,,cats; birds")
