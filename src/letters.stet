@@ -4,6 +4,10 @@ import ./menus
 import ./plans { Course, Plan }
 
 pub fn letter(plan: Plan, pair: Size) -> Text {
+  claim result.starts_with("Itinerary for {plan.pairs[pair].name}\n")
+  claim result.contains(itinerary(plan, pair))
+  claim result.ends_with(menus.note(plan, pair))
+
   "Itinerary for {plan.pairs[pair].name}\n\n{itinerary(plan, pair)}\n{menus.note(plan, pair)}"
 }
 
@@ -20,43 +24,56 @@ pub fn file_name(plan: Plan, pair: Size) -> Text {
 }
 
 fn itinerary(plan: Plan, pair: Size) -> Text {
-  journeys = plan.journeys(pair)
+  claim every course: Course { result.contains(paragraph(plan, pair, course)) }
+
   var text = ""
-  for leg, course in Course.all {
-    host = plan.routes[pair].host(course)
-    guests = plan.guests(host)
-    other_guests =
-      guests.filter(guest => guest != pair).map(guest => plan.pairs[guest].name).join("; ")
-    if host == pair {
-      text.add(
-        "{course.title}: you cook at home, for {2 * (guests.size + 1)} people including you\n"
-      )
-      text.add("  Guests: {other_guests}\n")
-    } else {
-      text.add("{course.title}: at the home of {plan.pairs[host].name}\n")
-      text.add("  Where: {whereabouts(plan, host)}\n")
-      if not other_guests.is_empty() { text.add("  Other guests: {other_guests}\n") }
-    }
-
-    text.add("  Language: {plan.shared_languages(host).join(" or ")}\n")
-    if host != pair or course != :starter {
-      origin = if course == :starter {
-        "home"
-      } else {
-        "the {Course.all[leg - 1].title.lower_ascii()}"
-      }
-
-      text.add("  Journey: {journeys[leg].to_fixed(1)} km from {origin}\n")
-    }
-
-    text.add("\n")
-  }
-
+  for course in Course.all { text.add(paragraph(plan, pair, course)) }
   if plan.routes[pair].dessert != pair {
-    text.add("The way home is {journeys[3].to_fixed(1)} km. ")
+    text.add("The way home is {plan.journeys(pair)[3].to_fixed(1)} km. ")
   }
 
   text + "Distances are as the crow flies.\n"
+}
+
+// Returns the part of an itinerary that is about one course.
+fn paragraph(plan: Plan, pair: Size, course: Course) -> Text {
+  spec sent_to = plan.routes[pair].host(course)
+  claim if sent_to == pair {
+    result.starts_with("{course.title}: you cook at home")
+  } else {
+    result.starts_with("{course.title}: at the home of {plan.pairs[sent_to].name}\n")
+      and result.contains("  Where: {whereabouts(plan, sent_to)}\n")
+  }
+
+  claim result.contains("  Language: {plan.shared_languages(sent_to).join(" or ")}\n")
+
+  host = plan.routes[pair].host(course)
+  guests = plan.guests(host)
+  other_guests =
+    guests.filter(guest => guest != pair).map(guest => plan.pairs[guest].name).join("; ")
+  var text = ""
+  if host == pair {
+    text.add("{course.title}: you cook at home, for {2 * (guests.size + 1)} people including you\n")
+    text.add("  Guests: {other_guests}\n")
+  } else {
+    text.add("{course.title}: at the home of {plan.pairs[host].name}\n")
+    text.add("  Where: {whereabouts(plan, host)}\n")
+    if not other_guests.is_empty() { text.add("  Other guests: {other_guests}\n") }
+  }
+
+  text.add("  Language: {plan.shared_languages(host).join(" or ")}\n")
+  if host != pair or course != :starter {
+    leg = Int(course)
+    origin = if course == :starter {
+      "home"
+    } else {
+      "the {Course.all[leg - 1].title.lower_ascii()}"
+    }
+
+    text.add("  Journey: {plan.journeys(pair)[leg].to_fixed(1)} km from {origin}\n")
+  }
+
+  text + "\n"
 }
 
 fn whereabouts(plan: Plan, host: Size) -> Text {

@@ -26,6 +26,18 @@ test "an itinerary says where to go, with whom, and how far it is" {
     """
 }
 
+test "an itinerary gives the languages that the whole table speaks, and no others" {
+  var club = plain_club(9)
+  for edit pair in club { pair.languages = ["English", "Dutch", "Thai"] }
+  club[2].languages = ["Thai", "French"]  // P1 meets them over the starter, at P0's home.
+  club[7].languages = ["Thai", "Dutch"]   // They're P1's guests.
+  club[1].languages = ["French", "Dutch", "Thai", "English"]
+  club[5].languages = ["English", "French", "Thai"]  // They cook P1's dessert.
+  lines = letter(Plan.check(club, nine_routes()), 1).lines().map(line => "{line}")
+  expect lines.filter(line => line.contains("Language"))
+    == ["  Language: Thai", "  Language: Dutch or Thai", "  Language: English or Thai"]
+}
+
 test "a pair that starts or ends at home isn't sent there" {
   plan = Plan.check(plain_club(9), nine_routes())
   expect not letter(plan, 0).contains("from home") and letter(plan, 0).contains("The way home")

@@ -15,6 +15,9 @@ pub table Course | title: Str {
 pub data Route { starter: Size, main: Size, dessert: Size }
 
 pub fn Route.host(self, course: Course) -> Size {
+  // The rules below are stated by this function, so a slip in it mustn't change them.
+  claim result == [@starter, @main, @dessert][Int(course)]
+
   match course {
     :starter => @starter
     :main => @main
@@ -184,6 +187,15 @@ pub fn Plan.journeys(self, pair: Size) -> List<F64> {
 pub fn Plan.shared_languages(self, host: Size) -> List<Text> {
   require host < @pairs.size
   claim not result.is_empty()
+  claim every language: Text {
+    result.has(language) == every pair in 0..@pairs.size {
+      if @routes[pair].starter == host
+          or @routes[pair].main == host
+          or @routes[pair].dessert == host {
+        @pairs[pair].languages.has(language)
+      }
+    }
+  }
 
   course = @routes[host].course_cooked(host)
   @pairs[host].languages.filter(language => is_spoken_at(@pairs, @routes, host, course, language))
