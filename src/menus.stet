@@ -1,5 +1,6 @@
 // The note that tells a pair what its guests can eat.
 import ./diets { Diet, Food }
+import ./pairs { Pair }
 import ./plans { Course, Plan }
 
 // Returns the foods that all of this pair's guests are known to eat.
@@ -13,20 +14,56 @@ fn safe_foods(plan: Plan, host: Size) -> List<Food> {
     }
   }
 
+  // And it has every food that all of them can eat.
+  claim every food: Food {
+    result.has(food) == can_all_eat(plan.pairs, plan.guests(host), food)
+  }
+
   guests = plan.guests(host)
-  Food.all.filter(
-    food => guests.all(guest => plan.pairs[guest].diets.all(diet => diet.allows(food)))
-  )
+  Food.all.filter(food => can_all_eat(plan.pairs, guests, food))
+}
+
+fn can_all_eat(pairs: [Pair], guests: [Size], food: Food) -> Bool {
+  require every guest in guests { guest < pairs.size }
+  claim result == every guest in guests {
+    every diet in pairs[guest].diets { diet.is_understood and not diet.excludes.has(food) }
+  }
+
+  guests.all(guest => pairs[guest].diets.all(diet => diet.allows(food)))
+}
+
+// Returns the foods that one of this pair's guests is known not to eat.
+fn excluded_foods(plan: Plan, host: Size) -> List<Food> {
+  claim every food: Food {
+    result.has(food) == is_excluded(plan.pairs, plan.guests(host), food)
+  }
+
+  guests = plan.guests(host)
+  Food.all.filter(food => is_excluded(plan.pairs, guests, food))
+}
+
+fn is_excluded(pairs: [Pair], guests: [Size], food: Food) -> Bool {
+  require every guest in guests { guest < pairs.size }
+  claim result == any guest in guests {
+    any diet in pairs[guest].diets { diet.excludes.has(food) }
+  }
+
+  guests.any(guest => pairs[guest].diets.any(diet => diet.excludes.has(food)))
 }
 
 pub fn note(plan: Plan, host: Size) -> Text {
-  var text = "What your guests can eat\n", diets = List<Diet>(), questions = ""
-  for guest in plan.guests(host) {
+  claim every guest in plan.guests(host) { result.contains(diets_line(plan.pairs[guest])) }
+  claim if any guest in plan.guests(host) { not plan.pairs[guest].diets.is_empty() } {
+    result.contains(foods_line("Leave out", excluded_foods(plan, host)))
+      and result.contains(foods_line("Fine for all of them", safe_foods(plan, host)))
+  }
+
+  var text = "What your guests can eat\n", questions = ""
+  guests = plan.guests(host)
+  for guest in guests {
     pair = plan.pairs[guest]
-    written = pair.diets.map(diet => diet.written).join("; ")
-    text.add("  {pair.name}: {if pair.diets.is_empty() { "anything" } else { written }}\n")
+    text.add(diets_line(pair))
     for diet in pair.diets {
-      diets.push(diet)
       if not diet.is_understood {
         questions.add(
           "  Before you choose a dish, ask {pair.name} what \"{diet.written}\" means for them.\n"
@@ -35,12 +72,19 @@ pub fn note(plan: Plan, host: Size) -> Text {
     }
   }
 
-  if diets.is_empty() { return text }
-  excluded = Food.all.filter(food => diets.any(diet => diet.excludes.has(food)))
+  if guests.all(guest => plan.pairs[guest].diets.is_empty()) { return text }
   text
-    + foods_line("Leave out", excluded)
+    + foods_line("Leave out", excluded_foods(plan, host))
     + foods_line("Fine for all of them", safe_foods(plan, host))
     + questions
+}
+
+fn diets_line(guest: Pair) -> Text {
+  claim result.starts_with("  {guest.name}: ")
+  claim every diet in guest.diets { result.contains(diet.written) }
+
+  written = guest.diets.map(diet => diet.written).join("; ")
+  "  {guest.name}: {if guest.diets.is_empty() { "anything" } else { written }}\n"
 }
 
 fn foods_line(label: Str, foods: [Food]) -> Text {
