@@ -5,10 +5,17 @@ import ./plans { Course, Plan, Route }
 pub data Meeting { first: Size, second: Size }
 
 pub fn courses_together(one: Route, other: Route) -> List<Course> {
+  claim every course: Course {
+    result.has(course) == (one.host(course) == other.host(course))
+  }
+
   Course.all.filter(course => one.host(course) == other.host(course))
 }
 
 pub fn times_together(one: Route, other: Route) -> Int {
+  // The claims below count meetings by this function, so a slip in it mustn't change them.
+  claim result == Course.all.count(course => one.host(course) == other.host(course))
+
   Int(one.starter == other.starter)
     + Int(one.main == other.main)
     + Int(one.dessert == other.dessert)
@@ -63,6 +70,13 @@ pub fn repeats(plan: Plan) -> List<Meeting> {
 
 // Returns the pairs who share a table, though one of them says that they met last time.
 pub fn reunions(plan: Plan) -> List<Meeting> {
+  claim every meeting: Meeting {
+    result.has(meeting)
+      == (happens(meeting, plan.routes, 1)
+        and (plan.pairs[meeting.first].met_last_time.has(meeting.second)
+          or plan.pairs[meeting.second].met_last_time.has(meeting.first)))
+  }
+
   meetings(plan.routes, 1).filter(
     meeting => plan.pairs[meeting.first].met_last_time.has(meeting.second)
       or plan.pairs[meeting.second].met_last_time.has(meeting.first)

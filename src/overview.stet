@@ -4,6 +4,13 @@ import ./meetings { Meeting }
 import ./plans { Course, Plan }
 
 pub fn page(plan: Plan) -> Text {
+  claim result.contains(
+    meetings_section(plan, "Pairs who share a table more than once", meetings.repeats(plan))
+  )
+  claim result.contains(
+    meetings_section(plan, "Pairs who also met last time", meetings.reunions(plan))
+  )
+
   var sections: List<Text> = ["Progressive dinner for {plan.pairs.size} pairs\n"]
   for course in Course.all { sections.push(tables_section(plan, course)) }
   sections.push(
@@ -31,15 +38,22 @@ fn tables_section(plan: Plan, course: Course) -> Text {
 }
 
 fn meetings_section(plan: Plan, title: Str, listed: [Meeting]) -> Text {
+  claim every meeting in listed { result.contains(meeting_line(plan, meeting)) }
+
   if listed.is_empty() { return "{title}: none\n" }
   var section = "{title}:\n"
-  for meeting in listed {
-    courses = meetings.courses_together(plan.routes[meeting.first], plan.routes[meeting.second])
-    names = "{plan.pairs[meeting.first].name} with {plan.pairs[meeting.second].name}"
-    section.add("  {names} ({courses.map(course => course.name).join(", ")})\n")
-  }
-
+  for meeting in listed { section.add(meeting_line(plan, meeting)) }
   section
+}
+
+fn meeting_line(plan: Plan, meeting: Meeting) -> Text {
+  claim result.starts_with(
+    "  {plan.pairs[meeting.first].name} with {plan.pairs[meeting.second].name} ("
+  )
+
+  courses = meetings.courses_together(plan.routes[meeting.first], plan.routes[meeting.second])
+  names = "{plan.pairs[meeting.first].name} with {plan.pairs[meeting.second].name}"
+  "  {names} ({courses.map(course => course.name).join(", ")})\n"
 }
 
 fn journeys_section(plan: Plan) -> Text {
