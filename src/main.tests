@@ -1,6 +1,6 @@
 // These tests run the real main on a simulated machine.
 import server/scenarios {
-  CommandResult, check_concurrent, main_host, read_file, run_command, write_file,
+  CommandResult, check_concurrent, main_host, power_loss, read_file, run_command, write_file,
 }
 
 const three_pairs = """
@@ -107,5 +107,22 @@ test "a full disk exits with 3, and leaves no plan.txt" with scenarios {
     expect full.exit_code == 3 and full.stdout == ""
     expect full.stderr.starts_with("dinner: the letters weren't all saved: ")
     expect read_file("june/plan.txt") is none
+  })
+}
+
+test "whatever fails, a folder that has plan.txt has every letter, whole" with scenarios {
+  with_tool(() => {
+    pages = run_command("three.csv --effort 1").stdout.split_text("\n{"-".repeat(72)}\n\n").list()
+    saved = simulate(() => run_command("three.csv --effort 1 --out june"))
+    power_loss()
+    is_complete = read_file("june/plan.txt") is not none
+    expect is_complete or saved.exit_code != 0
+    for page, name in ["plan", "1-ann-bo", "2-cy-di", "3-ed-flo"] {
+      if read_file("june/{name}.txt") is some(text) {
+        expect text == pages[page]
+      } else {
+        expect not is_complete
+      }
+    }
   })
 }
