@@ -11,44 +11,67 @@ import subprocess
 
 COURSES = ["Starter", "Main course", "Dessert"]
 LANGUAGES = ["English", "Dutch", "Spanish", "Arabic", "Thai"]
+MEATS = {"beef and lamb", "pork", "poultry", "gelatin"}
 CANNOT_EAT = {
-    "": set(),
-    "vegan": {"pork", "poultry", "fish", "dairy", "eggs", "honey"},
+    "vegan": MEATS | {"fish", "shellfish", "dairy", "eggs", "honey"},
     "no nuts": {"peanuts", "tree nuts"},
     "celiac": {"gluten"},
+    "dairy-free": {"dairy"},
+    "egg allergy": {"eggs"},
+    "allergic to sesame": {"sesame"},
+    "no soy": {"soy"},
+    "no alcohol": {"alcohol"},
+    "kosher": {"pork", "gelatin", "shellfish"},
+    "no kiwi": set(),
+}
+FOODS = set().union(*CANNOT_EAT.values())
+MUST_ASK = {"kosher", "no kiwi"}
+
+# What a pair may write under pet_allergies, and the pets that it then has to be kept from. A llama
+# isn't a known animal, so it could be any of them.
+PETS = ["cat", "2 kittens", "dog", "puppy", "parrot", "hamster", "snake", "llama"]
+KEPT_FROM = {
+    "cats": {"cat", "2 kittens", "llama"},
+    "Dogs": {"dog", "puppy", "llama"},
+    "birds": {"parrot", "llama"},
+    "mice": {"hamster", "llama"},
+    "any": set(PETS),
 }
 
-Pair = collections.namedtuple("Pair", "latitude longitude seats languages diet pet allergy")
+Pair = collections.namedtuple(
+    "Pair", "latitude longitude seats languages diets pets pet_allergies met_last_time"
+)
 
 
 def make_club(size):
     rng = random.Random(size)
+    names = [f"Pair {number}" for number in range(size)]
     return {
-        f"Pair {number}": Pair(
+        name: Pair(
             latitude=rng.gauss(52.09, 0.02),
             longitude=rng.gauss(5.12, 0.03),
             seats=rng.choice([5, 6, 6, 7, 8, 8, 10]),
             languages=rng.sample(LANGUAGES, rng.choice([2, 2, 3])),
-            diet=rng.choice(["", "", *CANNOT_EAT]),
-            pet=rng.choice(["", "", "cat", "dog"]),
-            allergy=rng.choice(["", "", "", "cat", "dog"]),
+            diets=rng.sample(list(CANNOT_EAT), rng.choice([0, 0, 0, 1, 1, 2, 4])),
+            pets=rng.sample(PETS, rng.choice([0, 0, 0, 1, 1, 3])),
+            pet_allergies=rng.sample(list(KEPT_FROM), rng.choice([0, 0, 0, 1, 2])),
+            met_last_time=rng.sample(names, 2),
         )
-        for number in range(size)
+        for name in names
     }
 
 
 def plan(club, folder, effort):
-    rows = ["name,latitude,longitude,seats,languages,diets,pets,pet_allergies,met_last_time"]
+    rows = [",".join(["name", *Pair._fields])]
     for name, pair in club.items():
-        cells = pair._replace(languages=";".join(pair.languages))
-        rows.append(",".join([name, *map(str, cells), ""]))
+        cells = ["; ".join(cell) if isinstance(cell, list) else str(cell) for cell in pair]
+        rows.append(",".join([name, *cells]))
     command = [os.environ["PROGRAM"], "-", "--out", folder, "--effort", str(effort)]
-    page = subprocess.run(
-        command, input="\n".join(rows), stdout=subprocess.PIPE, text=True, check=True
-    ).stdout
+    run = subprocess.run(command, input="\n".join(rows), capture_output=True, text=True)
+    assert run.returncode == 0, run.stderr
     letters = [path.read_text() for path in pathlib.Path(folder).glob("[0-9]*.txt")]
     assert len(letters) == len(club)
-    return page, {re.match("Itinerary for (.*)", letter)[1]: letter for letter in letters}
+    return run.stdout, {re.match("Itinerary for (.*)", letter)[1]: letter for letter in letters}
 
 
 def read_tables(club, letters):
@@ -61,21 +84,62 @@ def read_tables(club, letters):
     return tables
 
 
-def check_table(club, letters, host, seated):
+def items(text, label, separator):
+    """Returns the items on the line of `text` that has this label, if there is one."""
+    lines = re.findall(rf"^  {label}: (.*?)\.?$", text, re.M)
+    return sorted(item for line in lines for item in line.split(separator))
+
+
+def check_note(club, note, guests):
+    listed = dict(re.findall(r"^  (Pair \d+): (.*)", note, re.M))
+    assert listed == {guest: "; ".join(club[guest].diets) or "anything" for guest in guests}, note
+
+    diets = [(guest, diet) for guest in guests for diet in club[guest].diets]
+    questions = [(guest, diet) for guest, diet in diets if diet in MUST_ASK]
+    assert re.findall(r'ask (Pair \d+) what "(.*)"', note) == questions, note
+    excluded = set().union(*(CANNOT_EAT[diet] for _, diet in diets))
+    assert items(note, "Leave out", ", ") == sorted(excluded), note
+    fine = FOODS - excluded if diets and not questions else []
+    assert items(note, "Fine for all of them", ", ") == sorted(fine), note
+
+
+def check_table(club, page, letters, course, host, seated):
     guests = [name for name in seated if name != host]
     assert host in seated and guests, host
     assert 2 * len(seated) <= club[host].seats, host
-    assert set.intersection(*(set(club[name].languages) for name in seated)), host
-    assert f"for {2 * len(seated)} people" in letters[host], host
-
-    note = letters[host].split("What your guests can eat\n")[1]
-    listed = dict(re.findall(r"^  (Pair \d+): (.*)", note, re.M))
-    assert listed == {guest: club[guest].diet or "anything" for guest in guests}, host
-    fine = set(", ".join(re.findall(r"Fine for all of them: (.*)\.", note)).split(", "))
+    languages = sorted(set.intersection(*(set(club[name].languages) for name in seated)))
+    assert languages, host
     for guest in guests:
-        assert not club[host].pet or club[host].pet != club[guest].allergy, guest
-        assert not fine & CANNOT_EAT[club[guest].diet], guest
-        assert f"{club[host].latitude:.5f}, {club[host].longitude:.5f}" in letters[guest], guest
+        for allergy in club[guest].pet_allergies:
+            assert KEPT_FROM[allergy].isdisjoint(club[host].pets), guest
+
+    for name in seated:
+        paragraph = section(letters[name], f"{course}: ")
+        assert items(paragraph, "Language", " or ") == languages, name
+        others = sorted(guest for guest in guests if guest != name)
+        assert items(paragraph, "Guests" if name == host else "Other guests", "; ") == others, name
+        if name == host:
+            assert f"for {2 * len(seated)} people" in paragraph, name
+        else:
+            assert f"{club[host].latitude:.5f}, {club[host].longitude:.5f}" in paragraph, name
+
+    check_note(club, section(letters[host], "What your guests can eat"), guests)
+
+    [row] = re.findall(f"^  {host}  +(.*)", section(page, f"{course}\n"), re.M)
+    listed, people, spoken = re.split("  +", row)
+    assert listed.split("; ") == guests and people == str(2 * len(seated)), host
+    assert sorted(spoken.split(" or ")) == languages, host
+
+
+def section(text, start):
+    [found] = [part for part in text.split("\n\n") if part.startswith(start)]
+    return found
+
+
+def reported(page, title):
+    """Returns the courses of each meeting that the page lists under this title."""
+    lines = re.findall(r"(Pair \d+) with (Pair \d+) \((.*)\)", section(page, title))
+    return {(one, other): set(courses.split(", ")) for one, other, courses in lines}
 
 
 def check(club, effort):
@@ -84,21 +148,26 @@ def check(club, effort):
     tables = read_tables(club, letters)
     assert sorted(host for _, host in tables) == sorted(club)
 
-    meetings = collections.Counter()
-    for (_, host), seated in tables.items():
-        check_table(club, letters, host, seated)
-        meetings.update(itertools.combinations(seated, 2))
+    meetings = collections.defaultdict(set)
+    for (course, host), seated in tables.items():
+        check_table(club, page, letters, course, host, seated)
+        for meeting in itertools.combinations(seated, 2):
+            meetings[meeting].add(course.split()[0].lower())
 
-    repeats = {meeting for meeting, times in meetings.items() if times > 1}
-    reported = page.split("more than once")[1].split("\n\n")[0]
-    assert repeats == set(re.findall(r"(Pair \d+) with (Pair \d+)", reported))
+    repeats = {meeting: courses for meeting, courses in meetings.items() if len(courses) > 1}
+    assert reported(page, "Pairs who share a table more than once") == repeats
+    assert reported(page, "Pairs who also met last time") == {
+        (one, other): courses
+        for (one, other), courses in meetings.items()
+        if one in club[other].met_last_time or other in club[one].met_last_time
+    }
     return len(repeats)
 
 
 # Seven pairs can't avoid repeats, so they try the report. So few need a language in common, large
 # tables and no pets to be sure of a plan.
 seven = {
-    name: pair._replace(languages=["English"], seats=8, pet="")
+    name: pair._replace(languages=["English"], seats=8, pets=[])
     for name, pair in make_club(7).items()
 }
 assert check(seven, effort=200) > 0
