@@ -77,6 +77,9 @@ fn paragraph(plan: Plan, pair: Size, course: Course) -> Text {
 }
 
 fn whereabouts(plan: Plan, host: Size) -> Text {
+  claim result.starts_with(plan.pairs[host].address)
+  claim result.contains(plan.pairs[host].home.coordinates())
+
   pair = plan.pairs[host]
   if pair.address.is_empty() {
     pair.home.coordinates()

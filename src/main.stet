@@ -47,12 +47,16 @@ fn print(text: Str) {
 }
 
 fn print_letters(plan: Plan) {
+  claim if succeeds { print.calls.size == plan.pairs.size }
+
   for pair in 0..plan.pairs.size { print("\n{"-".repeat(72)}\n\n{letters.letter(plan, pair)}") }
 }
 
 // Letters from two plans must never be mixed, so the folder has to be empty, and other runs wait.
 // The organizer's page is saved last, so a folder that has it has every letter.
 fn save_letters(folder: Path, plan: Plan, page: Str) {
+  claim if succeeds { io.save_new.calls.size == plan.pairs.size + 1 }
+
   io.make_folders(folder)
   _lock = io.lock("{folder}/")
   if not io.list_names(folder).is_empty() {

@@ -61,6 +61,15 @@ test "a warning doesn't stop the plan" with scenarios {
   })
 }
 
+test "every warning is printed" with scenarios {
+  with_tool(() => {
+    warned = run_command("- --effort 1", input: three_pairs + "Gus; Hal; Ivy")
+    expect warned.stderr.lines().map(line => "{line}") == ["Gus", "Hal", "Ivy"].map(
+      name => "dinner: warning: line 4: \"{name}\" under met_last_time isn't in this dinner"
+    )
+  })
+}
+
 test "every pair's letter follows the organizer's page" with scenarios {
   with_tool(() => {
     pages = run_command("three.csv --effort 1").stdout.split_text("\n{"-".repeat(72)}\n\n").list()

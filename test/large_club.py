@@ -39,7 +39,7 @@ KEPT_FROM = {
 }
 
 Pair = collections.namedtuple(
-    "Pair", "latitude longitude seats languages diets pets pet_allergies met_last_time"
+    "Pair", "address latitude longitude seats languages diets pets pet_allergies met_last_time"
 )
 
 
@@ -48,6 +48,7 @@ def make_club(size):
     names = [f"Pair {number}" for number in range(size)]
     return {
         name: Pair(
+            address=f"{number} Elm Street",
             latitude=rng.gauss(52.09, 0.02),
             longitude=rng.gauss(5.12, 0.03),
             seats=rng.choice([5, 6, 6, 7, 8, 8, 10]),
@@ -57,21 +58,26 @@ def make_club(size):
             pet_allergies=rng.sample(list(KEPT_FROM), rng.choice([0, 0, 0, 1, 2])),
             met_last_time=rng.sample(names, 2),
         )
-        for name in names
+        for number, name in enumerate(names)
     }
 
 
-def plan(club, folder, effort):
+def plan(club, effort, folder):
+    """Returns the organizer's page, and each pair's letter. With no folder, they're printed."""
     rows = [",".join(["name", *Pair._fields])]
     for name, pair in club.items():
         cells = ["; ".join(cell) if isinstance(cell, list) else str(cell) for cell in pair]
         rows.append(",".join([name, *cells]))
-    command = [os.environ["PROGRAM"], "-", "--out", folder, "--effort", str(effort)]
+    command = [os.environ["PROGRAM"], "-", "--effort", str(effort)]
+    if folder:
+        command += ["--out", folder]
     run = subprocess.run(command, input="\n".join(rows), capture_output=True, text=True)
     assert run.returncode == 0, run.stderr
-    letters = [path.read_text() for path in pathlib.Path(folder).glob("[0-9]*.txt")]
+    page, *letters = run.stdout.split(f"\n{'-' * 72}\n\n")
+    if folder:
+        letters += [path.read_text() for path in pathlib.Path(folder).glob("[0-9]*.txt")]
     assert len(letters) == len(club)
-    return run.stdout, {re.match("Itinerary for (.*)", letter)[1]: letter for letter in letters}
+    return page, {re.match("Itinerary for (.*)", letter)[1]: letter for letter in letters}
 
 
 def read_tables(club, letters):
@@ -121,7 +127,9 @@ def check_table(club, page, letters, course, host, seated):
         if name == host:
             assert f"for {2 * len(seated)} people" in paragraph, name
         else:
-            assert f"{club[host].latitude:.5f}, {club[host].longitude:.5f}" in paragraph, name
+            home = club[host]
+            where = f"  Where: {home.address} ({home.latitude:.5f}, {home.longitude:.5f})\n"
+            assert where in paragraph, name
 
     check_note(club, section(letters[host], "What your guests can eat"), guests)
 
@@ -142,9 +150,9 @@ def reported(page, title):
     return {(one, other): set(courses.split(", ")) for one, other, courses in lines}
 
 
-def check(club, effort):
+def check(club, effort, folder=None):
     """Returns how many repeats the plan has."""
-    page, letters = plan(club, f"letters-{len(club)}", effort)
+    page, letters = plan(club, effort, folder)
     tables = read_tables(club, letters)
     assert sorted(host for _, host in tables) == sorted(club)
 
@@ -170,6 +178,7 @@ seven = {
     name: pair._replace(languages=["English"], seats=8, pets=[])
     for name, pair in make_club(7).items()
 }
-assert check(seven, effort=200) > 0
-assert check(make_club(50), effort=200) == 0
-check(make_club(1000), effort=20)
+assert check(seven, effort=200, folder="seven") > 0
+assert check(make_club(50), effort=200, folder="fifty") == 0
+check(make_club(200), effort=20)
+check(make_club(1000), effort=20, folder="thousand")
