@@ -1,6 +1,9 @@
 # Notes
 
 ## Open questions
+- **Does "fine" have to cover what's made from a food?** We take each food by itself. A celiac's
+  cook is told to leave out gluten and that soy and alcohol are fine, though soy sauce and beer have
+  gluten. Gelatin is fine for a fish allergy, though some is made from fish. Should the note warn?
 - **Larger tables force smaller ones.** The spec absorbs awkward numbers with a few larger tables,
   and also has every pair host exactly once. That makes as many tables as pairs, so the average
   table has exactly three pairs, and each table of four is matched by a table of two in another
@@ -23,13 +26,15 @@
 ## Other rules
 - An animal that we don't know, under `pets` or `pet_allergies`, counts as every animal and gets a
   warning. Related animals count as one, so a pair that avoids hamsters is kept from every rodent.
-- `fish` or `chicken` under `pet_allergies` means the pet, and gets a warning that no cook hears of it.
+- `fish` or `chicken` under `pet_allergies` means the pet, and gets a warning that no cook will
+  hear of it.
 - A pair may have a pet that it's allergic to. It still cooks at home.
 - Halal and kosher rule out some foods, but the cook is told to ask, and no food is called fine.
 - A pair's own diet isn't in its own note.
 - Two pairs met last time if either says so. A name that isn't in this dinner gets a warning.
 - Names, languages and headings match in any case. Languages aren't translated, so "Deutsch" and
   "German" are different.
+- Cells are separated by a comma, a semicolon, a tab or `|`, whichever the headings use.
 - A comma also separates a list's items, except under `met_last_time`.
 - A cell that says only `-`, `no`, `none` or `n/a` is an empty list. Under `languages`, `no` is
   Norwegian, and the other three are never a language, even in a longer list.
