@@ -54,6 +54,11 @@ test "a word for nothing isn't a language that a table could share" {
     == "2: languages must be a list of at least one language, but is \"{nothing}\""
 }
 
+test "pairs who put a question mark after their language don't share one" {
+  pairs = read_under_headings("A,0,0,6,Thai; ?\nB,0,0,6,Dutch; ?").pairs
+  expect pairs[0].languages == ["Thai"] and pairs[1].languages == ["Dutch"]
+}
+
 test "pets and allergies match however they're spelled" {
   roster = read_under_headings("A,0,0,6,en,2 Kittens; fish\nB,0,0,6,no,None,cats\nC,0,0,6,en,-,dog")
   [cat_owner, avoids_cats, avoids_dogs] = roster.pairs else panic("expected three pairs")
