@@ -59,6 +59,24 @@ test "pairs who put a question mark after their language don't share one" {
   expect pairs[0].languages == ["Thai"] and pairs[1].languages == ["Dutch"]
 }
 
+// Returns punctuation, digits and symbols, with none that separates items or groups them.
+fn marks_from(picks: [u8]) -> Text {
+  marks = "-–—?？.…*/_!+0✓ ".char_list()
+  picks.map(pick => "{marks[Int(pick) % marks.size]}").join("")
+}
+
+test "a filler is never a language, however it's punctuated" (before: List<u8>, after: List<u8>) {
+  word = each("", "None", "NA", "n.a", "N / A", "nil", "other", "Others", "unknown", "etc", "TBD")
+  filler = "{marks_from(before)}{word}{marks_from(after)}"
+  expect read_under_headings("A,0,0,6,Thai; {filler}").pairs[0].languages == ["Thai"]
+  expect mistake_in("A,0,0,6,{filler}").starts_with("2: languages must be")
+}
+
+test "a language may be written in any script, and with any marks" {
+  language = each("no", "中文", "हिन्दी", "!Xóõ", "N'Ko", "pt-BR", "Nahuatl", "other: Thai")
+  expect read_under_headings("A,0,0,6,{language}").pairs[0].languages == [language]
+}
+
 test "pets and allergies match however they're spelled" {
   roster = read_under_headings("A,0,0,6,en,2 Kittens; fish\nB,0,0,6,no,None,cats\nC,0,0,6,en,-,dog")
   [cat_owner, avoids_cats, avoids_dogs] = roster.pairs else panic("expected three pairs")
