@@ -37,7 +37,9 @@
 - Cells are separated by a comma, a semicolon, a tab or `|`, whichever the headings use.
 - A comma also separates a list's items, except under `met_last_time`.
 - A cell that says only `-`, `no`, `none` or `n/a` is an empty list. Under `languages`, `no` is
-  Norwegian, and the other three are never a language, even in a longer list.
+  Norwegian.
+- An item isn't a language if it has no letters, or if its letters are just `none`, `na`, `nil`,
+  `other`, `others`, `unknown`, `etc` or `tbd`. It's dropped, and a pair needs one that's left.
 - A home with 4 or 5 seats hosts one other pair. Fewer than 4 seats is a mistake.
 - A course may have fewer tables than the others, and larger ones, if that's what the seats allow.
 - With `--out`, the organizer's page is printed too, and is saved last as plan.txt. If saving fails,

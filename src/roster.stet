@@ -38,14 +38,23 @@ fn Row.mistake(self, column: Column, rule: Str) -> Mistake {
 // What people write in place of leaving a cell blank.
 const words_for_nothing: List<Text> = ["-", "no", "none", "n/a"]
 
-fn means_nothing(written: Str, column: Column) -> Bool {
-  word = written.lower_ascii()
-  words_for_nothing.has(word) and not (column == :languages and word == "no")  // That's Norwegian.
+// The letters of what people write in place of a language. "no" isn't here, since it's Norwegian.
+const fillers: List<Text> = ["none", "na", "nil", "other", "others", "unknown", "etc", "tbd"]
+
+// Two pairs who both wrote "?" or "n/a" don't have a language in common.
+fn may_be_language(item: Str) -> Bool {
+  letters = words_of(item).join("").lower_ascii()
+  not letters.is_empty() and not fillers.has(letters)
+}
+
+// Returns each run of letters.
+fn words_of(item: Str) -> List<Str> {
+  unicode.split_where(item, char => not unicode.is_letter(char)).filter(word => not word.is_empty())
 }
 
 // Returns the items of a cell that lists several things.
 fn Row.items(self, column: Column) -> List<Text> {
-  if means_nothing(@cell(column), column) { return [] }
+  if column != :languages and words_for_nothing.has(@cell(column).lower_ascii()) { return [] }
 
   // A comma separates items too, except that a name may have one.
   cell: Text = if column == :met_last_time {
@@ -59,9 +68,7 @@ fn Row.items(self, column: Column) -> List<Text> {
     if not item.is_blank() { items.push(item.trim()) }
   }
 
-  // Otherwise two pairs who both wrote "-" would have a language in common.
-  if column == :languages { items.retain(item => not means_nothing(item, column)) }
-
+  if column == :languages { items.retain(item => may_be_language(item)) }
   items
 }
 
