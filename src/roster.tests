@@ -121,6 +121,13 @@ test "every diet is kept as it was written" {
   expect pairs[1].diets.is_empty()
 }
 
+test "a remark in brackets isn't cut into languages or diets" {
+  row = `A,0,0,6,"Thai (native, fluent)",,,,"no nuts (almonds, cashews)"`
+  pair = read("{headings}\n{row}").pairs[0]
+  expect pair.languages == ["Thai (native, fluent)"]
+  expect pair.diets.map(diet => diet.written) == ["no nuts (almonds, cashews)"]
+}
+
 test "a long list is kept whole" {
   diets = List.filled_by(300, number => "no additive E{number}")
   pair = read_under_headings("A,0,0,6,en,,,,{diets.join("; ")}").pairs[0]
