@@ -181,6 +181,8 @@ table Tongue | written: Str {
   norwegian  | "no"
   sign       | "Sign language"
   greek      | "Ελληνικά"
+  remark     | "Thai (native; fluent)"
+  wide       | "中文（简体, 繁體）"
 }
 
 table Eating | written: Str {
@@ -188,14 +190,17 @@ table Eating | written: Str {
   no_nuts    | "no nuts"
   no_gluten  | "gluten-free"
   unknown    | "only \"raw\" food"
+  nested     | "no fruit [citrus (lime, lemon), kiwi; figs]"
+  unopened   | "1) no salt"
 }
 
-table Beast | written: Str | animal: Animal {
-  cats      | "Cats"       | :cat
-  dogs      | "2 dogs"     | :dog
-  parrot    | "parrot"     | :bird
-  rodent    | "guinea pig" | :rodent
-  unknown   | "llama"      | :any_kind
+table Beast | written: Str             | animal: Animal {
+  cats      | "Cats"                   | :cat
+  dogs      | "2 dogs"                 | :dog
+  parrot    | "parrot"                 | :bird
+  rodent    | "guinea pig"             | :rodent
+  unknown   | "llama"                  | :any_kind
+  remark    | "fur (cats, dogs, mice)" | :any_kind
 }
 
 // What a pair tells the organizer.
