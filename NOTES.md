@@ -35,7 +35,8 @@
 - Names, languages and headings match in any case. Languages aren't translated, so "Deutsch" and
   "German" are different.
 - Cells are separated by a comma, a semicolon, a tab or `|`, whichever the headings use.
-- A comma also separates a list's items, except under `met_last_time`.
+- A comma also separates a list's items, and nothing does inside brackets. Under `met_last_time`,
+  every `;` does, and nothing else.
 - A cell that says only `-`, `no`, `none` or `n/a` is an empty list. Under `languages`, `no` is
   Norwegian.
 - An item isn't a language if it has no letters, or if its letters are just `none`, `na`, `nil`,

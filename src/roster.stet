@@ -52,22 +52,38 @@ fn words_of(item: Str) -> List<Str> {
   unicode.split_where(item, char => not unicode.is_letter(char)).filter(word => not word.is_empty())
 }
 
+// Splits at commas and semicolons. A bracket that isn't closed runs to the end.
+fn split_outside_brackets(list: Str) -> List<Text> {
+  var parts = List<Text>(), part = "", depth = 0
+  for char in list.chars {
+    match unicode.category(char) {
+      :open_punctuation => depth += 1
+      :close_punctuation if depth > 0 => depth -= 1
+      else => {}
+    }
+
+    if depth == 0 and char is ',' | ';' {
+      parts.push(replace(edit part, ""))
+    } else {
+      part.push_char(char)
+    }
+  }
+
+  parts + [part]
+}
+
 // Returns the items of a cell that lists several things.
 fn Row.items(self, column: Column) -> List<Text> {
   if column != :languages and words_for_nothing.has(@cell(column).lower_ascii()) { return [] }
 
-  // A comma separates items too, except that a name may have one.
-  cell: Text = if column == :met_last_time {
-    @cell(column)
+  // A name may have a comma, or a bracket that it doesn't close.
+  parts = if column == :met_last_time {
+    @cell(column).split(';').map(name => "{name}")
   } else {
-    @cell(column).replace(",", ";")
+    split_outside_brackets(@cell(column))
   }
 
-  var items = List<Text>()
-  for item in cell.split(';') {
-    if not item.is_blank() { items.push(item.trim()) }
-  }
-
+  var items = parts.filter(part => not part.is_blank()).map(part => "{part.trim()}")
   if column == :languages { items.retain(item => may_be_language(item)) }
   items
 }

@@ -128,6 +128,13 @@ test "a remark in brackets isn't cut into languages or diets" {
   expect pair.diets.map(diet => diet.written) == ["no nuts (almonds, cashews)"]
 }
 
+test "a bracket that isn't closed hides no animal and no diet" {
+  pair = read_under_headings("A,0,0,6,en,,cats (badly; dogs,,no nuts (badly; vegan").pairs[0]
+  expect pair.avoids == [:any_kind]
+  expect pair.diets
+    == [Diet { written: "no nuts (badly; vegan", excludes: [], is_understood: false }]
+}
+
 test "a long list is kept whole" {
   diets = List.filled_by(300, number => "no additive E{number}")
   pair = read_under_headings("A,0,0,6,en,,,,{diets.join("; ")}").pairs[0]
