@@ -102,6 +102,12 @@ test "an allergy to a pet that's also a food gets a warning, since it won't reac
   ]
 }
 
+test "an allergy to cats under diets gets a warning, since it keeps nobody from a cat" {
+  expect read_under_headings("A,0,0,6,en,,,,allergic to cats").warnings == [
+    `line 2: "allergic to cats" under diets is taken to be a food. If they must avoid an animal, put it under pet_allergies, or they may be sent to a home that has one`,
+  ]
+}
+
 test "every animal of a cell counts, and not just the first" {
   roster =
     read_under_headings("A,0,0,6,en,fish; dog\nB,0,0,6,en,,cats; dogs\nC,0,0,6,en,,cats; birds")
