@@ -108,6 +108,28 @@ test "an allergy to cats under diets gets a warning, since it keeps nobody from 
   ]
 }
 
+test "under either heading, an allergy to an animal is heeded or gets a warning" {
+  phrasing = each("_", "_s", "no _s", "Allergic to _s!", "_-free", "nuts and _ hair (badly)")
+  row = each("A,0,0,6,en,,_,,", "A,0,0,6,en,,,,vegan; _")
+  for animal in Animal.all {
+    for listed in "{animal.name}, {animal.words}".split(',') {
+      word = listed.trim()
+
+      // Under diets, these are foods or no animal at all.
+      if word is "" | "fish" | "chicken" | "any" | "all" | "any_kind" { continue }
+      written = phrasing.replace("_", word)
+      roster = read_under_headings(row.replace("_", written))
+      is_noticed = roster.pairs[0].avoids.has(animal) or not roster.warnings.is_empty()
+      expect (written, is_noticed) == (written, true)
+    }
+  }
+}
+
+test "a diet that's only about food gets no warning" {
+  diet = each("no fish", "chicken or fish only", "any nuts", "all dairy", "no catfish", "halal")
+  expect read_under_headings("A,0,0,6,en,,,,{diet}").warnings.is_empty()
+}
+
 test "every animal of a cell counts, and not just the first" {
   roster =
     read_under_headings("A,0,0,6,en,fish; dog\nB,0,0,6,en,,cats; dogs\nC,0,0,6,en,,cats; birds")
