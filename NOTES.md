@@ -28,6 +28,8 @@
   warning. Related animals count as one, so a pair that avoids hamsters is kept from every rodent.
 - `fish` or `chicken` under `pet_allergies` means the pet, and gets a warning that no cook will
   hear of it.
+- Any other animal under `diets`, as in `cat allergy`, goes to the cook, and gets a warning that it
+  keeps the pair from no home.
 - A pair may have a pet that it's allergic to. It still cooks at home.
 - Halal and kosher rule out some foods, but the cook is told to ask, and no food is called fine.
 - A pair's own diet isn't in its own note.

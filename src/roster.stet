@@ -204,6 +204,30 @@ fn read_animals(row: Row, column: Column, edit warnings: List<Text>) -> List<Ani
   found
 }
 
+// Returns whether a diet names an animal that isn't a food that we know, as "cat allergy" does.
+fn mentions_animal(diet: Str) -> Bool {
+  words = words_of(diet).map(word => word.lower_ascii())
+  var names = words.filter(word => word != "any" and word != "all" and not diets.is_food(word))
+  for at in 1..words.size { names.push("{words[at - 1]} {words[at]}") }  // As in "guinea pig".
+  names.any(name => animals.recognize(name) is not none)
+}
+
+fn read_diets(row: Row, edit warnings: List<Text>) -> List<Diet> {
+  claim result == row.items(:diets).map(written => Diet.read(written))
+
+  items = row.items(:diets)
+  for item in items {
+    if mentions_animal(item) {
+      warnings.push(
+        "line {row.line}: \"{item}\" under diets is taken to be a food. If they must avoid an "
+          + "animal, put it under pet_allergies, or they may be sent to a home that has one"
+      )
+    }
+  }
+
+  items.map(written => Diet.read(written))
+}
+
 // The first spelling of each language that has been seen.
 type Spellings { by_key: Map<Text, Text> = Map() }
   claim every key, spelling in @by_key { unicode.name_key(spelling) == key }
@@ -241,7 +265,7 @@ fn read_pair(row: Row, edit spellings: Spellings, edit warnings: List<Text>) -> 
     home: Place { latitude, longitude },
     seats,
     languages,
-    diets: row.items(:diets).map(written => Diet.read(written)),
+    diets: read_diets(row, edit warnings),
     pets: read_animals(row, :pets, edit warnings),
     avoids: read_animals(row, :pet_allergies, edit warnings),
   }
