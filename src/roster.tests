@@ -206,6 +206,15 @@ test "a second column under the same heading is a mistake, since one of them wou
   }
 }
 
+test "other columns are ignored, even if they have the same heading" {
+  expect read("{headings},Phone,Phone\nA,0,0,6,en,,,,,555,556").pairs.size == 1
+}
+
+test "blank rows are ignored, even above the headings" {
+  expect read(",,,,,,,,\n{headings}\nA,0,0,6,en,,,,\n \n").pairs.size == 1
+  expect read("\n\n{headings.replace("seats", "chairs")}") fails Mistake { line: 3, .. }
+}
+
 test "a row with too many or too few cells is a mistake, since they may be under the wrong headings" {
   row = each("A,0,0,6,en,cat,dog,birds,,vegan", "A,0,0,6,en,birds,,vegan")
   expect read("{headings}\n{row}") fails Mistake { line: 2, .. }
