@@ -300,6 +300,28 @@ test "all that the pairs tell the organizer is read back" (entries: Entries, see
   }
 }
 
+type Clutter = column(at: u8, heading: u8) | blank_row(at: u8, width: u8)
+
+test "spare columns and blank rows change nothing, wherever they are" (clutter: List<Clutter>) {
+  plain = "{headings}\nA,1,2,6,en,cat,dog,B,vegan\nB,3,4,8,nl,,,,"
+  var rows = csv.rows(plain, ',')
+  for piece in clutter {
+    :column(at, heading) = piece else continue
+    written = ["", " ", "Phone", "phone"][Int(heading) % 4]
+    for number, edit row in rows {
+      row.insert(Int(at) % (row.size + 1), if number == 0 { written } else { "pets" })
+    }
+  }
+
+  for piece in clutter {
+    :blank_row(at, width) = piece else continue
+    rows.insert(Int(at) % (rows.size + 1), List.filled_by(width, cell => " ".repeat(cell % 2)))
+  }
+
+  separator = each(",", ";", "\t", "|")
+  expect read(rows.map(row => row.join(separator)).join("\n")) == read(plain)
+}
+
 test "damaged input is read or refused, and never panics" (position: u16, new_byte: u8?) {
   var input = copy "{headings}\n\"A, B\",1.5,-2,6,en; nl,2 cats,,C,vegan\nC,0,0,8,en,,fur,,\n".bytes
   index = Int(position) % input.size
