@@ -109,7 +109,9 @@ fn tidy(cell: Str) -> Text {
   plain.words().list().join(" ")
 }
 
-fn column_name(heading: Str) -> Text { tidy(heading).lower_ascii().replace(" ", "_") }
+fn column_of(heading: Str) -> Column? {
+  Column.from_name(tidy(heading).lower_ascii().replace(" ", "_"))
+}
 
 const separators: List<csv.Separator> = [',', ';', '\t', '|']
 
@@ -121,25 +123,49 @@ fn separator_of(text: Str) -> csv.Separator {
 
 fn count_known_headings(text: Str, separator: csv.Separator) -> Int {
   var reader = csv.reader(text, separator)
-  _ = reader.next() catch _ { return 0 }  // Quoted headings don't parse with the wrong separator.
-  reader.row.count(heading => Column.from_name(column_name(heading)) is not none)
+
+  // Quoted headings don't parse with the wrong separator.
+  _ = next_filled_row(edit reader) catch _ { return 0 }
+  reader.row.count(heading => column_of(heading) is not none)
 }
 
-fn read_rows(text: Str) -> List<Row> {
-  var reader = csv.named_reader(text, separator_of(text))
-  reader.rename_columns(column_name)
-  missing = Column.all.filter(column => column.is_required and not reader.names.has(column.name))
+// Reads the next row that isn't blank, and returns false if there's none.
+fn next_filled_row(edit reader: csv.Reader) -> Bool {
+  while reader.next() {
+    if reader.row.any(cell => not tidy(cell).is_empty()) { return true }
+  }
+
+  false
+}
+
+fn check_headings(headings: [Column?], line: Int) {
+  if Column.all.any(column => headings.count(heading => heading == column) > 1) {
+    fail Mistake { line, message: "two columns have the same name" }
+  }
+
+  missing = Column.all.filter(column => column.is_required and not headings.has(column))
   if not missing.is_empty() {
     fail Mistake {
-      line: 1,
+      line,
       message: "the headings lack {missing.map(column => column.name).join(", ")}",
     }
   }
+}
+
+// This can't use `csv.named_reader`, which refuses a repeated heading even on a column we ignore.
+fn read_rows(text: Str) -> List<Row> {
+  var reader = csv.reader(text, separator_of(text))
+  if not next_filled_row(edit reader) { fail Mistake { line: 1, message: "the file is empty" } }
+  headings = reader.row.map(heading => column_of(heading))
+  check_headings(headings, reader.line)
 
   var rows = List<Row>()
-  while reader.next() {
-    if reader.row.all(cell => cell.is_blank()) { continue }
-    cells = Column.all.map(column => tidy(reader.get(column.name) else ""))
+  while next_filled_row(edit reader) {
+    if reader.row.size != headings.size {
+      fail csv.ParseError { line: reader.line, kind: :wrong_cell_count }
+    }
+
+    cells = Column.all.map(column => headings.find(column).map(at => tidy(reader.row[at])) else "")
     rows.push(Row { line: reader.line, cells: copy cells })
   }
 

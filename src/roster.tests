@@ -191,6 +191,10 @@ test "each mistake is reported with its line" {
     == "2: latitude must be a number from -90 to 90, but is \"{latitude}\""
 }
 
+test "a file with only blank rows is a mistake" {
+  expect read(each("", "\n", ",,\n ")) fails Mistake { line: 1, message: "the file is empty" }
+}
+
 test "a missing heading is a mistake" {
   heading = each(headings.split(',').list())
   expect read(headings.replace(heading, "other")) fails Mistake {
