@@ -47,6 +47,11 @@ test "a language keeps its first spelling" {
   expect pairs[1].languages == ["Français"]
 }
 
+test "a language that was pasted with a zero-width space is the same language" {
+  pairs = read_under_headings("A,0,0,6,English\nB,0,0,6,English\u{200b}").pairs
+  expect pairs[1].languages == pairs[0].languages
+}
+
 test "a word for nothing isn't a language that a table could share" {
   nothing = each("-", "None", "N/A")
   expect read_under_headings("A,0,0,6,Thai; {nothing}; no").pairs[0].languages == ["Thai", "no"]
