@@ -331,6 +331,19 @@ test "spare columns and blank rows change nothing, wherever they are" (clutter: 
   expect read(rows.map(row => row.join(separator)).join("\n")) == read(plain)
 }
 
+test "an invisible character changes nothing, wherever it is" {
+  invisible = each("\u{200b}", "\u{ad}", "\u{feff}", "\u{2060}", "\u{200c}", "\u{200d}", "\u{fe0f}")
+  plain = "{headings}\nA,1.5,2,6,en; nl,cat,-,B,no nuts\n\nB,3,4,8,en,,dog,,"
+  for at in 0..=plain.size {
+    expect read("{plain[..at]}{invisible}{plain[at..]}") == read(plain)
+  }
+}
+
+test "a name keeps the invisible characters that shape its letters" {
+  name = each("علی\u{200c}رضا", "ශ්\u{200d}රී", "葛\u{e0100}城")
+  expect read_under_headings("{name}\u{200b},0,0,6,en").pairs[0].name == name
+}
+
 test "damaged input is read or refused, and never panics" (position: u16, new_byte: u8?) {
   var input = copy "{headings}\n\"A, B\",1.5,-2,6,en; nl,2 cats,,C,vegan\nC,0,0,8,en,,fur,,\n".bytes
   index = Int(position) % input.size
