@@ -36,6 +36,8 @@
 - Two pairs met last time if either says so. A name that isn't in this dinner gets a warning.
 - Names, languages and headings match in any case. Languages aren't translated, so "Deutsch" and
   "German" are different.
+- Blank rows are ignored. So are invisible characters, such as a zero-width space, apart from a
+  joiner or a variation selector after a character that isn't ASCII.
 - Cells are separated by a comma, a semicolon, a tab or `|`, whichever the headings use.
 - A comma also separates a list's items, and nothing does inside brackets. Under `met_last_time`,
   every `;` does, and nothing else.

@@ -95,15 +95,21 @@ fn Row.latitude(self) -> Latitude? { Latitude.of(try @degrees(:latitude)) }
 fn Row.longitude(self) -> Longitude? { Longitude.of(try @degrees(:longitude)) }
 fn Row.seats(self) -> Seats? { Seats.of(try @cell(:seats).to_int()) }
 
-// Puts a cell on one line, with single spaces and nothing that a terminal would act on.
+// Joiners and variation selectors shape the letter before them in scripts such as Persian.
+fn is_invisible(char: Char, previous: Char) -> Bool {
+  may_shape = char is '\u{200c}' | '\u{200d}' or unicode.category(char) == :nonspacing_mark
+  unicode.is_default_ignorable(char) and not (may_shape and previous > '\u{7f}')
+}
+
+// Puts a cell on one line, with single spaces, nothing that a terminal would act on, and nothing
+// that the organizer can't see.
 fn tidy(cell: Str) -> Text {
-  var plain = ""
-  for char in cell.chars {
-    if char.is_space() {
-      plain.push(' ')
-    } else if not char.is_unsafe_to_print() {
-      plain.push_char(char)
-    }
+  var plain = "", previous: Char = ' '
+  for written in cell.chars {
+    char: Char = if written.is_space() { ' ' } else { written }
+    if char.is_unsafe_to_print() or is_invisible(char, previous) { continue }
+    plain.push_char(char)
+    previous = char
   }
 
   plain.words().list().join(" ")
