@@ -148,6 +148,11 @@ test "pairs from last time are found by name, and a stranger gets a warning" {
   expect roster.warnings == [`line 2: "Zed" under met_last_time isn't in this dinner`]
 }
 
+test "a name with a semicolon is a mistake, since a list would make two pairs of it" {
+  expect mistake_in("Ann; Bo,0,0,6,en")
+    == `2: name must be written without a semicolon, but is "Ann; Bo"`
+}
+
 test "every diet is kept as it was written" {
   pairs = read_under_headings("A,0,0,6,en,,,,Vegan; no kiwi\nB,0,0,6,en,,,,none").pairs
   expect pairs[0].diets.map(diet => diet.written) == ["Vegan", "no kiwi"]
