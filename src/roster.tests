@@ -349,6 +349,30 @@ test "a name keeps the invisible characters that shape its letters" {
   expect read_under_headings("{name}\u{200b},0,0,6,en").pairs[0].name == name
 }
 
+test "every name that's accepted can be listed under met_last_time" (endings: List<[u8; 2]>) {
+  marks = ` ,;&()"'/|.é`.char_list()
+  var text = "{headings}\n", names = List<Text>()
+  for number, ending in endings {
+    name =
+      "P{number}{marks[Int(ending[0]) % marks.size]}{marks[Int(ending[1]) % marks.size]}x".replace(
+        `"`,
+        `""`,
+      )
+    row = "\"{name}\",0,0,6,en,,,,\n"
+    _ = read("{headings}\n{row}") catch _ {
+      expect name.contains(";")
+      continue
+    }
+
+    text.add(row)
+    names.push(name)
+  }
+
+  roster = read("{text}Z,0,0,6,en,,,\"{names.join("; ")}\",")
+  expect roster.pairs[names.size].met_last_time == List.filled_by(names.size, other => Size(other))
+  expect roster.warnings.is_empty()
+}
+
 test "damaged input is read or refused, and never panics" (position: u16, new_byte: u8?) {
   var input = copy "{headings}\n\"A, B\",1.5,-2,6,en; nl,2 cats,,C,vegan\nC,0,0,8,en,,fur,,\n".bytes
   index = Int(position) % input.size
