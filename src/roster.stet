@@ -282,6 +282,7 @@ fn read_pair(row: Row, edit spellings: Spellings, edit warnings: List<Text>) -> 
   claim if succeeds { is_read_from(result, row) }
 
   if row.cell(:name).is_empty() { fail row.mistake(:name, "filled in") }
+  if row.cell(:name).has(';') { fail row.mistake(:name, "written without a semicolon") }
   latitude = row.latitude() else fail row.mistake(:latitude, "a number from -90 to 90")
   longitude = row.longitude() else fail row.mistake(:longitude, "a number from -180 to 180")
   seats = row.seats() else fail row.mistake(:seats, "4 or more people, counting the hosts")
