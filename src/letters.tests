@@ -56,3 +56,9 @@ test "any name makes a plain file name" {
   expect List.filled_by(4, pair => file_name(plan, pair))
     == ["1-zoë-al.txt", "2-etc.txt", "3.txt", "4-{"é".repeat(30)}.txt"]
 }
+
+test "a file name keeps the vowel signs of a name" {
+  var club = plain_club(9)
+  club[0].name = "प्रिया & देव"
+  expect file_name(Plan.check(club, nine_routes()), 0) == "1-प्रिया-देव.txt"
+}
