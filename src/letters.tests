@@ -62,3 +62,11 @@ test "a file name keeps the vowel signs of a name" {
   club[0].name = "प्रिया & देव"
   expect file_name(Plan.check(club, nine_routes()), 0) == "1-प्रिया-देव.txt"
 }
+
+test "a file name keeps each word whole in any script, however it's encoded, and nothing else" {
+  written = each("zoë", "nguyễn", "ọlá", "андрій", "สมศักดิ์", "தமிழ்", "রিয়া", "مُنى", "민준", "ゆうじ")
+  word = each(unicode.nfc(written), unicode.nfd(written))
+  var club = plain_club(9)
+  club[0].name = "{word} \u{2764}\u{fe0f} {word}"
+  expect file_name(Plan.check(club, nine_routes()), 0) == "1-{word}-{word}.txt"
+}
