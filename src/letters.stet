@@ -17,10 +17,16 @@ const max_file_title_bytes = 60  // This is well within any disk's limit on a na
 pub fn file_name(plan: Plan, pair: Size) -> Text {
   var spaced = "{(pair + 1).zero_pad("{plan.pairs.size}".size)} "
   for char in unicode.lower(plan.pairs[pair].name).first_bytes(max_file_title_bytes).chars {
-    spaced.push_char(if unicode.is_letter(char) or char.is_digit() { char } else { ' ' })
+    spaced.push_char(if is_part_of_word(char) { char } else { ' ' })
   }
 
   "{spaced.words().list().join("-")}.txt"
+}
+
+// Many scripts write their vowels and accents as marks.
+fn is_part_of_word(char: Char) -> Bool {
+  is_mark = unicode.category(char) is :nonspacing_mark | :spacing_mark
+  unicode.is_letter(char) or char.is_digit() or (is_mark and not unicode.is_default_ignorable(char))
 }
 
 fn itinerary(plan: Plan, pair: Size) -> Text {
