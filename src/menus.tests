@@ -62,3 +62,7 @@ test "a guest whose only diet isn't understood isn't said to eat anything" {
 
     """
 }
+
+test "a celiac's cook isn't told that soy and alcohol are fine without a warning" {
+  expect note_for(["celiac"], []).contains("Check the labels")
+}
