@@ -51,11 +51,19 @@ fn is_excluded(pairs: [Pair], guests: [Size], food: Food) -> Bool {
   guests.any(guest => pairs[guest].diets.any(diet => diet.excludes.has(food)))
 }
 
+const label_warning =
+  "  Check the labels, since a sauce, a drink or any other product may have a food to leave out.\n"
+
 pub fn note(plan: Plan, host: Size) -> Text {
   claim every guest in plan.guests(host) { result.contains(diets_line(plan.pairs[guest])) }
   claim if any guest in plan.guests(host) { not plan.pairs[guest].diets.is_empty() } {
     result.contains(foods_line("Leave out", excluded_foods(plan, host)))
       and result.contains(foods_line("Fine for all of them", safe_foods(plan, host)))
+  }
+
+  // A food that's fine by itself may be made with one that isn't, so the cook is always warned.
+  claim if any guest in plan.guests(host) { not plan.pairs[guest].diets.is_empty() } {
+    safe_foods(plan, host).is_empty() or result.contains(label_warning)
   }
 
   var text = "What your guests can eat\n", questions = ""
