@@ -84,6 +84,7 @@ pub fn note(plan: Plan, host: Size) -> Text {
   text
     + foods_line("Leave out", excluded_foods(plan, host))
     + foods_line("Fine for all of them", safe_foods(plan, host))
+    + (if safe_foods(plan, host).is_empty() { "" } else { label_warning })
     + questions
 }
 

@@ -21,6 +21,7 @@ test "the guests' diets are combined" {
       P2: gluten-free
       Leave out: beef and lamb, pork, poultry, gelatin, fish, shellfish, gluten, tree nuts, peanuts.
       Fine for all of them: dairy, eggs, honey, soy, sesame, alcohol.
+      Check the labels, since a sauce, a drink or any other product may have a food to leave out.
 
     """
 }
@@ -49,6 +50,7 @@ test "at a larger table, the last guest's last diet counts too" {
       P3: no soy; no honey; no eggs; sesame allergy
       Leave out: eggs, honey, soy, sesame.
       Fine for all of them: beef and lamb, pork, poultry, gelatin, fish, shellfish, dairy, gluten, tree nuts, peanuts, alcohol.
+      Check the labels, since a sauce, a drink or any other product may have a food to leave out.
 
     """
 }

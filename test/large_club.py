@@ -107,6 +107,7 @@ def check_note(club, note, guests):
     assert items(note, "Leave out", ", ") == sorted(excluded), note
     fine = FOODS - excluded if diets and not questions else []
     assert items(note, "Fine for all of them", ", ") == sorted(fine), note
+    assert ("Check the labels" in note) == bool(fine), note
 
 
 def check_table(club, page, letters, course, host, seated):
