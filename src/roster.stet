@@ -196,9 +196,12 @@ spec fn are_languages_of(found: [Text], items: [Text]) -> Bool {
     }
 }
 
-// The pair has all that its row says about seats, languages, diets and animals, and nothing more.
+// The pair has all that its row says about its home, languages, diets and animals, and no more.
 spec fn is_read_from(pair: Pair, row: Row) -> Bool {
   pair.name == row.cell(:name)
+    and pair.address == row.cell(:address)
+    and row.degrees(:latitude) == some(F64(pair.home.latitude))
+    and row.degrees(:longitude) == some(F64(pair.home.longitude))
     and row.cell(:seats).to_int() == pair.seats
     and are_languages_of(pair.languages, row.items(:languages))
     and pair.diets == row.items(:diets).map(written => Diet.read(written))
