@@ -81,11 +81,11 @@ pub fn note(plan: Plan, host: Size) -> Text {
   }
 
   if guests.all(guest => plan.pairs[guest].diets.is_empty()) { return text }
-  text
-    + foods_line("Leave out", excluded_foods(plan, host))
-    + foods_line("Fine for all of them", safe_foods(plan, host))
-    + (if safe_foods(plan, host).is_empty() { "" } else { label_warning })
-    + questions
+  fine = safe_foods(plan, host)
+  text.add(foods_line("Leave out", excluded_foods(plan, host)))
+  text.add(foods_line("Fine for all of them", fine))
+  if not fine.is_empty() { text.add(label_warning) }
+  text + questions
 }
 
 fn diets_line(guest: Pair) -> Text {
