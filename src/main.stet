@@ -71,6 +71,10 @@ fn save_letters(folder: Path, plan: Plan, page: Str) {
 }
 
 fn run(options: Options) {
+  claim before planner.make_plan(_, seed, effort) {
+    seed == options.seed and effort == options.effort
+  }
+
   club = read_roster(options.file)
   for warning in club.warnings { io.print_error("dinner: warning: {warning}") }
   plan = planner.make_plan(club.pairs, options.seed, options.effort) catch e {

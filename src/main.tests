@@ -22,6 +22,18 @@ test "the pairs come from a file or from standard input" with scenarios {
   })
 }
 
+const example_club: [u8] = embed "../examples/club.csv"
+
+test "the example club gets the plan for the seed and effort that were asked for" with scenarios {
+  with_tool(() => {
+    write_file("club.csv", example_club)
+    planned = run_command("club.csv --seed 7 --effort 1")
+    plan = planner.make_plan(roster.read(example_club.utf8_lossy()).pairs, 7, 1)
+    expect planned.stdout.starts_with(overview.page(plan)) and planned.stderr == ""
+    expect run_command("club.csv --seed 8 --effort 1").stdout != planned.stdout
+  })
+}
+
 test "input that can't be read exits with 2" with scenarios {
   with_tool(() => {
     expect run_command("x")

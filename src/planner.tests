@@ -91,3 +91,11 @@ test "a failed search says what was in the way, and doesn't say that no plan is 
 
   panic("there's no plan for this club")
 }
+
+test "a fault names the pair to ask about it" {
+  club = plain_club(3)
+  expect describe(:unsafe_home(1, 2), club) == "P1 had to visit an animal at the home of P2"
+  expect describe(:no_guests(1), club) == "P1 had no guests"
+  expect describe(:too_few_seats(2), club) == "P2 had too few seats"
+  expect describe(:no_shared_language(1), club) == "the table of P1 had no shared language"
+}

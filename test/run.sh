@@ -23,3 +23,12 @@ expect_text err 'no such file or folder'
 
 expect_exit 0 "$PROGRAM" --help
 expect_text out usage
+
+cat > club.csv <<EOF
+name,latitude,longitude,seats,languages,diets,pets,pet_allergies,met_last_time
+A,0,0,6,en,,,,
+B,0,0,6,en,,,,
+C,0,0,6,en,,,,
+EOF
+expect_exit 3 sh -c '"$PROGRAM" club.csv >&-'
+expect_text err 'the output is incomplete'
