@@ -1,9 +1,19 @@
 # Notes
 
 ## Open questions
+- **Should languages come from a fixed list?** We take any words for a language, apart from a few
+  fillers. So "Thai, fluent" and "Dutch, fluent" share "fluent", and two pairs who add "no" share
+  Norwegian, which can break rule 5. "English (basic)" and "English/Dutch" don't match "English".
+  None of these gets a warning. A list would catch most of them, but refuse a rare language.
+- **Should an allergy in the wrong column count?** We only warn, on the terminal, and plan.txt
+  doesn't have the warnings. If one is missed, "cat allergy" under `diets` can still be sent to a
+  cat, and the cook for "fish" under `pet_allergies` reads "anything". We could refuse the file, or
+  count it under both headings, though "no rabbit" may be just a diet.
+- **Does a line break in a cell separate items?** We read it as a space, since a long item may be
+  wrapped. So "English" above "Dutch", with no `;`, is one language, with no warning.
 - **Does "fine" have to cover what's made from a food?** We take each food by itself. A celiac's
-  cook is told to leave out gluten and that soy and alcohol are fine, though soy sauce and beer have
-  gluten. Gelatin is fine for a fish allergy, though some is made from fish. Should the note warn?
+  cook is told that soy and alcohol are fine, though soy sauce and beer have gluten, and is told to
+  check the labels. Would the club rather have no list of foods that are fine?
 - **Larger tables force smaller ones.** The spec absorbs awkward numbers with a few larger tables,
   and also has every pair host exactly once. That makes as many tables as pairs, so the average
   table has exactly three pairs, and each table of four is matched by a table of two in another
