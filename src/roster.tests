@@ -173,6 +173,11 @@ test "a bracket that isn't closed hides no animal and no diet" {
     == [Diet { written: "no nuts (badly; vegan", excludes: [], is_understood: false }]
 }
 
+test "a list goes on after any kind of quotes or brackets" {
+  first = each("„Platt“", "‚Platt‘", "⹂Platt\u{201f}", "“Platt”", "«Platt»", "「Platt」", "[Platt]")
+  expect read_under_headings("A,0,0,6,{first}; English").pairs[0].languages == [first, "English"]
+}
+
 test "a long list is kept whole" {
   diets = List.filled_by(300, number => "no additive E{number}")
   pair = read_under_headings("A,0,0,6,en,,,,{diets.join("; ")}").pairs[0]
