@@ -49,8 +49,8 @@
 - Blank rows are ignored. So are invisible characters, such as a zero-width space, apart from a
   joiner or a variation selector after a character that isn't ASCII.
 - Cells are separated by a comma, a semicolon, a tab or `|`, whichever the headings use.
-- A comma also separates a list's items, and nothing does inside brackets. Under `met_last_time`,
-  every `;` does, and nothing else.
+- A comma also separates a list's items, and nothing does inside brackets, or after one that isn't
+  closed. Under `met_last_time`, every `;` does, and nothing else.
 - A cell that says only `-`, `no`, `none` or `n/a` is an empty list. Under `languages`, `no` is
   Norwegian.
 - An item isn't a language if it has no letters, or if its letters are just `none`, `na`, `nil`,

@@ -57,7 +57,8 @@ fn split_outside_brackets(list: Str) -> List<Text> {
   var parts = List<Text>(), part = "", depth = 0
   for char in list.chars {
     match unicode.category(char) {
-      :open_punctuation => depth += 1
+      // Low quotes are in this category, but the quotes that close them aren't in the next.
+      :open_punctuation if char is not '„' | '‚' | '⹂' => depth += 1
       :close_punctuation if depth > 0 => depth -= 1
       else => {}
     }
