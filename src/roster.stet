@@ -277,8 +277,15 @@ fn Spellings.first(edit self, language: Str) -> Text {
 fn read_languages(row: Row, edit spellings: Spellings) -> List<Text> {
   claim are_languages_of(result, row.items(:languages))
 
+  items = row.items(:languages)
   var languages = List<Text>()
-  for language in row.items(:languages) { languages.push_unique(spellings.first(language)) }
+  for position, language in items {
+    // The prover can find this by itself, but only by a long search.
+    invariant are_languages_of(languages, items[..position])
+
+    languages.push_unique(spellings.first(language))
+  }
+
   languages
 }
 
