@@ -11,18 +11,6 @@
   count it under both headings, though "no rabbit" may be just a diet.
 - **Does a line break in a cell separate items?** We read it as a space, since a long item may be
   wrapped. So "English" above "Dutch", with no `;`, is one language, with no warning.
-- **Does "fine" have to cover what's made from a food?** We take each food by itself. A celiac's
-  cook is told that soy and alcohol are fine, though soy sauce and beer have gluten, and is told to
-  check the labels. Would the club rather have no list of foods that are fine?
-- **Larger tables force smaller ones.** The spec absorbs awkward numbers with a few larger tables,
-  and also has every pair host exactly once. That makes as many tables as pairs, so the average
-  table has exactly three pairs, and each table of four is matched by a table of two in another
-  course. We keep "hosts exactly once": 10 pairs get two tables of four pairs and two of two. Would
-  the club rather let a pair or two off cooking?
-- **Is a table's size a hard limit?** We take it to be. If the number of pairs isn't a multiple of
-  three and every home seats just six, there's no plan, and the command asks for larger tables.
-- **Is meeting again after last time forbidden?** We avoid it where we can, and report it where we
-  can't, since a small club would otherwise never get a second dinner.
 
 ## Rules that must always hold
 1. We cook exactly one course, at our own home, and somebody comes to eat it.
@@ -34,6 +22,13 @@
 7. Our note has every diet of every guest, and never calls a food fine that a guest can't eat.
 
 ## Other rules
+- Every pair hosts, whatever the number of pairs. So each table of four pairs is matched by a table
+  of two, and 10 pairs get two of each.
+- Seats are a hard limit. If the number of pairs isn't a multiple of three and every home seats just
+  six, there's no plan, and the command asks for larger tables.
+- Meeting again after last time is avoided where it can be, and reported where it can't.
+- A note lists the foods that are fine, taking each food by itself, and tells the cook to check the
+  labels. So a celiac's cook reads that soy is fine, though soy sauce has gluten.
 - An animal that we don't know, under `pets` or `pet_allergies`, counts as every animal and gets a
   warning. Related animals count as one, so a pair that avoids hamsters is kept from every rodent.
 - `fish` or `chicken` under `pet_allergies` means the pet, and gets a warning that no cook will
