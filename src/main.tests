@@ -147,3 +147,54 @@ test "whatever fails, a folder that has plan.txt has every letter, whole" with s
     }
   })
 }
+
+// Returns a file with these rows, which have no address.
+fn club_file(rows: [Str]) -> Text { "{three_pairs.lines()[0]}\n{rows.join("\n")}" }
+
+// Returns a pair's letter, from all that a run printed.
+fn letter_for(name: Str, printed: Str) -> Text {
+  pages = printed.split_text("\n{"-".repeat(72)}\n\n").list()
+  pages.first_where(page => page.starts_with("Itinerary for {name}\n")) else panic("no letter")
+}
+
+test "a pair that wrote a cat allergy under diets isn't sent to a cat" with scenarios {
+  with_tool(() => {
+    rows = [
+      "Ana & Luis,52.0921,5.1187,6,English,cat allergy,,,",
+      "Mei & Jun,52.0874,5.1242,6,English,,cat,,",
+      "Priya & Dev,52.1012,5.1301,6,English,,dog,,",
+      "Tom & Sam,52.0893,5.1098,6,English,,cat,,",
+      "Zoe & Luc,52.0812,5.1335,6,English,,,,",
+      "Olga & Ivan,52.0958,5.1419,6,English,allergic to cats and dogs,,,",
+      "Kofi & Abena,52.0779,5.1156,6,English,,,,",
+      "Hana & Kenji,52.1034,5.0987,6,English,,,,",
+      "Noor & Jo,52.0905,5.1221,6,English,,cat,,",
+    ]
+    planned = run_command("- --effort 1", input: club_file(rows))
+    expect planned.exit_code == 0 and planned.stderr.count("warning") == 2
+    expect planned.stdout.count("  Ana & Luis: cat allergy\n") == 2
+    for host in ["Mei & Jun", "Tom & Sam", "Noor & Jo"] {
+      expect not letter_for("Ana & Luis", planned.stdout).contains("at the home of {host}")
+      expect not letter_for("Olga & Ivan", planned.stdout).contains("at the home of {host}")
+    }
+
+    expect not letter_for("Olga & Ivan", planned.stdout).contains("at the home of Priya & Dev")
+
+    too_few = run_command("- --effort 1", input: club_file(rows[..3]))
+    expect too_few.exit_code == 1 and too_few.stdout == ""
+    expect too_few.stderr.contains("no plan is possible")
+  })
+}
+
+test "no fish and no chicken are only diets" with scenarios {
+  with_tool(() => {
+    rows = [
+      "Ana & Luis,52.0921,5.1187,6,English,no fish; no chicken,,,",
+      "Mei & Jun,52.0874,5.1242,6,English,,goldfish,,",
+      "Priya & Dev,52.1012,5.1301,6,English,,hens,,",
+    ]
+    planned = run_command("- --effort 1", input: club_file(rows))
+    expect planned.exit_code == 0 and planned.stderr == ""
+    expect planned.stdout.count("  Leave out: poultry, fish.\n") == 2
+  })
+}
