@@ -113,7 +113,7 @@ test "an allergy to cats under diets gets a warning, since it keeps nobody from 
   ]
 }
 
-test "under either heading, an allergy to an animal is heeded or gets a warning" {
+test "under either heading, an allergy to an animal keeps the pair from it" {
   phrasing = each("_", "_s", "no _s", "Allergic to _s!", "_-free", "nuts and _ hair (badly)")
   row = each("A,0,0,6,en,,_,,", "A,0,0,6,en,,,,vegan; _")
   for animal in Animal.all {
@@ -123,11 +123,31 @@ test "under either heading, an allergy to an animal is heeded or gets a warning"
       // Under diets, these are foods or no animal at all.
       if word is "" | "fish" | "chicken" | "any" | "all" | "any_kind" { continue }
       written = phrasing.replace("_", word)
-      roster = read_under_headings(row.replace("_", written))
-      is_noticed = roster.pairs[0].avoids.has(animal) or not roster.warnings.is_empty()
-      expect (written, is_noticed) == (written, true)
+      pairs = read_under_headings("{row.replace("_", written)}\nB,0,0,6,en,{word}").pairs
+      expect (written, pairs[1].is_unsafe_for(pairs[0])) == (written, true)
     }
   }
+}
+
+table Allergen | written: Str  | animal: Animal {
+  cats         | "Cats"        | :cat
+  puppy        | "puppy"       | :dog
+  hens         | "hens"        | :bird
+  guinea_pigs  | "guinea pigs" | :rodent
+  goldfish     | "goldfish"    | :fish
+  pets         | "pets"        | :any_kind
+}
+
+test "a pair avoids all the animals that it names, and no others" (
+  under_diets: List<Allergen>,
+  under_allergies: List<Allergen>,
+) {
+  between = each(" and ", "/", "; no fish; no ", " or chicken or ")
+  diets = under_diets.map(allergen => allergen.written).join(between)
+  allergies = under_allergies.map(allergen => allergen.written).join("; ")
+  pair = read_under_headings("A,0,0,6,en,,{allergies},,allergic to {diets}").pairs[0]
+  expect Set.of(pair.avoids)
+    == Set.of((under_diets + under_allergies).map(allergen => allergen.animal))
 }
 
 test "a diet that's only about food gets no warning" {
