@@ -16,7 +16,8 @@
 1. We cook exactly one course, at our own home, and somebody comes to eat it.
 2. We eat each course exactly once, at a home that's serving it.
 3. We never share a table with the same pair twice, unless the plan says so.
-4. We're never sent to a home with an animal that we must avoid.
+4. We're never sent to a home with an animal that we must avoid. That includes every known animal
+   that we named under `pet_allergies` or `diets`, apart from fish and chicken under `diets`.
 5. Every table has a language that all of its pairs speak.
 6. We never get more people than our table seats.
 7. Our note has every diet of every guest, and never calls a food fine that a guest can't eat.
@@ -33,8 +34,6 @@
   warning. Related animals count as one, so a pair that avoids hamsters is kept from every rodent.
 - `fish` or `chicken` under `pet_allergies` means the pet, and gets a warning that no cook will
   hear of it.
-- Any other animal under `diets`, as in `cat allergy`, goes to the cook, and gets a warning that it
-  keeps the pair from no home.
 - A pair may have a pet that it's allergic to. It still cooks at home.
 - Halal and kosher rule out some foods, but the cook is told to ask, and no food is called fine.
 - A pair's own diet isn't in its own note.

@@ -187,6 +187,16 @@ spec fn are_animals_of(found: [Animal], items: [Text]) -> Bool {
     }
 }
 
+// `found` has the animals that the row names under pet_allergies or diets, and no other.
+spec fn are_avoided_by(found: [Animal], row: Row) -> Bool {
+  every animal: Animal {
+    found.has(animal)
+      == (any item in row.items(:pet_allergies) {
+        animal == (animals.recognize(item) else :any_kind)
+      } or any diet in row.items(:diets) { animals_in(diet).has(animal) })
+  }
+}
+
 // `found` has each item's language, in some spelling, and no other.
 spec fn are_languages_of(found: [Text], items: [Text]) -> Bool {
   every item in items {
@@ -207,7 +217,7 @@ spec fn is_read_from(pair: Pair, row: Row) -> Bool {
     and are_languages_of(pair.languages, row.items(:languages))
     and pair.diets == row.items(:diets).map(written => Diet.read(written))
     and are_animals_of(pair.pets, row.items(:pets))
-    and are_animals_of(pair.avoids, row.items(:pet_allergies))
+    and are_avoided_by(pair.avoids, row)
 }
 
 spec fn has_every_row(pairs: [Pair], rows: [Row]) -> Bool {
@@ -240,12 +250,23 @@ fn read_animals(row: Row, column: Column, edit warnings: List<Text>) -> List<Ani
   found
 }
 
-// Returns whether a diet names an animal that isn't a food that we know, as "cat allergy" does.
-fn mentions_animal(diet: Str) -> Bool {
+// Returns the animals that a diet names, as "cat allergy" does, apart from foods that we know.
+fn animals_in(diet: Str) -> List<Animal> {
   words = words_of(diet).map(word => word.lower_ascii())
   var names = words.filter(word => word != "any" and word != "all" and not diets.is_food(word))
   for at in 1..words.size { names.push("{words[at - 1]} {words[at]}") }  // As in "guinea pig".
-  names.any(name => animals.recognize(name) is not none)
+  names.filter_map(name => animals.recognize(name))
+}
+
+fn read_avoided(row: Row, edit warnings: List<Text>) -> List<Animal> {
+  claim are_avoided_by(result, row)
+
+  var avoided = read_animals(row, :pet_allergies, edit warnings)
+  for diet in row.items(:diets) {
+    for animal in animals_in(diet) { avoided.push_unique(animal) }
+  }
+
+  avoided
 }
 
 fn read_diets(row: Row, edit warnings: List<Text>) -> List<Diet> {
@@ -253,10 +274,10 @@ fn read_diets(row: Row, edit warnings: List<Text>) -> List<Diet> {
 
   items = row.items(:diets)
   for item in items {
-    if mentions_animal(item) {
+    if not animals_in(item).is_empty() {
       warnings.push(
-        "line {row.line}: \"{item}\" under diets is taken to be a food. If they must avoid an "
-          + "animal, put it under pet_allergies, or they may be sent to a home that has one"
+        "line {row.line}: \"{item}\" under diets names an animal, so it counts under both diets "
+          + "and pet_allergies"
       )
     }
   }
@@ -311,7 +332,7 @@ fn read_pair(row: Row, edit spellings: Spellings, edit warnings: List<Text>) -> 
     languages,
     diets: read_diets(row, edit warnings),
     pets: read_animals(row, :pets, edit warnings),
-    avoids: read_animals(row, :pet_allergies, edit warnings),
+    avoids: read_avoided(row, edit warnings),
   }
 }
 

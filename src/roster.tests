@@ -107,9 +107,9 @@ test "an allergy to a pet that's also a food gets a warning, since it won't reac
   ]
 }
 
-test "an allergy to cats under diets gets a warning, since it keeps nobody from a cat" {
+test "an allergy to cats under diets gets a warning that it counts under both headings" {
   expect read_under_headings("A,0,0,6,en,,,,allergic to cats").warnings == [
-    `line 2: "allergic to cats" under diets is taken to be a food. If they must avoid an animal, put it under pet_allergies, or they may be sent to a home that has one`,
+    `line 2: "allergic to cats" under diets names an animal, so it counts under both diets and pet_allergies`,
   ]
 }
 
