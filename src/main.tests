@@ -198,3 +198,27 @@ test "no fish and no chicken are only diets" with scenarios {
     expect planned.stdout.count("  Leave out: poultry, fish.\n") == 2
   })
 }
+
+test "a food under pet_allergies reaches both cooks" with scenarios {
+  with_tool(() => {
+    rows = [
+      "Ana & Luis,52.0921,5.1187,6,English,vegan,,peanuts,",
+      "Mei & Jun,52.0874,5.1242,6,English,sesame allergy,,sesame allergy; fish,",
+      "Priya & Dev,52.1012,5.1301,6,English,,,dog,",
+    ]
+    planned = run_command("- --effort 1", input: club_file(rows))
+    expect planned.exit_code == 0 and planned.stderr.count("warning") == 3
+    expect planned.stdout.count("  Ana & Luis: vegan; peanuts\n") == 2
+    expect planned.stdout.count("  Mei & Jun: sesame allergy; fish\n") == 2
+    expect planned.stdout.count("  Priya & Dev: anything\n") == 2
+    expect letter_for("Priya & Dev", planned.stdout).ends_with("""
+      What your guests can eat
+        Ana & Luis: vegan; peanuts
+        Mei & Jun: sesame allergy; fish
+        Leave out: beef and lamb, pork, poultry, gelatin, fish, shellfish, dairy, eggs, honey, sesame.
+        Before you choose a dish, ask Ana & Luis what "peanuts" means for them.
+        Before you choose a dish, ask Mei & Jun what "fish" means for them.
+
+      """)
+  })
+}
