@@ -1,5 +1,9 @@
 // No proof can say what a diet means, so these tests say it again, in the words that a cook reads.
 // Don't make their answers from the module's tables, or a slip there would be in both.
+import ./menus
+import ./plans { Plan }
+import ./roster
+import ./samples { routes_of }
 
 fn left_out(diet: Diet) -> Text {
   Food.all.filter(food => diet.excludes.has(food)).map(food => food.title).join(", ")
@@ -45,6 +49,30 @@ test "each word for a food rules out that food, however it's phrased" {
     written = phrasing.replace("_", word)
     for diet in [Diet.read(written), Diet.read(written.upper_ascii())] {
       expect (diet.written, diet.is_understood, left_out(diet)) == (diet.written, true, foods)
+    }
+  }
+}
+
+test "under either heading, an allergy to a food reaches both cooks, and it's never called fine" {
+  phrasing = each("_", "no _", "Allergic to _", "_-free", "_ allergy", "_ (badly)")
+  cells = each("no honey; _,", "no honey,_", ",cats; _", "_,_")
+  for (word, foods) in food_words {
+    written = phrasing.replace("_", word)
+    club = roster.read("""
+      name,latitude,longitude,seats,languages,pets,met_last_time,diets,pet_allergies
+      A,0,0,6,English,,,{cells.replace("_", written)}
+      B,0,0,6,English,,,no soy,
+      C,0,0,6,English,,,no soy,
+      """)
+    plan = Plan.check(club.pairs, routes_of([(0, 1, 2), (0, 1, 2), (0, 1, 2)]))
+    for cook in 1..=2 {
+      lines = menus.note(plan, cook).lines()
+      expect lines[1].starts_with("  A: ") and lines[1].ends_with(" {written}")
+      for line in lines {
+        fine = line.strip_prefix("  Fine for all of them: ") else continue
+        called_fine = fine.trim_suffix(".").split_text(", ").list()
+        expect not foods.split_text(", ").any(food => called_fine.has(food))
+      }
     }
   }
 }

@@ -207,6 +207,14 @@ spec fn are_languages_of(found: [Text], items: [Text]) -> Bool {
     }
 }
 
+// Under either heading, all that may be about food is among the diets that the cooks are given.
+spec fn has_every_food(found: [Diet], row: Row) -> Bool {
+  every item in row.items(:diets) { found.has(Diet.read(item)) }
+    and every item in row.items(:pet_allergies) {
+      found.has(Diet.read(item)) or (animals.recognize(item) is not none and not diets.is_food(item))
+    }
+}
+
 // The pair has all that its row says about its home, languages, diets and animals, and no more.
 spec fn is_read_from(pair: Pair, row: Row) -> Bool {
   pair.name == row.cell(:name)
@@ -216,6 +224,7 @@ spec fn is_read_from(pair: Pair, row: Row) -> Bool {
     and row.cell(:seats).to_int() == pair.seats
     and are_languages_of(pair.languages, row.items(:languages))
     and pair.diets == row.items(:diets).map(written => Diet.read(written))
+    and has_every_food(pair.diets, row)
     and are_animals_of(pair.pets, row.items(:pets))
     and are_avoided_by(pair.avoids, row)
 }
