@@ -5,10 +5,6 @@
   fillers. So "Thai, fluent" and "Dutch, fluent" share "fluent", and two pairs who add "no" share
   Norwegian, which can break rule 5. "English (basic)" and "English/Dutch" don't match "English".
   None of these gets a warning. A list would catch most of them, but refuse a rare language.
-- **Should an allergy in the wrong column count?** We only warn, on the terminal, and plan.txt
-  doesn't have the warnings. If one is missed, "cat allergy" under `diets` can still be sent to a
-  cat, and the cook for "fish" under `pet_allergies` reads "anything". We could refuse the file, or
-  count it under both headings, though "no rabbit" may be just a diet.
 - **Does a line break in a cell separate items?** We read it as a space, since a long item may be
   wrapped. So "English" above "Dutch", with no `;`, is one language, with no warning.
 
@@ -20,7 +16,8 @@
    that we named under `pet_allergies` or `diets`, apart from fish and chicken under `diets`.
 5. Every table has a language that all of its pairs speak.
 6. We never get more people than our table seats.
-7. Our note has every diet of every guest, and never calls a food fine that a guest can't eat.
+7. Our note has every diet of every guest, and never calls a food fine that a guest can't eat. That
+   includes an allergy to a known food under `pet_allergies`.
 
 ## Other rules
 - Every pair hosts, whatever the number of pairs. So each table of four pairs is matched by a table
@@ -32,8 +29,10 @@
   labels. So a celiac's cook reads that soy is fine, though soy sauce has gluten.
 - An animal that we don't know, under `pets` or `pet_allergies`, counts as every animal and gets a
   warning. Related animals count as one, so a pair that avoids hamsters is kept from every rodent.
-- `fish` or `chicken` under `pet_allergies` means the pet, and gets a warning that no cook will
-  hear of it.
+- Only the bare words `fish` and `chicken` are both an animal and a food. `chickens` is a bird under
+  either heading, and `2 fish` under `pet_allergies` is a pet.
+- An item under `pet_allergies` is left out of the pair's diets only if exactly the same text, in the
+  same case, is under `diets`.
 - A pair may have a pet that it's allergic to. It still cooks at home.
 - Halal and kosher rule out some foods, but the cook is told to ask, and no food is called fine.
 - A pair's own diet isn't in its own note.

@@ -211,7 +211,8 @@ spec fn are_languages_of(found: [Text], items: [Text]) -> Bool {
 spec fn has_every_food(found: [Diet], row: Row) -> Bool {
   every item in row.items(:diets) { found.has(Diet.read(item)) }
     and every item in row.items(:pet_allergies) {
-      found.has(Diet.read(item)) or (animals.recognize(item) is not none and not diets.is_food(item))
+      found.has(Diet.read(item))
+        or (animals.recognize(item) is not none and not diets.is_food(item))
     }
 }
 
@@ -223,7 +224,7 @@ spec fn is_read_from(pair: Pair, row: Row) -> Bool {
     and row.degrees(:longitude) == some(F64(pair.home.longitude))
     and row.cell(:seats).to_int() == pair.seats
     and are_languages_of(pair.languages, row.items(:languages))
-    and pair.diets == row.items(:diets).map(written => Diet.read(written))
+    and pair.diets == (row.items(:diets) + misplaced_diets(row)).map(written => Diet.read(written))
     and has_every_food(pair.diets, row)
     and are_animals_of(pair.pets, row.items(:pets))
     and are_avoided_by(pair.avoids, row)
@@ -242,14 +243,20 @@ fn read_animals(row: Row, column: Column, edit warnings: List<Text>) -> List<Ani
   for item in row.items(column) {
     known = animals.recognize(item)
     if known is none {
+      for_cooks = if column == :pet_allergies {
+        ", and under both pet_allergies and diets"
+      } else {
+        ". If it's a food, move it to diets, or no cook will hear of it"
+      }
+
       warnings.push(
         "line {row.line}: \"{item}\" under {column.name} isn't a known animal, so it counts as "
-          + "every animal. If it's a food, move it to diets, or no cook will hear of it"
+          + "every animal{for_cooks}"
       )
     } else if column == :pet_allergies and diets.is_food(item) {
       warnings.push(
-        "line {row.line}: \"{item}\" under {column.name} is taken to be a pet. If it's a food, "
-          + "move it to diets, or no cook will hear of it"
+        "line {row.line}: \"{item}\" under pet_allergies is also a food, so it counts under both "
+          + "pet_allergies and diets"
       )
     }
 
@@ -278,8 +285,22 @@ fn read_avoided(row: Row, edit warnings: List<Text>) -> List<Animal> {
   avoided
 }
 
+// Returns the items under pet_allergies that may be about food, and aren't under diets already.
+fn misplaced_diets(row: Row) -> List<Text> {
+  claim every item in result {
+    row.items(:pet_allergies).has(item)
+      and not row.items(:diets).has(item)
+      and (animals.recognize(item) is none or diets.is_food(item))
+  }
+
+  own = row.items(:diets)
+  row.items(:pet_allergies)
+    .filter(item => not own.has(item) and (animals.recognize(item) is none or diets.is_food(item)))
+}
+
 fn read_diets(row: Row, edit warnings: List<Text>) -> List<Diet> {
-  claim result == row.items(:diets).map(written => Diet.read(written))
+  claim result == (row.items(:diets) + misplaced_diets(row)).map(written => Diet.read(written))
+  claim has_every_food(result, row)
 
   items = row.items(:diets)
   for item in items {
@@ -291,7 +312,7 @@ fn read_diets(row: Row, edit warnings: List<Text>) -> List<Diet> {
     }
   }
 
-  items.map(written => Diet.read(written))
+  (items + misplaced_diets(row)).map(written => Diet.read(written))
 }
 
 // The first spelling of each language that has been seen.

@@ -94,17 +94,26 @@ test "an unknown animal counts as every animal, with a warning" {
   [labrador_owner, cat_owner, avoids_fur] = roster.pairs else panic("expected three pairs")
   expect labrador_owner.is_unsafe_for(cat_owner) and cat_owner.is_unsafe_for(avoids_fur)
   expect not avoids_fur.is_unsafe_for(cat_owner)
-  expect roster.warnings.size == 2
-  expect roster.warnings[0].starts_with(`line 2: "labrador" under pets isn't a known animal`)
+  expect roster.warnings == [
+    `line 2: "labrador" under pets isn't a known animal, so it counts as every animal. If it's a food, move it to diets, or no cook will hear of it`,
+    `line 4: "fur" under pet_allergies isn't a known animal, so it counts as every animal, and under both pet_allergies and diets`,
+  ]
 }
 
-test "an allergy to a pet that's also a food gets a warning, since it won't reach the cook" {
+test "an allergy to a pet that's also a food counts under both headings, with a warning" {
   food = each("Fish", "chicken")
   roster = read_under_headings("A,0,0,6,en,{food}\nB,0,0,6,en,,{food}")
   expect roster.pairs[0].is_unsafe_for(roster.pairs[1])
+  expect roster.pairs[0].diets.is_empty() and roster.pairs[1].diets == [Diet.read(food)]
   expect roster.warnings == [
-    "line 3: \"{food}\" under pet_allergies is taken to be a pet. If it's a food, move it to diets, or no cook will hear of it",
+    "line 3: \"{food}\" under pet_allergies is also a food, so it counts under both pet_allergies and diets",
   ]
+}
+
+test "a food under pet_allergies follows the pair's own diets, unless the same text is there" {
+  pair = read_under_headings("A,0,0,6,en,,kiwi; cats; no soy; Vegan,,no soy; vegan").pairs[0]
+  expect pair.diets.map(diet => diet.written) == ["no soy", "vegan", "kiwi", "Vegan"]
+  expect pair.avoids == [:any_kind, :cat]
 }
 
 test "an allergy to cats under diets gets a warning that it counts under both headings" {
@@ -189,8 +198,10 @@ test "a remark in brackets isn't cut into languages or diets" {
 test "a bracket that isn't closed hides no animal and no diet" {
   pair = read_under_headings("A,0,0,6,en,,cats (badly; dogs,,no nuts (badly; vegan").pairs[0]
   expect pair.avoids == [:any_kind]
-  expect pair.diets
-    == [Diet { written: "no nuts (badly; vegan", excludes: [], is_understood: false }]
+  expect pair.diets == [
+    Diet { written: "no nuts (badly; vegan", excludes: [], is_understood: false },
+    Diet { written: "cats (badly; dogs", excludes: [], is_understood: false },
+  ]
 }
 
 test "a list goes on after any kind of quotes or brackets" {
@@ -207,7 +218,7 @@ test "a long list is kept whole" {
 test "a word for nothing doesn't empty a cell that says more" {
   pair = read_under_headings("A,0,0,6,en,none; cat,no cats,,no; no nuts").pairs[0]
   expect pair.pets == [:any_kind, :cat] and pair.avoids == [:any_kind]
-  expect pair.diets.map(diet => diet.written) == ["no", "no nuts"]
+  expect pair.diets.map(diet => diet.written) == ["no", "no nuts", "no cats"]
 }
 
 test "each mistake is reported with its line" {
@@ -333,7 +344,9 @@ test "all that the pairs tell the organizer is read back" (entries: Entries, see
     pair = pairs[number]
     expect pair.name == "P{number}" and pair.seats == entry.seats
     expect Set.of(pair.languages) == Set.of(entry.languages())
-    expect pair.diets.map(diet => diet.written) == entry.diets.map(eating => "{eating.written}")
+    maybe_foods = entry.avoids.filter(beast => beast is :unknown | :remark)
+    expect pair.diets.map(diet => diet.written)
+      == entry.diets.map(eating => "{eating.written}") + maybe_foods.map(beast => "{beast.written}")
     expect Set.of(pair.pets) == Set.of(entry.pets.map(beast => beast.animal))
     expect Set.of(pair.avoids) == Set.of(entry.avoids.map(beast => beast.animal))
   }
