@@ -31,14 +31,14 @@ test "a spreadsheet's own habits are accepted" {
 }
 
 test "a list may be written over several lines of its cell" {
-  pairs = read("{headings}\nA,0,0,6,en,,\"cats ;\n; dogs ;\n; birds ;\n; mice\",,").pairs
+  pairs = read("{headings}\nA,0,0,6,English,,\"cats ;\n; dogs ;\n; birds ;\n; mice\",,").pairs
   expect pairs[0].avoids == [:cat, :dog, :bird, :rodent]
 }
 
 test "the headings say what separates the cells, even if they're quoted" {
   separator = each(",", ";", "\t", "|")
   quoted = headings.split(',').map(heading => "\"{heading}\"").join(separator)
-  text = "\u{feff}\n{quoted}\n{"A,0,0,6,en,cat,,,".replace(",", separator)}"
+  text = "\u{feff}\n{quoted}\n{"A,0,0,6,English,cat,,,".replace(",", separator)}"
   expect read(text).pairs[0].pets == [:cat]
 }
 
@@ -83,14 +83,17 @@ test "a language may be written in any script, and with any marks" {
 }
 
 test "pets and allergies match however they're spelled" {
-  roster = read_under_headings("A,0,0,6,en,2 Kittens; fish\nB,0,0,6,no,None,cats\nC,0,0,6,en,-,dog")
+  roster = read_under_headings(
+    "A,0,0,6,English,2 Kittens; fish\nB,0,0,6,Norwegian,None,cats\nC,0,0,6,English,-,dog"
+  )
   [cat_owner, avoids_cats, avoids_dogs] = roster.pairs else panic("expected three pairs")
   expect cat_owner.is_unsafe_for(avoids_cats) and not cat_owner.is_unsafe_for(avoids_dogs)
   expect avoids_cats.pets.is_empty() and roster.warnings.is_empty()
 }
 
 test "an unknown animal counts as every animal, with a warning" {
-  roster = read_under_headings("A,0,0,6,en,labrador\nB,0,0,6,en,cat,dog\nC,0,0,6,en,,fur")
+  roster =
+    read_under_headings("A,0,0,6,English,labrador\nB,0,0,6,English,cat,dog\nC,0,0,6,English,,fur")
   [labrador_owner, cat_owner, avoids_fur] = roster.pairs else panic("expected three pairs")
   expect labrador_owner.is_unsafe_for(cat_owner) and cat_owner.is_unsafe_for(avoids_fur)
   expect not avoids_fur.is_unsafe_for(cat_owner)
@@ -102,7 +105,7 @@ test "an unknown animal counts as every animal, with a warning" {
 
 test "an allergy to a pet that's also a food counts under both headings, with a warning" {
   food = each("Fish", "chicken")
-  roster = read_under_headings("A,0,0,6,en,{food}\nB,0,0,6,en,,{food}")
+  roster = read_under_headings("A,0,0,6,English,{food}\nB,0,0,6,English,,{food}")
   expect roster.pairs[0].is_unsafe_for(roster.pairs[1])
   expect roster.pairs[0].diets.is_empty() and roster.pairs[1].diets == [Diet.read(food)]
   expect roster.warnings == [
@@ -111,20 +114,20 @@ test "an allergy to a pet that's also a food counts under both headings, with a 
 }
 
 test "a food under pet_allergies follows the pair's own diets, unless the same text is there" {
-  pair = read_under_headings("A,0,0,6,en,,kiwi; cats; no soy; Vegan,,no soy; vegan").pairs[0]
+  pair = read_under_headings("A,0,0,6,English,,kiwi; cats; no soy; Vegan,,no soy; vegan").pairs[0]
   expect pair.diets.map(diet => diet.written) == ["no soy", "vegan", "kiwi", "Vegan"]
   expect pair.avoids == [:any_kind, :cat]
 }
 
 test "an allergy to cats under diets gets a warning that it counts under both headings" {
-  expect read_under_headings("A,0,0,6,en,,,,allergic to cats").warnings == [
+  expect read_under_headings("A,0,0,6,English,,,,allergic to cats").warnings == [
     `line 2: "allergic to cats" under diets names an animal, so it counts under both diets and pet_allergies`,
   ]
 }
 
 test "under either heading, an allergy to an animal keeps the pair from it" {
   phrasing = each("_", "_s", "no _s", "Allergic to _s!", "_-free", "nuts and _ hair (badly)")
-  row = each("A,0,0,6,en,,_,,", "A,0,0,6,en,,,,vegan; _")
+  row = each("A,0,0,6,English,,_,,", "A,0,0,6,English,,,,vegan; _")
   for animal in Animal.all {
     for listed in "{animal.name}, {animal.words}".split(',') {
       word = listed.trim()
@@ -132,7 +135,7 @@ test "under either heading, an allergy to an animal keeps the pair from it" {
       // Under diets, these are foods or no animal at all.
       if word is "" | "fish" | "chicken" | "any" | "all" | "any_kind" { continue }
       written = phrasing.replace("_", word)
-      pairs = read_under_headings("{row.replace("_", written)}\nB,0,0,6,en,{word}").pairs
+      pairs = read_under_headings("{row.replace("_", written)}\nB,0,0,6,English,{word}").pairs
       expect (written, pairs[1].is_unsafe_for(pairs[0])) == (written, true)
     }
   }
@@ -154,36 +157,37 @@ test "a pair avoids all the animals that it names, and no others" (
   between = each(" and ", "/", "; no fish; no ", " or chicken or ")
   diets = under_diets.map(allergen => allergen.written).join(between)
   allergies = under_allergies.map(allergen => allergen.written).join("; ")
-  pair = read_under_headings("A,0,0,6,en,,{allergies},,allergic to {diets}").pairs[0]
+  pair = read_under_headings("A,0,0,6,English,,{allergies},,allergic to {diets}").pairs[0]
   expect Set.of(pair.avoids)
     == Set.of((under_diets + under_allergies).map(allergen => allergen.animal))
 }
 
 test "a diet that's only about food gets no warning" {
   diet = each("no fish", "chicken or fish only", "any nuts", "all dairy", "no catfish", "halal")
-  expect read_under_headings("A,0,0,6,en,,,,{diet}").warnings.is_empty()
+  expect read_under_headings("A,0,0,6,English,,,,{diet}").warnings.is_empty()
 }
 
 test "every animal of a cell counts, and not just the first" {
-  roster =
-    read_under_headings("A,0,0,6,en,fish; dog\nB,0,0,6,en,,cats; dogs\nC,0,0,6,en,,cats; birds")
+  roster = read_under_headings(
+    "A,0,0,6,English,fish; dog\nB,0,0,6,English,,cats; dogs\nC,0,0,6,English,,cats; birds"
+  )
   [dog_owner, avoids_dogs, avoids_others] = roster.pairs else panic("expected three pairs")
   expect dog_owner.is_unsafe_for(avoids_dogs) and not dog_owner.is_unsafe_for(avoids_others)
 }
 
 test "pairs from last time are found by name, and a stranger gets a warning" {
-  roster = read("{headings}\nA,0,0,6,en,,,\"lee, b; A; Zed\",\n\"Lee, B\",0,0,6,en,,,,")
+  roster = read("{headings}\nA,0,0,6,English,,,\"lee, b; A; Zed\",\n\"Lee, B\",0,0,6,English,,,,")
   expect roster.pairs[0].met_last_time == [1]
   expect roster.warnings == [`line 2: "Zed" under met_last_time isn't in this dinner`]
 }
 
 test "a name with a semicolon is a mistake, since a list would make two pairs of it" {
-  expect mistake_in("Ann; Bo,0,0,6,en")
+  expect mistake_in("Ann; Bo,0,0,6,English")
     == `2: name must be written without a semicolon, but is "Ann; Bo"`
 }
 
 test "every diet is kept as it was written" {
-  pairs = read_under_headings("A,0,0,6,en,,,,Vegan; no kiwi\nB,0,0,6,en,,,,none").pairs
+  pairs = read_under_headings("A,0,0,6,English,,,,Vegan; no kiwi\nB,0,0,6,English,,,,none").pairs
   expect pairs[0].diets.map(diet => diet.written) == ["Vegan", "no kiwi"]
   expect pairs[1].diets.is_empty()
 }
@@ -196,7 +200,7 @@ test "a remark in brackets isn't cut into languages or diets" {
 }
 
 test "a bracket that isn't closed hides no animal and no diet" {
-  pair = read_under_headings("A,0,0,6,en,,cats (badly; dogs,,no nuts (badly; vegan").pairs[0]
+  pair = read_under_headings("A,0,0,6,English,,cats (badly; dogs,,no nuts (badly; vegan").pairs[0]
   expect pair.avoids == [:any_kind]
   expect pair.diets == [
     Diet { written: "no nuts (badly; vegan", excludes: [], is_understood: false },
@@ -211,29 +215,29 @@ test "a list goes on after any kind of quotes or brackets" {
 
 test "a long list is kept whole" {
   diets = List.filled_by(300, number => "no additive E{number}")
-  pair = read_under_headings("A,0,0,6,en,,,,{diets.join("; ")}").pairs[0]
+  pair = read_under_headings("A,0,0,6,English,,,,{diets.join("; ")}").pairs[0]
   expect pair.diets.map(diet => diet.written) == diets
 }
 
 test "a word for nothing doesn't empty a cell that says more" {
-  pair = read_under_headings("A,0,0,6,en,none; cat,no cats,,no; no nuts").pairs[0]
+  pair = read_under_headings("A,0,0,6,English,none; cat,no cats,,no; no nuts").pairs[0]
   expect pair.pets == [:any_kind, :cat] and pair.avoids == [:any_kind]
   expect pair.diets.map(diet => diet.written) == ["no", "no nuts", "no cats"]
 }
 
 test "each mistake is reported with its line" {
-  expect mistake_in(",0,0,6,en") == "2: name must be filled in, but is blank"
-  expect mistake_in("A,0,0,6,en\n\n a ,0,0,6,en") == `4: "a" is also the name on line 2`
-  expect mistake_in("A,0,181,6,en")
+  expect mistake_in(",0,0,6,English") == "2: name must be filled in, but is blank"
+  expect mistake_in("A,0,0,6,English\n\n a ,0,0,6,English") == `4: "a" is also the name on line 2`
+  expect mistake_in("A,0,181,6,English")
     == `2: longitude must be a number from -180 to 180, but is "181"`
-  expect mistake_in("A,0,0,3,en")
+  expect mistake_in("A,0,0,3,English")
     == `2: seats must be 4 or more people, counting the hosts, but is "3"`
   expect mistake_in("A,0,0,6,;")
     == `2: languages must be a list of at least one language, but is ";"`
-  expect mistake_in("\"A,0,0,6,en") == "2: a quote isn't closed"
+  expect mistake_in("\"A,0,0,6,English") == "2: a quote isn't closed"
 
   latitude = each("90.1", "-91", "nan", "inf", "1e999", "52N")
-  expect mistake_in("A,{latitude},0,6,en")
+  expect mistake_in("A,{latitude},0,6,English")
     == "2: latitude must be a number from -90 to 90, but is \"{latitude}\""
 }
 
@@ -257,16 +261,16 @@ test "a second column under the same heading is a mistake, since one of them wou
 }
 
 test "other columns are ignored, even if they have the same heading" {
-  expect read("{headings},Phone,Phone\nA,0,0,6,en,,,,,555,556").pairs.size == 1
+  expect read("{headings},Phone,Phone\nA,0,0,6,English,,,,,555,556").pairs.size == 1
 }
 
 test "blank rows are ignored, even above the headings" {
-  expect read(",,,,,,,,\n{headings}\nA,0,0,6,en,,,,\n \n").pairs.size == 1
+  expect read(",,,,,,,,\n{headings}\nA,0,0,6,English,,,,\n \n").pairs.size == 1
   expect read("\n\n{headings.replace("seats", "chairs")}") fails Mistake { line: 3, .. }
 }
 
 test "a row with too many or too few cells is a mistake, since they may be under the wrong headings" {
-  row = each("A,0,0,6,en,cat,dog,birds,,vegan", "A,0,0,6,en,birds,,vegan")
+  row = each("A,0,0,6,English,cat,dog,birds,,vegan", "A,0,0,6,English,birds,,vegan")
   expect read("{headings}\n{row}") fails Mistake { line: 2, .. }
 }
 
@@ -355,7 +359,7 @@ test "all that the pairs tell the organizer is read back" (entries: Entries, see
 type Clutter = column(at: u8, heading: u8) | blank_row(at: u8, width: u8)
 
 test "spare columns and blank rows change nothing, wherever they are" (clutter: List<Clutter>) {
-  plain = "{headings}\nA,1,2,6,en,cat,dog,B,vegan\nB,3,4,8,nl,,,,"
+  plain = "{headings}\nA,1,2,6,English,cat,dog,B,vegan\nB,3,4,8,Dutch,,,,"
   var rows = csv.rows(plain, ',')
   for piece in clutter {
     :column(at, heading) = piece else continue
@@ -376,7 +380,7 @@ test "spare columns and blank rows change nothing, wherever they are" (clutter: 
 
 test "an invisible character changes nothing, wherever it is" {
   invisible = each("\u{200b}", "\u{ad}", "\u{feff}", "\u{2060}", "\u{200c}", "\u{200d}", "\u{fe0f}")
-  plain = "{headings}\nA,1.5,2,6,en; nl,cat,-,B,no nuts\n\nB,3,4,8,en,,dog,,"
+  plain = "{headings}\nA,1.5,2,6,English; Dutch,cat,-,B,no nuts\n\nB,3,4,8,English,,dog,,"
   for at in 0..=plain.size {
     expect read("{plain[..at]}{invisible}{plain[at..]}") == read(plain)
   }
@@ -384,7 +388,7 @@ test "an invisible character changes nothing, wherever it is" {
 
 test "a name keeps the invisible characters that shape its letters" {
   name = each("علی\u{200c}رضا", "ශ්\u{200d}රී", "葛\u{e0100}城")
-  expect read_under_headings("{name}\u{200b},0,0,6,en").pairs[0].name == name
+  expect read_under_headings("{name}\u{200b},0,0,6,English").pairs[0].name == name
 }
 
 test "every name that's accepted can be listed under met_last_time" (endings: List<[u8; 2]>) {
@@ -396,7 +400,7 @@ test "every name that's accepted can be listed under met_last_time" (endings: Li
         `"`,
         `""`,
       )
-    row = "\"{name}\",0,0,6,en,,,,\n"
+    row = "\"{name}\",0,0,6,English,,,,\n"
     _ = read("{headings}\n{row}") catch _ {
       expect name.contains(";")
       continue
@@ -406,13 +410,13 @@ test "every name that's accepted can be listed under met_last_time" (endings: Li
     names.push(name)
   }
 
-  roster = read("{text}Z,0,0,6,en,,,\"{names.join("; ")}\",")
+  roster = read("{text}Z,0,0,6,English,,,\"{names.join("; ")}\",")
   expect roster.pairs[names.size].met_last_time == List.filled_by(names.size, other => Size(other))
   expect roster.warnings.is_empty()
 }
 
 test "damaged input is read or refused, and never panics" (position: u16, new_byte: u8?) {
-  var input = copy "{headings}\n\"A, B\",1.5,-2,6,en; nl,2 cats,,C,vegan\nC,0,0,8,en,,fur,,\n".bytes
+  var input = copy "{headings}\n\"A, B\",1.5,-2,6,English; Dutch,2 cats,,C,vegan\nC,0,0,8,English,,fur,,\n".bytes
   index = Int(position) % input.size
   if new_byte is some(byte) { input[index] = byte } else { input.truncate(index) }
   _ = read(input.utf8_lossy()) catch _ { return }

@@ -26,9 +26,9 @@ expect_text out usage
 
 cat > club.csv <<EOF
 name,latitude,longitude,seats,languages,diets,pets,pet_allergies,met_last_time
-A,0,0,6,en,,,,
-B,0,0,6,en,,,,
-C,0,0,6,en,,,,
+A,0,0,6,English,,,,
+B,0,0,6,English,,,,
+C,0,0,6,English,,,,
 EOF
 expect_exit 3 sh -c '"$PROGRAM" club.csv >&-'
 expect_text err 'the output is incomplete'
