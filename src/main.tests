@@ -222,3 +222,43 @@ test "a food under pet_allergies reaches both cooks" with scenarios {
       """)
   })
 }
+
+test "pairs who each add fluent to their language aren't seated together" with scenarios {
+  with_tool(() => {
+    rows = [
+      `Ana & Luis,52.0921,5.1187,6,"Thai, fluent",,,,`,
+      `Mei & Jun,52.0874,5.1242,6,"Dutch, fluent",,,,`,
+      `Priya & Dev,52.1012,5.1301,6,"Polish, fluent",,,,`,
+      `Tom & Sam,52.0893,5.1098,6,"Greek, fluent",,,,`,
+      `Zoe & Luc,52.0812,5.1335,6,"Hindi, fluent",,,,`,
+      `Olga & Ivan,52.0958,5.1419,6,"Arabic, fluent",,,,`,
+    ]
+    refused = run_command("- --effort 1 --out june", input: club_file(rows))
+    expect refused.exit_code == 2 and refused.stdout == ""
+    expect read_file("june/plan.txt") is none and read_file("june/1-ana-luis.txt") is none
+    for line in 2..=7 { expect refused.stderr.contains("line {line}: \"fluent\"") }
+  })
+}
+
+test "words around a language are a mistake in the file, and not a lack of a plan" with scenarios {
+  with_tool(() => {
+    rows = [
+      "Ana & Luis,52.0921,5.1187,6,English,,,,",
+      "Mei & Jun,52.0874,5.1242,6,Spanish and English,,,,",
+      "Priya & Dev,52.1012,5.1301,6,English,,,,",
+      "Tom & Sam,52.0893,5.1098,6,English,,,,",
+      "Zoe & Luc,52.0812,5.1335,6,Dutch; English (basic),,,,",
+      "Olga & Ivan,52.0958,5.1419,6,English,,,,",
+    ]
+    expect run_command("- --effort 1", input: club_file(rows)) == CommandResult {
+      exit_code: 2,
+      stderr: """
+        dinner: these items under languages aren't on the planner's list:
+          line 3: "Spanish and English"
+          line 6: "English (basic)"
+        Write just each language's usual English name, with ; between them. To add languages to the list, use --more-languages "Platt; Twi"
+
+        """,
+    }
+  })
+}
