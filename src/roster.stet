@@ -3,6 +3,7 @@ import csv
 import unicode
 import ./animals { Animal }
 import ./diets { Diet }
+import ./languages
 import ./pairs { Pair, Seats }
 import ./places { Latitude, Longitude, Place }
 
@@ -409,6 +410,13 @@ fn roster_of(rows: [Row]) -> Roster {
 pub fn read(text: Str) -> Roster {
   claim if succeeds {
     if read_rows(text) returns rows { has_every_row(result.pairs, rows) }
+  }
+
+  // Whatever a table shares is a real language.
+  claim if succeeds {
+    every pair in result.pairs {
+      every language in pair.languages { languages.is_known(language) }
+    }
   }
 
   rows = read_rows(text) catch csv.ParseError(e) {

@@ -1,0 +1,168 @@
+// The languages that the planner knows, by their usual English names.
+import unicode
+
+// Each name is a language of its own. So don't add a second name for one, such as Farsi for
+// Persian, or two pairs who speak it could be kept apart with no warning.
+const names: List<Text> = [
+  "Afrikaans",
+  "Akan",
+  "Albanian",
+  "American Sign Language",
+  "Amharic",
+  "Arabic",
+  "Armenian",
+  "Assamese",
+  "Aymara",
+  "Azerbaijani",
+  "Balochi",
+  "Bambara",
+  "Basque",
+  "Belarusian",
+  "Bengali",
+  "Bhojpuri",
+  "Bosnian",
+  "Breton",
+  "British Sign Language",
+  "Bulgarian",
+  "Burmese",
+  "Cantonese",
+  "Catalan",
+  "Cebuano",
+  "Chechen",
+  "Chichewa",
+  "Chinese",
+  "Corsican",
+  "Croatian",
+  "Czech",
+  "Danish",
+  "Dari",
+  "Dhivehi",
+  "Dinka",
+  "Dutch",
+  "Dzongkha",
+  "English",
+  "Esperanto",
+  "Estonian",
+  "Ewe",
+  "Faroese",
+  "Fijian",
+  "Filipino",
+  "Finnish",
+  "French",
+  "Frisian",
+  "Fula",
+  "Galician",
+  "Georgian",
+  "German",
+  "Greek",
+  "Greenlandic",
+  "Guarani",
+  "Gujarati",
+  "Haitian Creole",
+  "Hakka",
+  "Hausa",
+  "Hawaiian",
+  "Hebrew",
+  "Hindi",
+  "Hmong",
+  "Hokkien",
+  "Hungarian",
+  "Icelandic",
+  "Igbo",
+  "Ilocano",
+  "Indonesian",
+  "Irish",
+  "Italian",
+  "Japanese",
+  "Javanese",
+  "Kannada",
+  "Kashmiri",
+  "Kazakh",
+  "Khmer",
+  "Kikuyu",
+  "Kinyarwanda",
+  "Kirundi",
+  "Konkani",
+  "Korean",
+  "Kurdish",
+  "Kyrgyz",
+  "Lao",
+  "Latin",
+  "Latvian",
+  "Lingala",
+  "Lithuanian",
+  "Luganda",
+  "Luxembourgish",
+  "Macedonian",
+  "Maithili",
+  "Malagasy",
+  "Malay",
+  "Malayalam",
+  "Maltese",
+  "Mandarin",
+  "Maori",
+  "Marathi",
+  "Mongolian",
+  "Montenegrin",
+  "Nahuatl",
+  "Navajo",
+  "Nepali",
+  "Norwegian",
+  "Odia",
+  "Oromo",
+  "Papiamento",
+  "Pashto",
+  "Persian",
+  "Polish",
+  "Portuguese",
+  "Punjabi",
+  "Quechua",
+  "Romani",
+  "Romanian",
+  "Romansh",
+  "Russian",
+  "Samoan",
+  "Scottish Gaelic",
+  "Serbian",
+  "Sesotho",
+  "Shona",
+  "Sindhi",
+  "Sinhala",
+  "Slovak",
+  "Slovenian",
+  "Somali",
+  "Spanish",
+  "Sundanese",
+  "Swahili",
+  "Swedish",
+  "Tagalog",
+  "Tajik",
+  "Tamazight",
+  "Tamil",
+  "Tatar",
+  "Telugu",
+  "Thai",
+  "Tibetan",
+  "Tigrinya",
+  "Tok Pisin",
+  "Tongan",
+  "Tswana",
+  "Turkish",
+  "Turkmen",
+  "Ukrainian",
+  "Urdu",
+  "Uyghur",
+  "Uzbek",
+  "Vietnamese",
+  "Welsh",
+  "Wolof",
+  "Xhosa",
+  "Yiddish",
+  "Yoruba",
+  "Zulu",
+]
+
+const keys: Set<Text> = Set.of(names.map(name => unicode.name_key(name)))
+
+// Returns whether this is a name on the list, in any case.
+pub fn is_known(written: Str) -> Bool { keys.has(unicode.name_key(written)) }
