@@ -1,10 +1,6 @@
 # Notes
 
 ## Open questions
-- **Should languages come from a fixed list?** We take any words for a language, apart from a few
-  fillers. So "Thai, fluent" and "Dutch, fluent" share "fluent", and two pairs who add "no" share
-  Norwegian, which can break rule 5. "English (basic)" and "English/Dutch" don't match "English".
-  None of these gets a warning. A list would catch most of them, but refuse a rare language.
 - **Does a line break in a cell separate items?** We read it as a space, since a long item may be
   wrapped. So "English" above "Dutch", with no `;`, is one language, with no warning.
 
@@ -14,7 +10,8 @@
 3. We never share a table with the same pair twice, unless the plan says so.
 4. We're never sent to a home with an animal that we must avoid. That includes every known animal
    that we named under `pet_allergies` or `diets`, apart from fish and chicken under `diets`.
-5. Every table has a language that all of its pairs speak.
+5. Every table has a language that all of its pairs speak, and that's on the planner's list or was
+   added by the organizer.
 6. We never get more people than our table seats.
 7. Our note has every diet of every guest, and never calls a food fine that a guest can't eat. That
    includes an allergy to a known food under `pet_allergies`.
@@ -37,17 +34,19 @@
 - Halal and kosher rule out some foods, but the cook is told to ask, and no food is called fine.
 - A pair's own diet isn't in its own note.
 - Two pairs met last time if either says so. A name that isn't in this dinner gets a warning.
-- Names, languages and headings match in any case. Languages aren't translated, so "Deutsch" and
-  "German" are different.
+- Names and headings match in any case. A language is printed as it's first spelled in the file.
+- Items that aren't on the list of languages are reported before any other mistake in a pair's cells.
+  An item's line is the one on which its row starts.
 - Blank rows are ignored. So are invisible characters, such as a zero-width space, apart from a
   joiner or a variation selector after a character that isn't ASCII.
 - Cells are separated by a comma, a semicolon, a tab or `|`, whichever the headings use.
 - A comma also separates a list's items, and nothing does inside brackets, or after one that isn't
   closed. Under `met_last_time`, every `;` does, and nothing else.
-- A cell that says only `-`, `no`, `none` or `n/a` is an empty list. Under `languages`, `no` is
-  Norwegian.
+- A cell that says only `-`, `no`, `none` or `n/a` is an empty list. Under `languages`, `no` is a
+  mistake.
 - An item isn't a language if it has no letters, or if its letters are just `none`, `na`, `nil`,
-  `other`, `others`, `unknown`, `etc` or `tbd`. It's dropped, and a pair needs one that's left.
+  `other`, `others`, `unknown`, `etc` or `tbd`. It's dropped, even if `--more-languages` names it,
+  and a pair needs one that's left.
 - A home with 4 or 5 seats hosts one other pair. Fewer than 4 seats is a mistake.
 - A course may have fewer tables than the others, and larger ones, if that's what the seats allow.
 - With `--out`, the organizer's page is printed too, and is saved last as plan.txt. If saving fails,

@@ -164,5 +164,15 @@ const names: List<Text> = [
 
 const keys: Set<Text> = Set.of(names.map(name => unicode.name_key(name)))
 
-// Returns whether this is a name on the list, in any case.
-pub fn is_known(written: Str) -> Bool { keys.has(unicode.name_key(written)) }
+pub spec fn is_language(written: Str, added: [Text]) -> Bool {
+  keys.has(unicode.name_key(written))
+    or any name in added { unicode.name_key(name) == unicode.name_key(written) }
+}
+
+// Returns whether this is a name on the list, or one that the organizer added, in any case.
+pub fn is_known(written: Str, added: [Text]) -> Bool {
+  claim result == is_language(written, added)
+
+  key = unicode.name_key(written)
+  keys.has(key) or added.any(name => unicode.name_key(name) == key)
+}

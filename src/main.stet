@@ -12,11 +12,14 @@ import ./search
 data Options {
   file: cli.FileOrDash,  // a CSV file with a row for each pair, or - for standard input
   out: cli.File?,  // save the plan and a letter for each pair in this new or empty folder
+  more_languages: Text = "",  // also accept these languages, as in "Platt; Twi"
   seed: Int = 1,  // another number gives another plan
   effort: search.Effort = 200,  // how long to search
 }
 
-Options is cli.Cli { file as "FILE", out as "--out FOLDER" }
+Options is cli.Cli {
+  file as "FILE", out as "--out FOLDER", more_languages as "--more-languages NAMES"
+}
 
 const no_plan: u8 = 1
 const bad_input: u8 = 2
@@ -25,7 +28,7 @@ const lost_output: u8 = 3
 // Ends a run early.
 data Stop { exit_code: u8, message: Text }
 
-fn read_roster(file: cli.FileOrDash) -> roster.Roster {
+fn read_roster(file: cli.FileOrDash, added_languages: [Text]) -> roster.Roster {
   bytes = io.reader_or_stdin(file.path()).read_all() catch e {
     fail Stop { exit_code: bad_input, message: "{e}" }
   }
@@ -35,9 +38,21 @@ fn read_roster(file: cli.FileOrDash) -> roster.Roster {
     message: "the file isn't UTF-8. Save it as \"CSV UTF-8\"",
   }
 
-  roster.read(text) catch e {
-    fail Stop { exit_code: bad_input, message: "line {e.line}: {e.message}" }
+  roster.read(text, added_languages) catch e {
+    message = match e {
+      roster.Mistake(mistake) => "line {mistake.line}: {mistake.message}"
+      roster.UnknownLanguages(unknown) => describe(unknown)
+    }
+
+    fail Stop { exit_code: bad_input, message }
   }
+}
+
+fn describe(unknown: roster.UnknownLanguages) -> Text {
+  "these items under languages aren't on the planner's list:\n"
+    + unknown.items.map(((line, item)) => "  line {line}: \"{item}\"\n").join("")
+    + "Write just each language's usual English name, with ; between them. To add languages to "
+    + "the list, use --more-languages \"Platt; Twi\""
 }
 
 fn print(text: Str) {
@@ -75,7 +90,7 @@ fn run(options: Options) {
     seed == options.seed and effort == options.effort
   }
 
-  club = read_roster(options.file)
+  club = read_roster(options.file, roster.names_in(options.more_languages))
   for warning in club.warnings { io.print_error("dinner: warning: {warning}") }
   plan = planner.make_plan(club.pairs, options.seed, options.effort) catch e {
     fail Stop { exit_code: no_plan, message: e.reason }

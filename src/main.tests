@@ -262,3 +262,20 @@ test "words around a language are a mistake in the file, and not a lack of a pla
     }
   })
 }
+
+test "--more-languages adds names for that run" with scenarios {
+  with_tool(() => {
+    rows = [
+      "Ana & Luis,52.0921,5.1187,6,Platt; English; other,,,,",
+      "Mei & Jun,52.0874,5.1242,6,PLATT; Dutch; ?,,,,",
+      "Priya & Dev,52.1012,5.1301,6,platt,,,,",
+    ]
+    write_file("club.csv", club_file(rows))
+    planned = run_command(`club.csv --effort 1 --more-languages "Twi; platt; English"`)
+    expect planned.exit_code == 0 and planned.stderr == ""
+    expect planned.stdout.count("  Language: Platt\n") == 9
+    expect run_command("club.csv --effort 1").exit_code == 2
+    expect run_command("three.csv --effort 1 --more-languages Twi;english")
+      == run_command("three.csv --effort 1")
+  })
+}

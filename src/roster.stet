@@ -12,6 +12,9 @@ pub data Roster { pairs: List<Pair>, warnings: List<Text> }
 // A mistake in the spreadsheet, on a line that's counted from 1.
 pub data Mistake { line: Int, message: Text }
 
+// Every item under languages that isn't a known one, each with its line.
+pub data UnknownLanguages { items: List<(Int, Text)> }
+
 // Even a column that may be blank is required, so that a misspelled heading can't hide its cells.
 table Column    | is_required: Bool {
   name          | true
@@ -39,7 +42,7 @@ fn Row.mistake(self, column: Column, rule: Str) -> Mistake {
 // What people write in place of leaving a cell blank.
 const words_for_nothing: List<Text> = ["-", "no", "none", "n/a"]
 
-// The letters of what people write in place of a language. "no" isn't here, since it's Norwegian.
+// The letters of what people write in place of a language. "no" may mean Norwegian, so it stays.
 const fillers: List<Text> = ["none", "na", "nil", "other", "others", "unknown", "etc", "tbd"]
 
 // Two pairs who both wrote "?" or "n/a" don't have a language in common.
@@ -407,15 +410,41 @@ fn roster_of(rows: [Row]) -> Roster {
   Roster { pairs, warnings }
 }
 
-pub fn read(text: Str) -> Roster {
+spec fn has_only_languages(rows: [Row], added: [Text]) -> Bool {
+  every row in rows {
+    every item in row.items(:languages) { languages.is_language(item, added) }
+  }
+}
+
+// Finds all the unknown ones at once, so that one round of edits mends the file.
+fn check_languages(rows: [Row], added: [Text]) {
+  claim succeeds == has_only_languages(rows, added)
+
+  var items = List<(Int, Text)>()
+  for position, row in rows {
+    // The prover can find this by itself, but only by a long search.
+    invariant items.is_empty() == has_only_languages(rows[..position], added)
+
+    unknown = row.items(:languages).filter(item => not languages.is_known(item, added))
+    items += unknown.map(item => (row.line, item))
+  }
+
+  if not items.is_empty() { fail UnknownLanguages { items } }
+}
+
+// Returns the names in a list such as "Platt; Twi", tidied as a cell would be.
+pub fn names_in(list: Str) -> List<Text> { list.split(';').map(name => tidy(name)) }
+
+// `added` has the languages that are accepted besides those on the list.
+pub fn read(text: Str, added: [Text] = []) -> Roster {
   claim if succeeds {
     if read_rows(text) returns rows { has_every_row(result.pairs, rows) }
   }
 
-  // Whatever a table shares is a real language.
+  // Whatever a table shares is on the list, or was added by the organizer.
   claim if succeeds {
     every pair in result.pairs {
-      every language in pair.languages { languages.is_known(language) }
+      every language in pair.languages { languages.is_language(language, added) }
     }
   }
 
@@ -423,5 +452,6 @@ pub fn read(text: Str) -> Roster {
     fail Mistake { line: e.line, message: "{e.kind.message()}" }
   }
 
+  check_languages(rows, added)
   roster_of(rows)
 }

@@ -3,13 +3,13 @@ import random
 const headings = "name,latitude,longitude,seats,languages,pets,pet_allergies,met_last_time,diets"
 
 // Reads rows that are under the usual headings, and may leave off their last cells.
-fn read_under_headings(rows: Str) -> Roster {
+fn read_under_headings(rows: Str, added: [Text] = []) -> Roster {
   whole_rows = rows.lines().map(row => "{row}{",".repeat(headings.count(",") - row.count(","))}")
-  read("{headings}\n{whole_rows.join("\n")}")
+  read("{headings}\n{whole_rows.join("\n")}", added)
 }
 
 fn mistake_in(rows: Str) -> Text {
-  _ = read_under_headings(rows) catch e { return "{e.line}: {e.message}" }
+  _ = read_under_headings(rows) catch Mistake(e) { return "{e.line}: {e.message}" }
   "no mistake"
 }
 
@@ -43,7 +43,7 @@ test "the headings say what separates the cells, even if they're quoted" {
 }
 
 test "a language keeps its first spelling" {
-  pairs = read_under_headings("A,0,0,6,Français\nB,0,0,6,FRANÇAIS; français").pairs
+  pairs = read_under_headings("A,0,0,6,Français\nB,0,0,6,FRANÇAIS; français", ["français"]).pairs
   expect pairs[1].languages == ["Français"]
 }
 
@@ -54,7 +54,8 @@ test "a language that was pasted with a zero-width space is the same language" {
 
 test "a word for nothing isn't a language that a table could share" {
   nothing = each("-", "None", "N/A")
-  expect read_under_headings("A,0,0,6,Thai; {nothing}; no").pairs[0].languages == ["Thai", "no"]
+  expect read_under_headings("A,0,0,6,Thai; {nothing}; no", ["no"]).pairs[0].languages
+    == ["Thai", "no"]
   expect mistake_in("A,0,0,6,{nothing}")
     == "2: languages must be a list of at least one language, but is \"{nothing}\""
 }
@@ -77,9 +78,53 @@ test "a filler is never a language, however it's punctuated" (before: List<u8>, 
   expect mistake_in("A,0,0,6,{filler}").starts_with("2: languages must be")
 }
 
-test "a language may be written in any script, and with any marks" {
+test "a language that was added may be written in any script, and with any marks" {
   language = each("no", "中文", "हिन्दी", "!Xóõ", "N'Ko", "pt-BR", "Nahuatl", "other: Thai")
-  expect read_under_headings("A,0,0,6,{language}").pairs[0].languages == [language]
+  expect read_under_headings("A,0,0,6,{language}", [language]).pairs[0].languages == [language]
+}
+
+table Answer | written: Str          | is_refused: Bool {
+  listed     | "dutch"               | false
+  added      | "PLATT"               | false
+  filler     | "other"               | false
+  mark       | "?"                   | false
+  code       | "en"                  | true
+  no         | "no"                  | true
+  native     | "Deutsch"             | true
+  two        | "Spanish and English" | true
+  remark     | "English (basic)"     | true
+}
+
+test "every item that isn't a language is reported, with its line" (cells: List<List<Answer>>) {
+  var rows = "", refused = List<(Int, Text)>()
+  for number, answers in cells {
+    rows.add("P{number},0,0,6,Thai; {answers.map(answer => answer.written).join("; ")}\n")
+    for answer in answers {
+      if answer.is_refused { refused.push((number + 2, "{answer.written}")) }
+    }
+  }
+
+  if refused.is_empty() {
+    expect read_under_headings(rows, ["Platt"]).pairs.size == cells.size
+  } else {
+    expect read_under_headings(rows, ["Platt"]) fails UnknownLanguages { items: refused }
+  }
+}
+
+test "another mistake hides no item that isn't a language" {
+  expect read_under_headings("A,0,0,3,no\nB,0,0,6,?\nA,0,0,6,en") fails UnknownLanguages {
+    items: [(2, "no"), (4, "en")],
+  }
+}
+
+test "an added name matches as a language in the file does" {
+  added = names_in(each("Võro keel", ";Twi;  VÕRO\u{a0} keel\u{200b} ;", "Thai;vo\u{303}ro keel"))
+  expect read_under_headings("A,0,0,6,võro Keel; thai", added).pairs[0].languages
+    == ["võro Keel", "thai"]
+}
+
+test "a filler is dropped even if it's added" {
+  expect read_under_headings("A,0,0,6,Thai; other", ["other"]).pairs[0].languages == ["Thai"]
 }
 
 test "pets and allergies match however they're spelled" {
@@ -194,7 +239,7 @@ test "every diet is kept as it was written" {
 
 test "a remark in brackets isn't cut into languages or diets" {
   row = `A,0,0,6,"Thai (native, fluent)",,,,"no nuts (almonds, cashews)"`
-  pair = read("{headings}\n{row}").pairs[0]
+  pair = read("{headings}\n{row}", ["Thai (native, fluent)"]).pairs[0]
   expect pair.languages == ["Thai (native, fluent)"]
   expect pair.diets.map(diet => diet.written) == ["no nuts (almonds, cashews)"]
 }
@@ -210,7 +255,8 @@ test "a bracket that isn't closed hides no animal and no diet" {
 
 test "a list goes on after any kind of quotes or brackets" {
   first = each("„Platt“", "‚Platt‘", "⹂Platt\u{201f}", "“Platt”", "«Platt»", "「Platt」", "[Platt]")
-  expect read_under_headings("A,0,0,6,{first}; English").pairs[0].languages == [first, "English"]
+  expect read_under_headings("A,0,0,6,{first}; English", [first]).pairs[0].languages
+    == [first, "English"]
 }
 
 test "a long list is kept whole" {
@@ -342,7 +388,8 @@ fn spreadsheet(entries: [Entry], separator: csv.Separator, between: Str, seed: I
 }
 
 test "all that the pairs tell the organizer is read back" (entries: Entries, seed: Int) {
-  pairs = read(spreadsheet(entries, each(',', ';', '\t'), each(";", ", ", " ;\n; "), seed)).pairs
+  text = spreadsheet(entries, each(',', ';', '\t'), each(";", ", ", " ;\n; "), seed)
+  pairs = read(text, Tongue.all.map(tongue => "{tongue.written}")).pairs
   expect pairs.size == entries.size
   for number, entry in entries {
     pair = pairs[number]
