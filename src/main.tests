@@ -279,3 +279,24 @@ test "--more-languages adds names for that run" with scenarios {
       == run_command("three.csv --effort 1")
   })
 }
+
+test "a line break separates a list's items, and is a space in an address" with scenarios {
+  with_tool(() => {
+    file = """
+      name,address,latitude,longitude,seats,languages,diets,pets,pet_allergies,met_last_time
+      Ana & Luis,"12 Mill Lane\nFlat 2",52.0921,5.1187,6,"Dutch\nEnglish",,,"dog\nparrot",
+      Mei & Jun,,52.0874,5.1242,6,English,"vegan\ngluten-free",,,
+      Priya & Dev,,52.1012,5.1301,6,English,,"cat\nrabbit",,"Ana & Luis\nMei & Jun"
+      """
+    planned = run_command("- --effort 1", input: file)
+    expect planned.stderr == "" and planned.exit_code == 0
+    expect planned.stdout.count("  Where: 12 Mill Lane Flat 2 (52.09210, 5.11870)\n") == 2
+    expect planned.stdout.count("  Mei & Jun: vegan; gluten-free\n") == 2
+    expect planned.stdout.count("all of them: tree nuts, peanuts, soy, sesame, alcohol.\n") == 2
+    expect planned.stdout.contains("""
+      Pairs who also met last time:
+        Ana & Luis with Priya & Dev (starter, main, dessert)
+        Mei & Jun with Priya & Dev (starter, main, dessert)
+      """)
+  })
+}
