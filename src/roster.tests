@@ -388,7 +388,7 @@ fn spreadsheet(entries: [Entry], separator: csv.Separator, between: Str, seed: I
 }
 
 test "all that the pairs tell the organizer is read back" (entries: Entries, seed: Int) {
-  text = spreadsheet(entries, each(',', ';', '\t'), each(";", ", ", " ;\n; "), seed)
+  text = spreadsheet(entries, each(',', ';', '\t'), each(";", ", ", " ;\n; ", "\n"), seed)
   pairs = read(text, Tongue.all.map(tongue => "{tongue.written}")).pairs
   expect pairs.size == entries.size
   for number, entry in entries {
@@ -400,6 +400,28 @@ test "all that the pairs tell the organizer is read back" (entries: Entries, see
       == entry.diets.map(eating => "{eating.written}") + maybe_foods.map(beast => "{beast.written}")
     expect Set.of(pair.pets) == Set.of(entry.pets.map(beast => beast.animal))
     expect Set.of(pair.avoids) == Set.of(entry.avoids.map(beast => beast.animal))
+  }
+}
+
+test "any line break is a ; between a list's items, and a space anywhere else" {
+  line_break =
+    each("\n", "\r\n", "\r", " \n\n ", "\u{b}", "\u{c}", "\u{85}", "\u{2028}", "\u{2029}")
+
+  // Each ^ is between items, and each ~ isn't.
+  file = """
+    name,address,latitude,longitude,seats,languages,diets,pets,"pet~allergies",met_last_time
+    "A~(x","1~Elm St","~1",2,"6~","Thai^Dutch^?","vegan^no nuts",,"~none~","B^C"
+    B,,0,0,6,"^Thai^ ^Dutch^",,"cat^2 dogs","hens^kiwi (raw~or~cooked)^mice","A (x^C"
+    C,,0,0,6,Thai,"no soy^no fruit (figs~limes",,,
+    """
+  expect read(file.replace("^", line_break).replace("~", line_break)).pairs
+    == read(file.replace("^", ";").replace("~", " ")).pairs
+}
+
+test "a mistake in a cell of several lines is reported on one" {
+  expect read("{headings}\nA,0,0,6,\"?\nother\",,,,") fails Mistake {
+    line: 2,
+    message: `languages must be a list of at least one language, but is "? other"`,
   }
 }
 
