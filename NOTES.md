@@ -1,8 +1,7 @@
 # Notes
 
 ## Open questions
-- **Does a line break in a cell separate items?** We read it as a space, since a long item may be
-  wrapped. So "English" above "Dutch", with no `;`, is one language, with no warning.
+None.
 
 ## Rules that must always hold
 1. We cook exactly one course, at our own home, and somebody comes to eat it.
@@ -41,7 +40,9 @@
   joiner or a variation selector after a character that isn't ASCII.
 - Cells are separated by a comma, a semicolon, a tab or `|`, whichever the headings use.
 - A comma also separates a list's items, and nothing does inside brackets, or after one that isn't
-  closed. Under `met_last_time`, every `;` does, and nothing else.
+  closed. Under `met_last_time`, every `;` and line break does, and nothing else.
+- Each of Unicode's line breaks counts as one, such as a lone CR or U+2028. Blank lines in a cell are
+  ignored, so `none` and a line break is still an empty list.
 - A cell that says only `-`, `no`, `none` or `n/a` is an empty list. Under `languages`, `no` is a
   mistake.
 - An item isn't a language if it has no letters, or if its letters are just `none`, `na`, `nil`,

@@ -16,26 +16,26 @@ pub data Mistake { line: Int, message: Text }
 pub data UnknownLanguages { items: List<(Int, Text)> }
 
 // Even a column that may be blank is required, so that a misspelled heading can't hide its cells.
-table Column    | is_required: Bool {
-  name          | true
-  address       | false
-  latitude      | true
-  longitude     | true
-  seats         | true
-  languages     | true
-  diets         | true
-  pets          | true
-  pet_allergies | true
-  met_last_time | true
+table Column    | is_required: Bool | is_list: Bool {
+  name          | true              | false
+  address       | false             | false
+  latitude      | true              | false
+  longitude     | true              | false
+  seats         | true              | false
+  languages     | true              | true
+  diets         | true              | true
+  pets          | true              | true
+  pet_allergies | true              | true
+  met_last_time | true              | true
 }
 
-// A row's cells, in the order of `Column.all`.
+// A row's cells, in the order of `Column.all`. Only a list may have several lines.
 type Row { line: Int, cells: List<Text> }
 
 fn Row.cell(self, column: Column) -> Str { @cells[Int(column)] }
 
 fn Row.mistake(self, column: Column, rule: Str) -> Mistake {
-  found = if @cell(column).is_empty() { "blank" } else { "\"{@cell(column)}\"" }
+  found = if @cell(column).is_empty() { "blank" } else { "\"{tidy(@cell(column))}\"" }
   Mistake { line: @line, message: "{column.name} must be {rule}, but is {found}" }
 }
 
@@ -56,7 +56,7 @@ fn words_of(item: Str) -> List<Str> {
   unicode.split_where(item, char => not unicode.is_letter(char)).filter(word => not word.is_empty())
 }
 
-// Splits at commas and semicolons. A bracket that isn't closed runs to the end.
+// Splits at commas, semicolons and line breaks. A bracket that isn't closed runs to the end.
 fn split_outside_brackets(list: Str) -> List<Text> {
   var parts = List<Text>(), part = "", depth = 0
   for char in list.chars {
@@ -67,10 +67,10 @@ fn split_outside_brackets(list: Str) -> List<Text> {
       else => {}
     }
 
-    if depth == 0 and char is ',' | ';' {
+    if depth == 0 and char is ',' | ';' | '\n' {
       parts.push(replace(edit part, ""))
     } else {
-      part.push_char(char)
+      part.push_char(if char == '\n' { ' ' } else { char })
     }
   }
 
@@ -83,7 +83,7 @@ fn Row.items(self, column: Column) -> List<Text> {
 
   // A name may have a comma, or a bracket that it doesn't close.
   parts = if column == :met_last_time {
-    @cell(column).split(';').map(name => "{name}")
+    @cell(column).split_in(ascii_set(";\n")).map(name => "{name}")
   } else {
     split_outside_brackets(@cell(column))
   }
@@ -118,6 +118,17 @@ fn tidy(cell: Str) -> Text {
   }
 
   plain.words().list().join(" ")
+}
+
+fn is_line_break(char: Char) -> Bool {
+  char is '\n' | '\r' | '\u{b}' | '\u{c}' | '\u{85}' | '\u{2028}' | '\u{2029}'
+}
+
+// Tidies a cell. A list keeps its lines, apart from blank ones, with a line feed between them.
+fn Column.tidy(self, cell: Str) -> Text {
+  if not @is_list { return tidy(cell) }
+  lines = unicode.split_where(cell, char => is_line_break(char)).map(line => tidy(line))
+  lines.filter(line => not line.is_empty()).join("\n")
 }
 
 fn column_of(heading: Str) -> Column? {
@@ -176,7 +187,8 @@ fn read_rows(text: Str) -> List<Row> {
       fail csv.ParseError { line: reader.line, kind: :wrong_cell_count }
     }
 
-    cells = Column.all.map(column => headings.find(column).map(at => tidy(reader.row[at])) else "")
+    cells =
+      Column.all.map(column => headings.find(column).map(at => column.tidy(reader.row[at])) else "")
     rows.push(Row { line: reader.line, cells: copy cells })
   }
 
