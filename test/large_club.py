@@ -23,9 +23,10 @@ CANNOT_EAT = {
     "no alcohol": {"alcohol"},
     "kosher": {"pork", "gelatin", "shellfish"},
     "no kiwi": set(),
+    "cat allergy": set(),
 }
 FOODS = set().union(*CANNOT_EAT.values())
-MUST_ASK = {"kosher", "no kiwi"}
+MUST_ASK = {"kosher", "no kiwi", "cat allergy"}
 
 # What a pair may write under pet_allergies, and the pets that it then has to be kept from. A llama
 # isn't a known animal, so it could be any of them.
@@ -36,7 +37,12 @@ KEPT_FROM = {
     "birds": {"parrot", "llama"},
     "mice": {"hamster", "llama"},
     "any": set(PETS),
+    "egg allergy": set(PETS),
+    "cat allergy": set(PETS),
 }
+
+# The pets that a diet keeps a pair from.
+KEPT_FROM_BY_DIET = {"cat allergy": KEPT_FROM["cats"]}
 
 Pair = collections.namedtuple(
     "Pair", "address latitude longitude seats languages diets pets pet_allergies met_last_time"
@@ -66,7 +72,8 @@ def plan(club, effort, folder):
     """Returns the organizer's page, and each pair's letter. With no folder, they're printed."""
     rows = [",".join(["name", *Pair._fields])]
     for name, pair in club.items():
-        cells = ["; ".join(cell) if isinstance(cell, list) else str(cell) for cell in pair]
+        between = "; " if len(rows) % 2 else "\r\n"
+        cells = [f'"{between.join(cell)}"' if isinstance(cell, list) else str(cell) for cell in pair]
         rows.append(",".join([name, *cells]))
     command = [os.environ["PROGRAM"], "-", "--effort", str(effort)]
     if folder:
@@ -96,11 +103,18 @@ def items(text, label, separator):
     return sorted(item for line in lines for item in line.split(separator))
 
 
+def diets_of(pair):
+    """Returns the pair's own diets, and then the others that it wrote under pet_allergies."""
+    misplaced = [item for item in pair.pet_allergies if item in CANNOT_EAT]
+    return pair.diets + [item for item in misplaced if item not in pair.diets]
+
+
 def check_note(club, note, guests):
     listed = dict(re.findall(r"^  (Pair \d+): (.*)", note, re.M))
-    assert listed == {guest: "; ".join(club[guest].diets) or "anything" for guest in guests}, note
+    expected = {guest: "; ".join(diets_of(club[guest])) or "anything" for guest in guests}
+    assert listed == expected, note
 
-    diets = [(guest, diet) for guest in guests for diet in club[guest].diets]
+    diets = [(guest, diet) for guest in guests for diet in diets_of(club[guest])]
     questions = [(guest, diet) for guest, diet in diets if diet in MUST_ASK]
     assert re.findall(r'ask (Pair \d+) what "(.*)"', note) == questions, note
     excluded = set().union(*(CANNOT_EAT[diet] for _, diet in diets))
@@ -119,6 +133,8 @@ def check_table(club, page, letters, course, host, seated):
     for guest in guests:
         for allergy in club[guest].pet_allergies:
             assert KEPT_FROM[allergy].isdisjoint(club[host].pets), guest
+        for diet in club[guest].diets:
+            assert KEPT_FROM_BY_DIET.get(diet, set()).isdisjoint(club[host].pets), guest
 
     for name in seated:
         paragraph = section(letters[name], f"{course}: ")
