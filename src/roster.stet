@@ -42,7 +42,8 @@ fn Row.mistake(self, column: Column, rule: Str) -> Mistake {
 // What people write in place of leaving a cell blank.
 const words_for_nothing: List<Text> = ["-", "no", "none", "n/a"]
 
-// The letters of what people write in place of a language. "no" may mean Norwegian, so it stays.
+// The letters of what people write in place of a language. "no" isn't here, since it may mean
+// Norwegian, which mustn't be dropped without a word.
 const fillers: List<Text> = ["none", "na", "nil", "other", "others", "unknown", "etc", "tbd"]
 
 // Two pairs who both wrote "?" or "n/a" don't have a language in common.
