@@ -1,7 +1,9 @@
 # Notes
 
 ## Open questions
-None.
+- When one pair cancels, does "reseating just its guests" cover only the course that it was to cook?
+  We take it so. If its guests would have to move at another course too, as when it was a host's only
+  guest, the usual order decides who moves.
 
 ## Rules that must always hold
 1. We cook exactly one course, at our own home, and somebody comes to eat it.
@@ -14,6 +16,10 @@ None.
 6. We never get more people than our table seats.
 7. Our note has every diet of every guest, and never calls a food fine that a guest can't eat. That
    includes an allergy to a known food under `pet_allergies`.
+8. A revised plan keeps all of the rules above.
+9. If where we go, what we cook or what our guests eat has changed, the organizer is told to send us
+   a new letter.
+10. If the same pairs come and the old seating still keeps the rules, nobody moves.
 
 ## Other rules
 - Every pair hosts, whatever the number of pairs. So each table of four pairs is matched by a table
@@ -52,3 +58,18 @@ None.
 - A course may have fewer tables than the others, and larger ones, if that's what the seats allow.
 - With `--out`, the organizer's page is printed too, and is saved last as plan.txt. If saving fails,
   the letters that were saved stay, and the folder has to be emptied before another try.
+
+### Revising
+- A revision looks for few pairs who cook another course, then few who share a table twice, then few
+  moves, and then for what a fresh plan does. As there, sharing all three tables counts as two repeats.
+- If one pair cancels, and reseating its guests can give a plan where nobody meets twice, nobody else
+  moves. If a fresh run with the same seed and effort finds a plan, so does a revision.
+- A home is known by its hosts. So a new address isn't a move, and a renamed host's guests have moved.
+- Only the first line of plan.txt and the hosts and guests in its three tables are used. Its line
+  endings don't matter. A mistake in the spreadsheet is reported before one in plan.txt.
+- A pair's old letter is the file that has its "Itinerary for" line, under a name that the planner
+  could have given it. Any other file is a stray, even a copy of a letter. If two files fit, one whose
+  number is on another pair's letter is the stray. If that doesn't settle it and they differ, the
+  letter counts as unreadable.
+- Letters are compared byte for byte, so one that was edited by hand is sent again.
+- A pair that joined is never under `New guests or diets`. `Left` spells names as the old page did.
