@@ -1,0 +1,94 @@
+// Reads who sat where from an organizer's page that an earlier run saved.
+import unicode
+import ./plans { Course, Route }
+
+// A pair is identified by its position in `names`, which has the page's hosts from the top.
+pub type Seating {
+  pub readonly names: List<Text>,
+  pub readonly routes: List<Route>,
+  pub readonly club_size: Int,  // This is from the page's title. The letters are numbered up to it.
+}
+
+pub data BadPage { reason: Text }
+
+data Table { course: Course, host: Text, guests: List<Text> }
+
+// The columns are at least two spaces apart, and no name has two spaces in a row, or a semicolon.
+fn cells_of(line: Str) -> List<Str> {
+  line.split_text("  ").map(cell => cell.trim()).filter(cell => not cell.is_empty())
+}
+
+// A pair may be called anything, but its name never starts a line, and a table's row is indented.
+fn read_tables(lines: [Str]) -> List<Table> {
+  var tables = List<Table>(), section: Course? = none
+  for index, line in lines {
+    if line.is_blank() or not line.starts_with(" ") {
+      section = Course.all.first_where(course => course.title == line.trim())
+      continue
+    }
+
+    course = section else continue
+    cells = cells_of(line)
+    if cells == ["Hosts", "Guests", "People", "Language"] { continue }
+    if cells.size != 4 or cells[2].to_u64() is none {
+      fail BadPage { reason: "line {index + 1} isn't a table's hosts, guests, people and language" }
+    }
+
+    guests = cells[1].split(';').map(guest => "{guest.trim()}")
+    tables.push(Table { course, host: cells[0], guests })
+  }
+
+  tables
+}
+
+fn read_club_size(lines: [Str]) -> Int? {
+  rest = try (try lines.first()).trim().strip_prefix("Progressive dinner for ")
+  (try rest.strip_suffix(" pairs")).to_int()
+}
+
+// Returns the hosts at whose tables each pair sits, for each course.
+fn seats_at(tables: [Table]) -> List<[List<Size>; 3]> {
+  var positions = Map<Text, Size>()
+  for host, table in tables {
+    if positions.get_or_insert(unicode.name_key(table.host), host) != host {
+      fail BadPage { reason: "\"{table.host}\" cooks more than once" }
+    }
+  }
+
+  var seats = tables.map(_ => [List<Size>(), List<Size>(), List<Size>()])
+  for host, table in tables {
+    for name in [table.host] + table.guests {
+      pair = positions.get(unicode.name_key(name))
+        else fail BadPage { reason: "\"{name}\" has no course to cook" }
+      seats[pair][Int(table.course)].push(host)
+    }
+  }
+
+  seats
+}
+
+pub fn read(page: Str) -> Seating {
+  lines = page.lines()
+  club_size = read_club_size(lines)
+    else fail BadPage { reason: "it doesn't begin as an organizer's page does" }
+  tables = read_tables(lines)
+  if tables.is_empty() { fail BadPage { reason: "it has no tables" } }
+
+  seats = seats_at(tables)
+  var routes = List<Route>()
+  for pair, table in tables {
+    var route = Route { starter: pair, main: pair, dessert: pair }
+    for course in Course.all {
+      hosts = seats[pair][Int(course)]
+      if hosts.size != 1 {
+        fail BadPage { reason: "\"{table.host}\" has {hosts.size} seats for the {course.name}" }
+      }
+
+      route.set_host(course, hosts[0])
+    }
+
+    routes.push(route)
+  }
+
+  Seating { names: tables.map(table => table.host), routes, club_size }
+}
