@@ -1,7 +1,10 @@
 // Clubs and plans that several modules' tests use.
+import ./history { History }
+import ./overview
 import ./pairs { Pair }
 import ./places { Place }
-import ./plans { Route }
+import ./plans { Plan, Route }
+import ./seatings
 
 // Returns pairs named P0, P1 and so on, who live about 1.1 km apart on a road that runs north. They
 // all speak English, seat eight and have no pets.
@@ -57,4 +60,9 @@ pub fn nine_routes() -> List<Route> {
     (7, 1, 2),
     (7, 8, 4),
   ])
+}
+
+// Returns what the page for `club` and its `routes` says about the pairs who are coming `now`.
+pub fn history_of(club: [Pair], routes: [Route], now: [Pair]) -> History {
+  History.of(seatings.read(overview.page(Plan.check(club, routes))), now)
 }
