@@ -69,7 +69,7 @@
   endings don't matter. A mistake in the spreadsheet is reported before one in plan.txt.
 - A pair's old letter is the file that has its "Itinerary for" line, under a name that the planner
   could have given it. Any other file is a stray, even a copy of a letter. If two files fit, one whose
-  number is on another pair's letter is the stray. If that doesn't settle it and they differ, the
-  letter counts as unreadable.
+  number is on another pair's only letter is the stray. If that doesn't settle it and they differ,
+  the letter counts as unreadable.
 - Letters are compared byte for byte, so one that was edited by hand is sent again.
 - A pair that joined is never under `New guests or diets`. `Left` spells names as the old page did.

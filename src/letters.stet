@@ -15,8 +15,12 @@ const max_file_title_bytes = 60  // This is well within any disk's limit on a na
 
 // Returns a name such as "07-ann-bo.txt". The number keeps it apart from every other pair's.
 pub fn file_name(plan: Plan, pair: Size) -> Text {
-  var spaced = "{(pair + 1).zero_pad("{plan.pairs.size}".size)} "
-  for char in unicode.lower(plan.pairs[pair].name).first_bytes(max_file_title_bytes).chars {
+  numbered_file_name(pair + 1, plan.pairs.size, plan.pairs[pair].name)
+}
+
+pub fn numbered_file_name(number: Int, club_size: Int, name: Str) -> Text {
+  var spaced = "{number.zero_pad("{club_size}".size)} "
+  for char in unicode.lower(name).first_bytes(max_file_title_bytes).chars {
     spaced.push_char(if is_part_of_word(char) { char } else { ' ' })
   }
 
