@@ -300,3 +300,156 @@ test "a line break separates a list's items, and is a space in an address" with 
       """)
   })
 }
+
+// The club of fifteen whose plan the tests below revise.
+fn fifteen_pairs() -> Text {
+  example_club.utf8_lossy()
+    + "Sara & Omid,14 Tannery Lane,52.0998,5.1076,8,Persian; English,,,,\n"
+    + "Ewa & Piotr,8 Ferry Road,52.0852,5.1391,6,Polish; English; French,,,,\n"
+}
+
+const june_tables = """
+  Progressive dinner for 15 pairs
+
+  Starter
+    Hosts          Guests                     People  Language
+    Ana & Luis     Olga & Ivan; Sara & Omid   6       English
+    Amira & Karim  Priya & Dev; Hana & Kenji  6       English
+    Noor & Jo      Inés & Marta; Paulo & Bia  6       Spanish
+    Lars & Ebba    Tom & Sam; Kofi & Abena    6       English
+    Ewa & Piotr    Mei & Jun; Zoë & Luc       6       English
+
+  Main course
+    Hosts         Guests                      People  Language
+    Mei & Jun     Olga & Ivan; Paulo & Bia    6       English
+    Priya & Dev   Sara & Omid; Ewa & Piotr    6       English
+    Tom & Sam     Amira & Karim; Noor & Jo    6       English
+    Zoë & Luc     Kofi & Abena; Inés & Marta  6       French
+    Hana & Kenji  Ana & Luis; Lars & Ebba     6       English
+
+  Dessert
+    Hosts         Guests                      People  Language
+    Olga & Ivan   Priya & Dev; Zoë & Luc      6       English
+    Kofi & Abena  Mei & Jun; Noor & Jo        6       English
+    Inés & Marta  Amira & Karim; Lars & Ebba  6       French
+    Paulo & Bia   Ana & Luis; Ewa & Piotr     6       English
+    Sara & Omid   Tom & Sam; Hana & Kenji     6       English
+
+  """
+
+// Saves their plan in the folder june.
+fn with_june(scene: fn()) {
+  scenarios.run(main, autostart: false, files: [("tables/plan.txt", june_tables)], () => {
+    write_file("club.csv", fifteen_pairs())
+    expect run_command("club.csv --revise tables --out june").exit_code == 0
+    scene()
+  })
+}
+
+fn revise_june(club: Str, flags: Str = "") -> CommandResult {
+  run_command("- --revise june --effort 5 {flags}", input: club)
+}
+
+// Returns the lines under Changes, and then the title of each letter that was printed.
+fn changes_in(revised: CommandResult) -> List<Text> {
+  expect revised.exit_code == 0
+  pages = revised.stdout.split_text("\n{"-".repeat(72)}\n\n")
+  section = pages[0].cut_text("\n\nChanges\n").1 else panic("no changes")
+  section.lines().map(line => "{line.trim()}") + pages[1..].map(page => "{page.cut('\n').0}")
+}
+
+const nobody_moves: List<Text> = [
+  "Left: none",
+  "Joined: none",
+  "Cooking another course: none",
+  "Moved: none",
+]
+
+test "with the same spreadsheet, the seating is kept and no letter is sent" with scenarios {
+  with_june(() => {
+    revised = revise_june(fifteen_pairs(), "--seed 7")
+    expect revised.stdout.starts_with(june_tables)
+    expect changes_in(revised)
+      == nobody_moves + ["New guests or diets: none", "Send a letter to: none"]
+  })
+}
+
+test "a new address and a lost letter move nobody, and a stray file is ignored" with scenarios {
+  with_june(() => {
+    main_host().edit_disk(disk => { _ = disk.files.swap_remove("june/02-mei-jun.txt") })
+    write_file("june/notes.txt", "Book the hall for drinks afterwards.\n")
+    expect changes_in(revise_june(fifteen_pairs().replace("33 Garden", "38 Garden")))
+      == nobody_moves + [
+        "New guests or diets: Mei & Jun",
+        "Send a letter to: Ana & Luis; Mei & Jun; Lars & Ebba",
+        "Itinerary for Ana & Luis",
+        "Itinerary for Mei & Jun",
+        "Itinerary for Lars & Ebba",
+      ]
+  })
+}
+
+test "a letter that can't be read is sent again" with scenarios {
+  with_june(() => {
+    write_file("june/02-mei-jun.txt", [u8(0xe9)])
+    main_host().edit_disk(disk => { disk.denied = ["june/04-tom-sam.txt"] })
+    expect changes_in(revise_june(fifteen_pairs()))[4..6]
+      == ["New guests or diets: Mei & Jun; Tom & Sam", "Send a letter to: Mei & Jun; Tom & Sam"]
+  })
+}
+
+test "a revision saves every letter, and never in the folder that it revises" with scenarios {
+  with_june(() => {
+    club = fifteen_pairs().replace("no shellfish", "no soy")
+    before = read_file("june/plan.txt")
+    expect revise_june(club, "--out june")
+      == CommandResult { exit_code: 2, stderr: "dinner: the folder for --out isn't empty\n" }
+
+    saved = revise_june(club, "--out july")
+    expect changes_in(saved)[5..] == ["Send a letter to: Kofi & Abena; Ewa & Piotr"]
+    expect read_file("july/plan.txt") == saved.stdout and read_file("june/plan.txt") == before
+    expect changes_in(run_command("- --revise july", input: club))[5..]
+      == ["Send a letter to: none"]
+  })
+}
+
+test "a plan.txt that's missing or wrong exits with 2, and prints and saves nothing"
+    with scenarios {
+  with_june(() => {
+    write_file(
+      "wrong/plan.txt",
+      june_tables.replace("Mei & Jun; Zoë & Luc", "Mei & Jun; Tom & Sam"),
+    )
+    write_file("latin1/plan.txt", [u8(0xe9)])
+    write_file("other/notes.txt", "")
+    for folder in ["wrong", "latin1", "other", "nowhere", "club.csv"] {
+      refused = run_command("club.csv --revise {folder} --out july")
+      expect refused.exit_code == 2 and refused.stdout == ""
+      expect refused.stderr.starts_with("dinner: plan.txt can't be revised: ")
+      expect read_file("july/plan.txt") is none and read_file("july/01-ana-luis.txt") is none
+    }
+  })
+}
+
+test "without a plan, a revision ends as a fresh run does" with scenarios {
+  with_june(() => {
+    for club in [three_pairs.lines()[..3].join("\n"), three_pairs.replace("dogs", "cats")] {
+      refused = revise_june(club)
+      expect refused.exit_code == 1 and refused == run_command("- --effort 5", input: club)
+    }
+  })
+}
+
+test "whatever fails, a cook whose guest has a new diet is told, unless the run fails"
+    with scenarios {
+  with_june(() => {
+    write_file("club.csv", fifteen_pairs().replace("no shellfish", "no soy"))
+    revised = simulate(() => run_command("club.csv --revise june"))
+    if revised.exit_code == 0 {
+      for cook in ["Kofi & Abena", "Ewa & Piotr"] {
+        expect changes_in(revised)[5].contains(cook)
+        expect letter_for(cook, revised.stdout).contains("  Mei & Jun: no soy\n")
+      }
+    }
+  })
+}

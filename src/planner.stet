@@ -1,7 +1,8 @@
 // Finds a plan, or says what's in the way.
+import ./history { History }
 import ./obstacles
 import ./pairs { Pair }
-import ./plans { Fault, Plan }
+import ./plans { Fault, Plan, Route }
 import ./search { Effort }
 
 pub data NoPlan { reason: Text }
@@ -20,6 +21,19 @@ pub fn make_plan(pairs: [Pair], seed: Int, effort: Effort) -> Plan {
         + "If a larger --effort doesn't help, ask for more seats or languages",
     }
   }
+}
+
+// Returns a plan that changes little of an earlier one.
+pub fn revise(pairs: [Pair], history: History, seed: Int, effort: Effort) -> Plan {
+  require history.routes.size == pairs.size
+  claim if succeeds { identical(result.pairs[..], pairs) }
+
+  if history.same_routes() is some(routes) and checked(pairs, routes) is some(plan) { return plan }
+  make_plan(pairs, seed, effort)
+}
+
+fn checked(pairs: [Pair], routes: [Route]) -> Plan? {
+  Plan.check(pairs, routes) catch _ { none }
 }
 
 fn describe(fault: Fault, pairs: [Pair]) -> Text {
