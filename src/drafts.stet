@@ -1,5 +1,6 @@
 // A seating that the search is working on. Unlike a Plan it may break rules, and it keeps a running
 // score of how bad it is.
+import ./history { OldRoute }
 import ./meetings
 import ./pairs { Pair }
 import ./places { Point }
@@ -10,8 +11,10 @@ const usual_table = 3  // This counts pairs, including the hosts.
 // Lower is better. Scores are compared a field at a time, so the order of the fields is the order
 // of the priorities.
 pub data Score {
-  faults: Int = 0,  // These are broken rules, and a plan has none.
+  faults: Int = 0,     // These are broken rules, and a plan has none.
+  new_cooks: Int = 0,  // These are pairs who cook another course than in the plan that's revised.
   repeats: Int = 0,
+  moves: Int = 0,       // These are courses that a pair eats at another home than in that plan.
   unevenness: Int = 0,  // This adds up the square of each table's difference from the usual size.
   reunions: Int = 0,
   // This adds up the square of each journey, so one long one is worse than two short.
@@ -22,7 +25,9 @@ pub Score is Ordered
 
 fn Score.add(edit self, other: Score, sign: Int) {
   @faults += sign * other.faults
+  @new_cooks += sign * other.new_cooks
   @repeats += sign * other.repeats
+  @moves += sign * other.moves
   @unevenness += sign * other.unevenness
   @reunions += sign * other.reunions
   @travel += sign * other.travel
@@ -32,6 +37,7 @@ data Seat { pair: Size, course: Course, host: Size }
 
 pub type Draft {
   pairs: [Pair],
+  old_routes: [OldRoute?],  // This is empty unless a plan is being revised.
   homes: List<Point>,
   pub readonly routes: List<Route>,
   pub readonly score: Score = Score {},
@@ -42,13 +48,14 @@ pub type Draft {
 
 fn table_index(course: Course, host: Size) -> Size { 3 * host + Int(course) }
 
-pub fn Draft.new(pairs: [Pair], routes: [Route]) -> Draft {
-  from pairs
-  require routes.size == pairs.size
+pub fn Draft.new(pairs: [Pair], routes: [Route], old_routes: [OldRoute?] = []) -> Draft {
+  from pairs, old_routes
+  require routes.size == pairs.size, old_routes.is_empty() or old_routes.size == pairs.size
 
   // The pairs start alone at home, where their shares don't overlap and so add up to the score.
   var draft = Draft {
     pairs,
+    old_routes,
     homes: pairs.map(pair => pair.home.point()),
     routes: List.filled_by(pairs.size, pair => Route { starter: pair, main: pair, dessert: pair }),
     tables: List.filled_by(3 * pairs.size, index => [Size(index / 3)]),
@@ -126,6 +133,13 @@ pub fn Draft.flaws(self, pair: Size, course: Course) -> Score {
   var flaws = size_score(seated.size, @pairs[host].seats)
   flaws.faults += @language_share(pair, host, seated)
   if pair != host and @pairs[host].is_unsafe_for(@pairs[pair]) { flaws.faults += 1 }
+
+  if not @old_routes.is_empty()
+      and @old_routes[pair] is some(before)
+      and before.host(course) != host {
+    flaws.moves = 1
+    flaws.new_cooks = Int(before.host(course) == pair)
+  }
 
   for other in seated {
     if other == pair { continue }

@@ -1,3 +1,4 @@
+import arrays
 import ./samples { Member, club_of, nine_routes, plain_club }
 
 const size = 6
@@ -6,7 +7,7 @@ type Position = Int where 0 <= it < size
 type Step = seat(pair: Position, course: Course, host: Position) | keep | undo
 
 // Works out the score from nothing, a table and a meeting at a time.
-fn slow_score(pairs: [Pair], routes: [Route]) -> Score {
+fn slow_score(pairs: [Pair], routes: [Route], old_routes: [OldRoute?]) -> Score {
   var score = Score {}
   everyone = List.filled_by(pairs.size, pair => pair)
   for host, home in pairs {
@@ -27,6 +28,14 @@ fn slow_score(pairs: [Pair], routes: [Route]) -> Score {
     stops =
       [pair, route.starter, route.main, route.dessert, pair].map(stop => pairs[stop].home.point())
     for leg in 0..4 { score.travel += stops[leg].squared_distance(stops[leg + 1]) }
+  }
+
+  for pair, known in old_routes {
+    before = known else continue
+    for course in Course.all {
+      score.moves += Int(before.host(course) != routes[pair].host(course))
+      score.new_cooks += Int(before.host(course) == pair and routes[pair].host(course) != pair)
+    }
   }
 
   for first in everyone {
@@ -51,10 +60,20 @@ test "a perfect seating scores only its travel" {
 test "the running score is the one worked out from nothing" (
   members: [Member; size],
   steps: List<Step>,
+  old_hosts: [[Position?; 3]?; size]?,
 ) {
   club = club_of(members)
   var kept = List.filled(size, Route { starter: 0, main: 1, dessert: 2 })
-  var draft = Draft.new(club, kept)
+  var old_routes = List<OldRoute?>()
+  if old_hosts is some(all) {
+    for known in all {
+      old_routes.push(known.map(hosts => OldRoute {
+        hosts: arrays.map(hosts, host => host.map(at => Size(at))),
+      }))
+    }
+  }
+
+  var draft = Draft.new(club, kept, old_routes)
   for step in steps {
     match step {
       :seat(pair, course, host) => {
@@ -71,6 +90,17 @@ test "the running score is the one worked out from nothing" (
       }
     }
 
-    expect draft.score == slow_score(club, draft.routes)
+    expect draft.score == slow_score(club, draft.routes, old_routes)
   }
+}
+
+test "a revision puts cooks before repeats, and repeats before moves, and moves before the rest" {
+  worst_first = [
+    Score { faults: 1 },
+    Score { new_cooks: 9 },
+    Score { repeats: 99 },
+    Score { moves: 999 },
+    Score { unevenness: 9999, reunions: 9999, travel: 9999 },
+  ]
+  expect worst_first.reversed().is_sorted()
 }
