@@ -23,7 +23,7 @@ pub data Score {
 
 pub Score is Ordered
 
-fn Score.add(edit self, other: Score, sign: Int) {
+pub fn Score.add(edit self, other: Score, sign: Int) {
   @faults += sign * other.faults
   @new_cooks += sign * other.new_cooks
   @repeats += sign * other.repeats
@@ -33,17 +33,18 @@ fn Score.add(edit self, other: Score, sign: Int) {
   @travel += sign * other.travel
 }
 
-data Seat { pair: Size, course: Course, host: Size }
+pub data Seat { pair: Size, course: Course, host: Size }
 
 pub type Draft {
   pairs: [Pair],
-  old_routes: [OldRoute?],  // This is empty unless a plan is being revised.
+  pub readonly old_routes: [OldRoute?],  // This is empty unless a plan is being revised.
   homes: List<Point>,
   pub readonly routes: List<Route>,
   pub readonly score: Score = Score {},
   tables: List<List<Size>>,  // These are the pairs at each table, by `table_index`.
   kept_score: Score = Score {},
-  vacated: List<Seat> = [],  // These are the seats that pairs have left since the last `keep`.
+  // These are the seats that pairs have left since the last `keep`.
+  pub readonly vacated: List<Seat> = [],
 }
 
 fn table_index(course: Course, host: Size) -> Size { 3 * host + Int(course) }
@@ -96,9 +97,16 @@ pub fn Draft.keep(edit self) {
 }
 
 // Takes back every move since the last `keep`.
-pub fn Draft.undo(edit self) {
-  while @vacated.pop() is some(seat) { @seat_unscored(seat) }
-  @score = @kept_score
+pub fn Draft.undo(edit self) { @undo_to(Mark { vacated: 0, score: @kept_score }) }
+
+// A point to go back to, until the next `keep`.
+pub type Mark { vacated: Size, pub readonly score: Score }
+
+pub fn Draft.mark(self) -> Mark { Mark { vacated: @vacated.size, score: @score } }
+
+pub fn Draft.undo_to(edit self, mark: Mark) {
+  while @vacated.size > mark.vacated and @vacated.pop() is some(seat) { @seat_unscored(seat) }
+  @score = mark.score
 }
 
 fn Draft.seat_unscored(edit self, seat: Seat) {

@@ -4,7 +4,12 @@ import ./samples { Member, club_of, nine_routes, plain_club }
 const size = 6
 
 type Position = Int where 0 <= it < size
-type Step = seat(pair: Position, course: Course, host: Position) | keep | undo
+
+type Step =
+  | seat(pair: Position, course: Course, host: Position)
+  | keep
+  | undo
+  | try_seat(pair: Position, course: Course, host: Position)
 
 // Works out the score from nothing, a table and a meeting at a time.
 fn slow_score(pairs: [Pair], routes: [Route], old_routes: [OldRoute?]) -> Score {
@@ -79,6 +84,13 @@ test "the running score is the one worked out from nothing" (
       :seat(pair, course, host) => {
         draft.seat(pair, course, host)
         expect draft.routes[pair].host(course) == host and draft.seated(course, host).has(pair)
+      }
+      :try_seat(pair, course, host) => {
+        before = copy draft.routes
+        mark = draft.mark()
+        draft.seat(pair, course, host)
+        draft.undo_to(mark)
+        expect draft.routes == before
       }
       :keep => {
         draft.keep()

@@ -453,3 +453,110 @@ test "whatever fails, a cook whose guest has a new diet is told, unless the run 
     }
   })
 }
+
+fn fifteen_without(name: Str) -> Text {
+  fifteen_pairs().lines().filter(row => not row.starts_with(name)).join("\n") + "\n"
+}
+
+// Returns the hosts and guests of each table that june doesn't have.
+fn new_tables(revised: CommandResult) -> List<Text> {
+  tables_on(revised.stdout).filter(table => not tables_on(june_tables).has(table))
+}
+
+fn tables_on(page: Str) -> List<Text> {
+  rows = page.cut_text("Pairs who share").0.lines().filter(line => line.starts_with("  "))
+  rows.map(
+    row => row.split_text("  ")
+      .filter(cell => not cell.is_blank())[..2]
+      .map(cell => cell.trim())
+      .join(": ")
+  )
+}
+
+test "a cancellation moves two guests, and the new folder is revised in turn" with scenarios {
+  with_june(() => {
+    club = fifteen_without("Olga & Ivan")
+    revised = revise_june(club, "--out july")
+    expect changes_in(revised) == [
+      "Left: Olga & Ivan",
+      "Joined: none",
+      "Cooking another course: none",
+      "Moved: Priya & Dev (dessert); Zoë & Luc (dessert)",
+      "New guests or diets: Ana & Luis; Mei & Jun; Kofi & Abena; Sara & Omid",
+      "Send a letter to: Ana & Luis; Mei & Jun; Priya & Dev; Tom & Sam; Zoë & Luc; Kofi & Abena; Hana & Kenji; Noor & Jo; Paulo & Bia; Sara & Omid",
+    ]
+    expect new_tables(revised) == [
+      "Ana & Luis: Sara & Omid",
+      "Mei & Jun: Paulo & Bia",
+      "Kofi & Abena: Mei & Jun; Priya & Dev; Noor & Jo",
+      "Sara & Omid: Tom & Sam; Zoë & Luc; Hana & Kenji",
+    ]
+    expect revise_june(club, "--out again") == revised
+
+    later = club.replace("Spanish; English,,cat", "Spanish; English,sesame allergy,cat")
+    expect changes_in(run_command("- --revise july", input: later))
+      == nobody_moves + [
+        "New guests or diets: Hana & Kenji; Paulo & Bia",
+        "Send a letter to: Hana & Kenji; Paulo & Bia",
+        "Itinerary for Hana & Kenji",
+        "Itinerary for Paulo & Bia",
+      ]
+  })
+}
+
+test "a pair that remembers an allergy trades one seat" with scenarios {
+  with_june(() => {
+    revised = revise_june(fifteen_pairs().replace("Persian; English,,,", "Persian; English,,,cats"))
+    expect changes_in(revised)[..6] == [
+      "Left: none",
+      "Joined: none",
+      "Cooking another course: none",
+      "Moved: Tom & Sam (starter); Sara & Omid (starter)",
+      "New guests or diets: Ana & Luis; Lars & Ebba",
+      "Send a letter to: Ana & Luis; Tom & Sam; Olga & Ivan; Kofi & Abena; Lars & Ebba; Sara & Omid",
+    ]
+    expect new_tables(revised)
+      == ["Ana & Luis: Tom & Sam; Olga & Ivan", "Lars & Ebba: Kofi & Abena; Sara & Omid"]
+  })
+}
+
+test "a pair that joins takes the place of one that left" with scenarios {
+  with_june(() => {
+    joining = "Kai & Bo,4 Bakery Court,52.0969,5.1148,6,English; French,no pork,,,"
+    revised = revise_june(fifteen_without("Tom & Sam") + joining)
+    expect changes_in(revised)[..6] == [
+      "Left: Tom & Sam",
+      "Joined: Kai & Bo",
+      "Cooking another course: none",
+      "Moved: Amira & Karim (main); Noor & Jo (main)",
+      "New guests or diets: Lars & Ebba; Sara & Omid",
+      "Send a letter to: Amira & Karim; Kofi & Abena; Hana & Kenji; Noor & Jo; Lars & Ebba; Sara & Omid; Kai & Bo",
+    ]
+    expect new_tables(revised) == [
+      "Lars & Ebba: Kofi & Abena; Kai & Bo",
+      "Kai & Bo: Amira & Karim; Noor & Jo",
+      "Sara & Omid: Hana & Kenji; Kai & Bo",
+    ]
+  })
+}
+
+test "one pair cooks another course when its seats are needed there" with scenarios {
+  with_june(() => {
+    revised = revise_june(fifteen_without("Priya & Dev"))
+    expect changes_in(revised)[..6] == [
+      "Left: Priya & Dev",
+      "Joined: none",
+      "Cooking another course: Olga & Ivan (main, was dessert)",
+      "Moved: Zoë & Luc (dessert); Olga & Ivan (main, dessert); Sara & Omid (main); Ewa & Piotr (main)",
+      "New guests or diets: Mei & Jun; Amira & Karim; Olga & Ivan; Kofi & Abena; Sara & Omid",
+      "Send a letter to: Mei & Jun; Tom & Sam; Amira & Karim; Zoë & Luc; Olga & Ivan; Kofi & Abena; Hana & Kenji; Noor & Jo; Paulo & Bia; Sara & Omid; Ewa & Piotr",
+    ]
+    expect new_tables(revised) == [
+      "Amira & Karim: Hana & Kenji",
+      "Mei & Jun: Paulo & Bia; Sara & Omid",
+      "Olga & Ivan: Ewa & Piotr",
+      "Kofi & Abena: Mei & Jun; Olga & Ivan; Noor & Jo",
+      "Sara & Omid: Tom & Sam; Zoë & Luc; Hana & Kenji",
+    ]
+  })
+}

@@ -39,7 +39,7 @@ pub fn make_random_move(edit draft: Draft, pair: Size, other: Size, edit rng: Rn
   }
 }
 
-fn swap_guests(edit draft: Draft, course: Course, pair: Size, other: Size) {
+pub fn swap_guests(edit draft: Draft, course: Course, pair: Size, other: Size) {
   pair_host = draft.routes[pair].host(course)
   other_host = draft.routes[other].host(course)
   if pair_host == pair or other_host == other { return }
@@ -48,14 +48,14 @@ fn swap_guests(edit draft: Draft, course: Course, pair: Size, other: Size) {
 }
 
 // Moves a guest to the other pair's table, which is how tables grow and shrink.
-fn move_guest(edit draft: Draft, course: Course, pair: Size, other: Size) {
+pub fn move_guest(edit draft: Draft, course: Course, pair: Size, other: Size) {
   if draft.routes[pair].host(course) == pair { return }
   draft.seat(pair, course, draft.routes[other].host(course))
 }
 
 // Each pair takes over the other's course, guests and invitations. This changes who cooks what
 // without making any two pairs meet twice.
-fn swap_evenings(edit draft: Draft, pair: Size, other: Size) {
+pub fn swap_evenings(edit draft: Draft, pair: Size, other: Size) {
   if pair == other { return }
   for course in Course.all {
     pair_host = draft.routes[pair].host(course)

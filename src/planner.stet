@@ -3,6 +3,8 @@ import ./history { History }
 import ./obstacles
 import ./pairs { Pair }
 import ./plans { Fault, Plan, Route }
+import ./repairs
+import ./revising
 import ./search { Effort }
 
 pub data NoPlan { reason: Text }
@@ -29,7 +31,15 @@ pub fn revise(pairs: [Pair], history: History, seed: Int, effort: Effort) -> Pla
   claim if succeeds { identical(result.pairs[..], pairs) }
 
   if history.same_routes() is some(routes) and checked(pairs, routes) is some(plan) { return plan }
-  make_plan(pairs, seed, effort)
+  if obstacles.find(pairs).is_empty() {
+    start = repairs.patch(history.routes)
+    routes = revising.best_routes(pairs, history.routes, start, seed, effort)
+    if checked(pairs, routes) is some(plan) { return plan }
+  }
+
+  // A plan may only be found far from the old seating, and is then brought as close as it can be.
+  fresh = make_plan(pairs, seed, effort)
+  checked(pairs, revising.best_routes(pairs, history.routes, fresh.routes, seed, effort)) else fresh
 }
 
 fn checked(pairs: [Pair], routes: [Route]) -> Plan? {

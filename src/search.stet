@@ -13,19 +13,19 @@ pub type Effort = Int where 1 <= it <= 1_000_000
 // This is fixed, so that the plan doesn't depend on the number of cores.
 const attempt_count = 4
 
-const rounds_per_effort = 25
-const moves_per_pair = 4  // This is in each round.
+pub const rounds_per_effort = 25
+pub const moves_per_pair = 4  // This is in each round.
 const neighbor_count = 16
 
 // The most that a change in travel counts for in one move, in temperatures. Without a limit, a home
 // far from the others would be worth breaking any rule for.
-const max_travel_harm = 8.0
+pub const max_travel_harm = 8.0
 
 // A temperature at the start of a stage, and at its end.
-type Cooling = (F64, F64)
+pub type Cooling = (F64, F64)
 
 // `progress` runs from 0 to 1.
-fn temperature_at(cooling: Cooling, progress: F64) -> F64 {
+pub fn temperature_at(cooling: Cooling, progress: F64) -> F64 {
   cooling.0 * (cooling.1 / cooling.0).pow(progress)
 }
 
@@ -48,12 +48,12 @@ fn Stage.penalty(self, score: Score) -> Int {
   20 * score.faults + 8 * score.repeats + 2 * score.unevenness + score.reunions
 }
 
-data Best { routes: List<Route>, score: Score }
+pub data Best { routes: List<Route>, score: Score }
 
 // What every attempt shares. `neighbors` has the pairs who live nearest to each pair.
 type Search { pairs: [Pair], neighbors: List<List<Size>>, seed: Int, effort: Effort }
 
-fn nearest_neighbors(pairs: [Pair]) -> List<List<Size>> {
+pub fn nearest_neighbors(pairs: [Pair]) -> List<List<Size>> {
   homes = pairs.map(pair => pair.home.point())
   parallel.map(homes, home => {
     var others = List.filled_by(homes.size, other => Size(other))
@@ -75,7 +75,7 @@ fn troubled_pairs(draft: Draft, stage: Stage) -> List<Size> {
 }
 
 // This is never 0, even if everyone lives in one building.
-fn median_travel(draft: Draft) -> F64 {
+pub fn median_travel(draft: Draft) -> F64 {
   var travels = List.filled_by(draft.routes.size, pair => draft.travel(pair))
   travels.sort()
   F64(travels[travels.size / 2] + 1)

@@ -1,0 +1,211 @@
+// Looks for good routes that are close to an old seating. Like search.stet it anneals, and what it
+// finds is only a proposal. But giving a pair another course seldom helps until several guests have
+// found seats, so each step is a disturbance followed by repairs, which are kept or undone
+// together.
+import parallel
+import random { Rng }
+import ./drafts { Draft, Score }
+import ./history { OldRoute }
+import ./moves
+import ./pairs { Pair }
+import ./plans { Course, Route }
+import ./repairs
+import ./search { Best, Cooling, Effort }
+
+// An attempt seldom recovers from a poor choice of cooks, so more effort buys more attempts, and
+// not longer ones. Those in a batch start at different temperatures.
+const effort_per_batch = 20
+const warmths = [1.0, 2.0, 4.0, 8.0]
+
+// A smaller club gets as many tries as one of this size, since its seating has the least slack.
+const min_club_size = 40
+
+// The stages run in order, each from the best seating so far, and weigh the score in their own
+// ways. The first two look for any plan, and the next three take the priorities in turn. The last
+// two have a temperature for travel, as in search.stet, and only they count table sizes and
+// reunions.
+table Stage | fault: Int | new_cook: Int | repeat: Int | move: Int | cooling: Cooling
+    | travel_cooling: Cooling? {
+  keep_courses  | 20   | 1000 | 0   | 1  | (8.0, 2.0)   | none
+  keep_rules    | 20   | 5    | 0   | 1  | (8.0, 2.0)   | none
+  restore_cooks | 30   | 25   | 0   | 1  | (8.0, 2.0)   | none
+  mix_people    | 60   | 50   | 10  | 1  | (4.0, 0.5)   | none
+  restore_seats | 200  | 150  | 30  | 6  | (6.0, 1.0)   | none
+  shorten       | 4000 | 2000 | 200 | 20 | (2.0, 0.15)  | (0.6, 0.05)
+  polish        | 4000 | 2000 | 200 | 20 | (0.01, 0.01) | (0.15, 0.01)
+}
+
+fn Stage.penalty(self, score: Score) -> Int {
+  details = if @travel_cooling is none { 0 } else { 2 * score.unevenness + score.reunions }
+  @fault * score.faults
+    + @new_cook * score.new_cooks
+    + @repeat * score.repeats
+    + @move * score.moves
+    + details
+}
+
+fn Stage.is_done(self, best: Score) -> Bool {
+  match self {
+    :keep_courses | :keep_rules => best.faults == 0
+    :restore_cooks => best.new_cooks == 0
+    :mix_people => best.repeats == 0
+    :restore_seats | :shorten | :polish => false
+  }
+}
+
+// What holds throughout a round of steps.
+data Round {
+  stage: Stage,
+  temperature: F64,
+  travel_temperature: F64?,
+  unsettled: List<Size> = [],  // These pairs have joined or moved, or are at an odd or a bad table.
+  troubled: List<Size> = [],   // These break a rule, or meet somebody twice.
+  new_cooks: List<Size> = [],
+}
+
+// `progress` runs from 0 to 1.
+fn Round.new(draft: Draft, stage: Stage, warmth: F64, progress: F64) -> Round {
+  var round = Round {
+    stage,
+    temperature: search.temperature_at((warmth * stage.cooling.0, stage.cooling.1), progress),
+    travel_temperature: stage.travel_cooling.map(
+      cooling => search.temperature_at(cooling, progress) * search.median_travel(draft)
+    ),
+  }
+
+  for pair, before in draft.old_routes {
+    var flaws = Score {}
+    for course in Course.all { flaws.add(draft.flaws(pair, course), 1) }
+    is_troubled = flaws.faults + flaws.repeats > 0
+    if is_troubled or before is none or flaws.moves + flaws.unevenness > 0 {
+      round.unsettled.push(pair)
+    }
+
+    if is_troubled { round.troubled.push(pair) }
+    if flaws.new_cooks > 0 { round.new_cooks.push(pair) }
+  }
+
+  round
+}
+
+// Returns how much worse `after` is, in temperatures.
+fn Round.harm(self, before: Score, after: Score) -> F64 {
+  harm = F64(@stage.penalty(after) - @stage.penalty(before)) / @temperature
+  scale = @travel_temperature else return harm
+  harm + max(F64(after.travel - before.travel) / scale, -search.max_travel_harm)
+}
+
+// What every attempt shares.
+type Reviser { pairs: [Pair], old_routes: [OldRoute?], neighbors: List<List<Size>>, rounds: Int }
+
+fn Reviser.pick_pair(self, round: Round, edit rng: Rng) -> Size {
+  favored = match rng.below(8) {
+    0 => none
+    1..=3 if not round.troubled.is_empty() => rng.choice(round.troubled)
+    else => rng.choice(round.unsettled)
+  }
+
+  favored else rng.below(@pairs.size)
+}
+
+fn Reviser.pick_partner(self, pair: Size, round: Round, edit rng: Rng) -> Size {
+  favored = match rng.below(4) {
+    0 => rng.choice(@neighbors[pair])
+    1 => rng.choice(round.unsettled)
+    else => none
+  }
+
+  favored else rng.below(@pairs.size)
+}
+
+// Makes a random change, and returns how many repairs to try after it.
+fn Reviser.disturb(self, edit draft: Draft, round: Round, edit rng: Rng) -> Int {
+  pair = @pick_pair(round, edit rng)
+  other = @pick_partner(pair, round, edit rng)
+  course = Course.all[rng.below(3)]
+  match rng.below(32) {
+    0 => {
+      cook = if rng.chance(0.5) { pair } else { other }
+      repairs.recook(edit draft, course, cook, round.unsettled, edit rng)
+    }
+    1 => moves.swap_evenings(edit draft, pair, other)
+    // A pair gets its old course back, and another pair steps in.
+    2 | 3 if rng.choice(round.new_cooks) is some(cook) and @old_routes[cook] is some(before) => {
+      wanted = if rng.chance(0.7) { draft.routes[cook].course_cooked(cook) } else { course }
+      repairs.recook(edit draft, before.course_cooked(cook), cook, round.unsettled, edit rng)
+      repairs.recook(edit draft, wanted, other, round.unsettled, edit rng)
+    }
+    else => {
+      repairs.reseat(edit draft, course, pair, other, edit rng)
+      return rng.below(8)
+    }
+  }
+
+  rng.below(100)
+}
+
+// Tries a change at a table that the step has disturbed, and undoes it if it does harm.
+fn Reviser.repair(self, edit draft: Draft, round: Round, edit rng: Rng) {
+  seat = rng.choice(draft.vacated) else panic("the step has changed something")
+  host = if rng.chance(0.3) { seat.host } else { draft.routes[seat.pair].host(seat.course) }
+  pair = rng.choice(draft.seated(seat.course, host)) else seat.pair
+  course = if rng.chance(0.8) { seat.course } else { Course.all[rng.below(3)] }
+  mark = draft.mark()
+  repairs.reseat(edit draft, course, pair, @pick_partner(pair, round, edit rng), edit rng)
+  if round.harm(mark.score, draft.score) > 0.0 { draft.undo_to(mark) }
+}
+
+fn Reviser.anneal(self, stage: Stage, warmth: F64, edit best: Best, edit rng: Rng) {
+  var draft = Draft.new(@pairs, best.routes, @old_routes)
+  for index in 0..@rounds {
+    if stage.is_done(best.score) { return }
+    round = Round(draft, stage, warmth, F64(index) / F64(@rounds))
+    var tries_left = search.moves_per_pair * max(@pairs.size, min_club_size)
+    while tries_left > 0 {
+      before = draft.score
+      repair_count = @disturb(edit draft, round, edit rng)
+      tries_left -= 1
+      if draft.vacated.is_empty() { continue }
+      for _ in 0..repair_count { @repair(edit draft, round, edit rng) }
+      tries_left -= repair_count
+      if draft.score < best.score { best = Best { routes: draft.routes, score: draft.score } }
+
+      harm = round.harm(before, draft.score)
+      if harm <= 0.0 or rng.chance((-harm).exp()) { draft.keep() } else { draft.undo() }
+    }
+  }
+}
+
+// Returns the best routes that it finds, which never score worse than `start`, but may still break
+// a rule. The same arguments always give the same routes.
+pub fn best_routes(
+  pairs: [Pair],
+  old_routes: [OldRoute?],
+  start: [Route],
+  seed: Int,
+  effort: Effort,
+) -> List<Route> {
+  batches = effort.ceil_div(effort_per_batch)
+  reviser = Reviser {
+    pairs,
+    old_routes,
+    neighbors: search.nearest_neighbors(pairs),
+    rounds: search.rounds_per_effort * effort / batches,
+  }
+
+  var best = Best { routes: start, score: Draft.new(pairs, start, old_routes).score }
+  first = copy best
+  for batch in 0..batches {
+    attempts = parallel.filled_by(warmths.size, index => {
+      var rng = random.stream(seed, batch * warmths.size + index), found = copy first
+      for stage in Stage.all { reviser.anneal(stage, warmths[index], edit found, edit rng) }
+      found
+    })
+
+    for found in take attempts {
+      if found.score < best.score { best = found }
+    }
+  }
+
+  best.routes
+}
