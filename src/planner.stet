@@ -1,4 +1,5 @@
 // Finds a plan, or says what's in the way.
+import ./cancellations
 import ./history { History }
 import ./obstacles
 import ./pairs { Pair }
@@ -32,7 +33,9 @@ pub fn revise(pairs: [Pair], history: History, seed: Int, effort: Effort) -> Pla
 
   if history.same_routes() is some(routes) and checked(pairs, routes) is some(plan) { return plan }
   if obstacles.find(pairs).is_empty() {
-    start = repairs.patch(history.routes)
+    // No plan moves fewer pairs than the first of these, so the search can only swap it for another
+    // that moves the same ones.
+    start = cancellations.reseat_guests(pairs, history) else repairs.patch(history.routes)
     routes = revising.best_routes(pairs, history.routes, start, seed, effort)
     if checked(pairs, routes) is some(plan) { return plan }
   }

@@ -1,5 +1,6 @@
 import random
-import ./samples { Cats, Member, Spare, Speaks, club_of, plain_club }
+import ./drafts { Draft, Score }
+import ./samples { Cats, Member, Spare, Speaks, club_of, history_of, plain_club }
 
 // A slow model of the spec, which tries every way to choose the hosts and seat the guests. The
 // courses don't depend on each other once the hosts are chosen, since meeting twice is allowed.
@@ -98,4 +99,27 @@ test "a fault names the pair to ask about it" {
   expect describe(:no_guests(1), club) == "P1 had no guests"
   expect describe(:too_few_seats(2), club) == "P2 had too few seats"
   expect describe(:no_shared_language(1), club) == "the table of P1 had no shared language"
+}
+
+test "in a large club with two places to spare, a cancellation moves just its guests" {
+  // Nobody meets twice when the three courses' cooks are shifted against each other like this.
+  var routes = List<Route>()
+  for pair in 0..300 {
+    (at, turn) = (pair / 3, pair % 3)
+    routes.push(Route {
+      starter: 3 * at,
+      main: 3 * ((at + turn + 99) % 100) + 1,
+      dessert: 3 * ((at + 2 * turn + 96) % 100) + 2,
+    })
+  }
+
+  var club = plain_club(299)
+  for position, edit pair in club {
+    pair.seats = if position is 50 | 152 { 8 } else { 6 }
+  }
+
+  history = history_of(plain_club(300), routes, club)
+  plan = revise(club, history, each(1, 2), 1)
+  expect Draft.new(club, plan.routes, history.routes).score
+    is Score { new_cooks: 0, repeats: 0, moves: 2, .. }
 }

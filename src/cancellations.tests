@@ -1,0 +1,105 @@
+import arrays
+import random
+import ./history { OldRoute }
+import ./meetings
+import ./plans { Plan }
+import ./samples { Cats, Member, Spare, Speaks, club_of, history_of, plain_club }
+import ./search
+
+fn is_plan_without_repeats(club: [Pair], routes: [Route]) -> Bool {
+  meetings.repeats(Plan.check(club, routes)).is_empty() catch _ { false }
+}
+
+// A slow model, which tries every home for each seat that has lost its host.
+fn can_be_reseated(club: [Pair], old_routes: [OldRoute?], take routes: List<Route>) -> Bool {
+  if routes.size == club.size { return is_plan_without_repeats(club, routes) }
+  before = old_routes[routes.size] else panic("nobody has joined")
+  for home in 0..if before.hosts.has(none) { club.size } else { 1 } {
+    [starter, main, dessert] = arrays.map(before.hosts, host => host else Size(home))
+    if can_be_reseated(club, old_routes, routes + [Route { starter, main, dessert }]) {
+      return true
+    }
+  }
+
+  false
+}
+
+test "a cancellation's guests are reseated exactly when trying every way finds one" {
+  var rng = random.new(1), possible = 0
+  for size in [12, 14, 15, 18] {
+    routes = search.best_routes(plain_club(size), 1, 2)
+    for _ in 0..60 {
+      var club = club_of(List.filled_by(size, _ => Member {
+        speaks: if rng.chance(0.85) {
+          Speaks.both
+        } else if rng.chance(0.7) {
+          :english
+        } else {
+          :dutch
+        },
+        cats: if rng.chance(0.8) { Cats.indifferent } else { Cats.all[rng.below(3)] },
+        spare_seats: Spare(if rng.chance(0.15) { -2 } else { rng.between(0, 2) }),
+        met: 255,
+      }))
+
+      _ = club.remove(rng.below(size))
+      history = history_of(plain_club(size), routes, club)
+      found = reseat_guests(club, history)
+      expect (found is not none) == can_be_reseated(club, history.routes, [])
+      reseated = found else continue
+      possible += 1
+      expect is_plan_without_repeats(club, reseated)
+      for pair, route in reseated {
+        for course in Course.all {
+          if history.routes[pair]?.host(course) is some(host) { expect route.host(course) == host }
+        }
+      }
+    }
+  }
+
+  expect 40 < possible < 200  // Both answers have to be common for this to be much of a test.
+}
+
+// Returns the history of a club whose starter in a hall is cancelled. Its guests were the first
+// `count` pairs, who cook desserts. The next `count` cook starters, and the rest main courses.
+fn after_a_hall(count: Size) -> History {
+  var routes = List<OldRoute?>()
+  for at in 0..count { routes.push(OldRoute { hosts: [none, 2 * count + at, at] }) }
+  for at in 0..count {
+    routes.push(OldRoute { hosts: [count + at, 2 * count + (at + 1) % count, (at + 2) % count] })
+  }
+
+  for at in 0..count {
+    routes.push(OldRoute { hosts: [count + at, 2 * count + at, (at + 5) % count] })
+  }
+
+  History { routes, left: ["The hall"] }
+}
+
+test "a hall's guests fill the last places, and one place too few is seen at once" {
+  var club = plain_club(90)
+  for edit pair in club { pair.seats = 6 }
+  routes = reseat_guests(club, after_a_hall(30)) else panic("there's a place for each")
+  expect is_plan_without_repeats(club, routes)
+
+  club[30].seats = 4
+  expect reseat_guests(club, after_a_hall(30)) is none
+}
+
+test "guests who meet at another course get a table each, or it's seen at once that they can't" {
+  var club = plain_club(90), history = after_a_hall(30)
+  for edit pair in club { pair.seats = 100 }
+
+  // These 28 meet P59 and P60 at the main course, which leaves them 28 of the starters. Those two
+  // have dessert at P1 and P5.
+  for guest in 0..30 {
+    if guest is not 1 | 5 {
+      history.routes[guest] = OldRoute { hosts: [none, 60, guest] }
+    }
+  }
+
+  expect reseat_guests(club, history) is not none
+
+  club[40].seats = 4
+  expect reseat_guests(club, history) is none
+}
