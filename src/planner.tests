@@ -1,5 +1,6 @@
 import random
 import ./drafts { Draft, Score }
+import ./plans { Course }
 import ./samples { Cats, Member, Spare, Speaks, club_of, history_of, plain_club }
 
 // A slow model of the spec, which tries every way to choose the hosts and seat the guests. The
@@ -122,4 +123,121 @@ test "in a large club with two places to spare, a cancellation moves just its gu
   plan = revise(club, history, each(1, 2), 1)
   expect Draft.new(club, plan.routes, history.routes).score
     is Score { new_cooks: 0, repeats: 0, moves: 2, .. }
+}
+
+fn random_club(size: Size, edit rng: random.Rng) -> List<Pair> {
+  club_of(List.filled_by(size, _ => Member {
+    speaks: if rng.chance(0.7) { :both } else { Speaks.all[rng.below(3)] },
+    cats: if rng.chance(0.6) { :indifferent } else { Cats.all[rng.below(3)] },
+    spare_seats: Spare(rng.between(-3, 4)),
+    met: 255,
+  }))
+}
+
+// A slow model of the order that a revision chooses by, as far as the table sizes.
+fn rank(routes: [Route], history: History) -> (Int, Int, Int, Int) {
+  var new_cooks = 0, repeats = 0, moved = 0, unevenness = 0
+  for pair, route in routes {
+    cooked = route.course_cooked(pair)
+    unevenness += (routes.count(other => other.host(cooked) == pair) - 3).pow(2)
+    for other in routes[..pair] {
+      repeats += max(Course.all.count(course => other.host(course) == route.host(course)) - 1, 0)
+    }
+
+    before = history.routes[pair] else continue
+    new_cooks += Int(before.host(cooked) != pair)
+    moved += Course.all.count(course => before.host(course) != route.host(course))
+  }
+
+  (new_cooks, repeats, moved, unevenness)
+}
+
+// Returns the rank of the best plan that begins with these routes, by trying every one.
+fn best_rank(
+  club: [Pair],
+  history: History,
+  cooks: [List<Size>; 3],
+  edit routes: List<Route>,
+) -> (Int, Int, Int, Int)? {
+  pair = routes.size
+  if pair == club.size {
+    return checked(club, routes).map(plan => rank(plan.routes, history))
+  }
+
+  options = cooks.map(hosts => if hosts.has(pair) { [pair] } else { hosts })
+  var ranks = List<(Int, Int, Int, Int)>()
+  for starter in options[0] {
+    for main in options[1] {
+      for dessert in options[2] {
+        routes.push(Route { starter, main, dessert })
+        if best_rank(club, history, cooks, edit routes) is some(found) { ranks.push(found) }
+        routes.truncate(pair)
+      }
+    }
+  }
+
+  ranks.min()
+}
+
+fn best_possible_rank(club: [Pair], history: History) -> (Int, Int, Int, Int)? {
+  var ranks = List<(Int, Int, Int, Int)>()
+  for sharing in 0..3.pow(club.size) {
+    var cooks = [List<Size>(), List<Size>(), List<Size>()], routes = List<Route>()
+    for pair in 0..club.size { cooks[sharing / 3.pow(pair) % 3].push(pair) }
+    if best_rank(club, history, cooks, edit routes) is some(found) { ranks.push(found) }
+  }
+
+  ranks.min()
+}
+
+test "a small club gets the best revision there is, or keeps a seating that still holds" {
+  set_time_limit(120s)
+  var rng = random.new(1), searched = 0
+  for round in 0..40 {
+    var old_club = plain_club(4 + round % 3)
+    for edit pair in old_club { pair.seats = 10 }
+    var club = random_club(7, edit rng)
+    club.truncate(if round % 2 == 0 { 7 } else { old_club.size })
+    rng.shuffle(edit club)
+    club.truncate(if round % 10 == 8 { 6 } else { 5 })
+
+    history = history_of(old_club, make_plan(old_club, round, 1).routes, club)
+    found = some(revise(club, history, 1, 3)) catch _ { none }
+    if history.same_routes() is some(routes) and checked(club, routes) is not none {
+      expect found?.routes == routes
+    } else {
+      expect found.map(plan => rank(plan.routes, history)) == best_possible_rank(club, history)
+      searched += Int(found is not none)
+    }
+  }
+
+  expect searched > 20
+}
+
+test "a seating that still holds is kept, though a move would spare a repeat" {
+  var routes = samples.nine_routes()
+  (routes[1].starter, routes[4].starter) = (3, 0)
+  club = plain_club(9)
+  history = history_of(club, routes, club)
+  expect rank(routes, history).1 > 0 and revise(club, history, each(1, 2), 1).routes == routes
+}
+
+test "a revision finds a plan whenever a fresh run does, even with the least effort" {
+  set_time_limit(120s)
+  var rng = random.new(2), possible = 0
+  old_routes = make_plan(plain_club(12), 1, 1).routes
+  for seed in 0..40 {
+    club = club_of(List.filled_by(8 + seed % 8, _ => Member {
+      speaks: Speaks.all[rng.below(3)],
+      cats: Cats.all[rng.below(3)],
+      spare_seats: Spare(rng.between(-3, 0)),
+      met: 255,
+    }))
+
+    _ = make_plan(club, seed, 1) catch _ { continue }
+    _ = revise(club, history_of(plain_club(12), old_routes, club), seed, 1)
+    possible += 1
+  }
+
+  expect possible > 10
 }
