@@ -1,6 +1,7 @@
 #!/usr/bin/env python3
 """Plans dinners for clubs of real sizes with the built program, $PROGRAM, and checks every rule
-from the letters alone, as the members would read them."""
+from the letters alone, as the members would read them. Then it revises the plans, and checks the
+lists of changes against the two folders."""
 import collections
 import itertools
 import os
@@ -68,7 +69,12 @@ def make_club(size):
     }
 
 
-def plan(club, effort, folder):
+def saved_letters(folder):
+    texts = [path.read_text() for path in pathlib.Path(folder).glob("[0-9]*.txt") if path.is_file()]
+    return {re.match("Itinerary for (.*)", text)[1]: text for text in texts}
+
+
+def plan(club, effort, folder, revised):
     """Returns the organizer's page, and each pair's letter. With no folder, they're printed."""
     rows = [",".join(["name", *Pair._fields])]
     for name, pair in club.items():
@@ -78,6 +84,8 @@ def plan(club, effort, folder):
     command = [os.environ["PROGRAM"], "-", "--effort", str(effort)]
     if folder:
         command += ["--out", folder]
+    if revised:
+        command += ["--revise", revised]
     run = subprocess.run(command, input="\n".join(rows), capture_output=True, text=True)
     assert run.returncode == 0, run.stderr
     page, *letters = run.stdout.split(f"\n{'-' * 72}\n\n")
@@ -167,9 +175,9 @@ def reported(page, title):
     return {(one, other): set(courses.split(", ")) for one, other, courses in lines}
 
 
-def check(club, effort, folder=None):
+def check(club, effort, folder=None, revised=None):
     """Returns how many repeats the plan has."""
-    page, letters = plan(club, effort, folder)
+    page, letters = plan(club, effort, folder, revised)
     tables = read_tables(club, letters)
     assert sorted(host for _, host in tables) == sorted(club)
 
@@ -189,6 +197,55 @@ def check(club, effort, folder=None):
     return len(repeats)
 
 
+def hosts_in(letters):
+    """Returns each pair's host at each course."""
+    hosts = collections.defaultdict(dict)
+    for (course, host), seated in read_tables(letters, letters).items():
+        for name in seated:
+            hosts[name][course.split()[0].lower()] = host
+    order = ["starter", "main", "dessert"]
+    return {name: {course: at[course] for course in order} for name, at in hosts.items()}
+
+
+def check_revision(club, effort, revised, folder):
+    """Returns how many new cooks, repeats and moves the revision has."""
+    sent, old_page = saved_letters(revised), pathlib.Path(revised, "plan.txt").read_text()
+    repeats = check(club, effort, folder, revised)
+    assert saved_letters(revised) == sent
+    assert pathlib.Path(revised, "plan.txt").read_text() == old_page
+
+    letters = saved_letters(folder)
+    before, after = hosts_in(sent), hosts_in(letters)
+    stayed = [name for name in club if name in sent]
+    moves = {name: [c for c in after[name] if after[name][c] != before[name][c]] for name in stayed}
+    new_cooks = [
+        f"{name} ({now}, was {was})"
+        for name in stayed
+        for now, was in itertools.permutations(after[name], 2)
+        if after[name][now] == name == before[name][was]
+    ]
+    note = "What your guests can eat"
+    old_hosts = re.findall(r"^  (Pair \d+)  ", old_page, re.M)
+    expected = {
+        "Left": [name for name in old_hosts if name not in club],
+        "Joined": [name for name in club if name not in sent],
+        "Cooking another course": new_cooks,
+        "Moved": [f"{name} ({', '.join(courses)})" for name, courses in moves.items() if courses],
+        "New guests or diets": [
+            name for name in stayed if section(sent[name], note) != section(letters[name], note)
+        ],
+        "Send a letter to": [name for name in club if sent.get(name) != letters[name]],
+    }
+    lines = [f"  {label}: {'; '.join(names) or 'none'}\n" for label, names in expected.items()]
+    page = pathlib.Path(folder, "plan.txt").read_text()
+    assert page.endswith("\n\nChanges\n" + "".join(lines)), page
+    return len(new_cooks), repeats, sum(map(len, moves.values()))
+
+
+def without(club, names):
+    return {name: pair for name, pair in club.items() if name not in names}
+
+
 # Seven pairs can't avoid repeats, so they try the report. So few need a language in common, large
 # tables and no pets to be sure of a plan.
 seven = {
@@ -199,3 +256,20 @@ assert check(seven, effort=200, folder="seven") > 0
 assert check(make_club(50), effort=200, folder="fifty") == 0
 check(make_club(200), effort=20)
 check(make_club(1000), effort=20, folder="thousand")
+
+# A named pipe with a letter's name mustn't be waited for.
+os.mkfifo("seven/1-pair-3.txt")
+assert check_revision(dict(reversed(seven.items())), 1, "seven", "sorted")[::2] == (0, 0)
+
+# With so many gone from one course, others have to cook it.
+starters = [name for name, at in hosts_in(saved_letters("fifty")).items() if at["starter"] == name]
+assert check_revision(without(make_club(50), starters[:9]), 40, "fifty", "forty-one")[0] > 0
+
+hosts = hosts_in(saved_letters("thousand"))
+guests = [name for name, at in hosts.items() if "Pair 0" in at.values() and name != "Pair 0"]
+cancelled = without(make_club(1000), ["Pair 0"])
+assert check_revision(cancelled, 5, "thousand", "cancelled") == (0, 0, len(guests))
+
+newcomers = {f"Pair {1000 + number}": pair for number, pair in enumerate(make_club(100).values())}
+turned_over = without(cancelled, list(cancelled)[:100]) | newcomers
+assert check_revision(turned_over, 10, "cancelled", "turned-over")[:2] == (0, 0)
