@@ -20,6 +20,14 @@ pub fn Revision.recipients(self) -> List<Size> {
           or @old_letters.of_pair(@plan.pairs[pair].name) != letters.letter(@plan, pair)))
   }
 
+  // A pair that isn't told already has the homes, the course and the diets of this plan.
+  claim every pair in 0..@plan.pairs.size {
+    result.has(pair)
+      or (@old_letters.of_pair(@plan.pairs[pair].name) is some(sent)
+        and sent.contains(letters.itinerary(@plan, pair))
+        and sent.ends_with(menus.note(@plan, pair)))
+  }
+
   @everyone().filter(
     pair => @has_joined(pair) or @old_letters.of_pair(@name(pair)) != letters.letter(@plan, pair)
   )

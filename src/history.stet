@@ -20,8 +20,36 @@ pub data History {
   left: List<Text>,  // These are in the order of the old page's hosts.
 }
 
+spec fn is_same_name(one: Str, other: Str) -> Bool {
+  unicode.name_key(one) == unicode.name_key(other)
+}
+
+// `found` is the position of a pair with this name, and is only none if there's no such pair.
+spec fn is_position_of(found: Size?, name: Str, pairs: [Pair]) -> Bool {
+  match found {
+    some(position) => position < pairs.size and is_same_name(pairs[position].name, name)
+    none => every pair in pairs { not is_same_name(pair.name, name) }
+  }
+}
+
 // Matches the pairs by name, in any case.
 pub fn History.of(seating: Seating, pairs: [Pair]) -> History {
+  claim result.routes.size == pairs.size
+  claim every name: Text {
+    result.left.has(name) == (seating.names.has(name) and is_position_of(none, name, pairs))
+  }
+
+  claim every position, pair in pairs {
+    match result.routes[position] {
+      none => every name in seating.names { not is_same_name(pair.name, name) }
+      some(route) => any at in 0..seating.names.size {
+        is_same_name(pair.name, seating.names[at]) and every course: Course {
+          is_position_of(route.host(course), seating.names[seating.routes[at].host(course)], pairs)
+        }
+      }
+    }
+  }
+
   old_keys = seating.names.map(name => unicode.name_key(name))
   keys = pairs.map(pair => unicode.name_key(pair.name))
   History {
@@ -42,6 +70,17 @@ fn old_route(route: Route, old_keys: [Text], keys: [Text]) -> OldRoute? {
 
 // Returns the old seating, if the same pairs are coming.
 pub fn History.same_routes(self) -> List<Route>? {
+  claim (result is not none)
+    == (@left.is_empty() and every known in @routes {
+      known is some(route) and every course: Course { route.host(course) is not none }
+    })
+
+  claim if result is some(routes) {
+    routes.size == @routes.size and every pair, route in routes {
+      every course: Course { @routes[pair]?.host(course) == route.host(course) }
+    }
+  }
+
   if not @left.is_empty() { return none }
   var routes = List<Route>()
   for known in @routes {

@@ -33,7 +33,7 @@ fn is_part_of_word(char: Char) -> Bool {
   unicode.is_letter(char) or char.is_digit() or (is_mark and not unicode.is_default_ignorable(char))
 }
 
-fn itinerary(plan: Plan, pair: Size) -> Text {
+pub fn itinerary(plan: Plan, pair: Size) -> Text {
   claim every course: Course { result.contains(paragraph(plan, pair, course)) }
 
   var text = ""

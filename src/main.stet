@@ -142,6 +142,10 @@ fn plan_afresh(pairs: [Pair], options: Options) -> Outcome {
 }
 
 fn revise(folder: Path, pairs: [Pair], options: Options) -> Outcome {
+  claim before planner.revise(_, _, seed, effort) {
+    seed == options.seed and effort == options.effort
+  }
+
   seating = read_seating(folder)
   sent = read_old_letters(folder, seating)
   before = History.of(seating, pairs)

@@ -30,6 +30,12 @@ pub fn make_plan(pairs: [Pair], seed: Int, effort: Effort) -> Plan {
 pub fn revise(pairs: [Pair], history: History, seed: Int, effort: Effort) -> Plan {
   require history.routes.size == pairs.size
   claim if succeeds { identical(result.pairs[..], pairs) }
+  claim if history.same_routes() is some(routes) and plans.keeps_the_rules(pairs, routes) {
+    succeeds and result.routes == routes
+  }
+
+  // It only gives up when a fresh run does.
+  claim if fails { make_plan(pairs, seed, effort) failed _ }
 
   if history.same_routes() is some(routes) and checked(pairs, routes) is some(plan) { return plan }
   if obstacles.find(pairs).is_empty() {

@@ -53,7 +53,7 @@ pub type Fault =
   | too_few_seats(host: Size)
   | no_shared_language(host: Size)
 
-spec fn keeps_the_rules(pairs: [Pair], routes: [Route]) -> Bool {
+pub spec fn keeps_the_rules(pairs: [Pair], routes: [Route]) -> Bool {
   routes.size == pairs.size and every pair in 0..pairs.size {
     cooks_once(routes[pair], pair)
       and every course: Course { eats_well(pairs, routes, pair, course) }

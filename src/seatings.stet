@@ -8,6 +8,10 @@ pub type Seating {
   pub readonly routes: List<Route>,
   pub readonly club_size: Int,  // This is from the page's title. The letters are numbered up to it.
 }
+  claim @routes.size == @names.size
+  claim every route in @routes {
+    every course: Course { route.host(course) < @names.size }
+  }
 
 pub data BadPage { reason: Text }
 
@@ -46,8 +50,20 @@ fn read_club_size(lines: [Str]) -> Int? {
   (try rest.strip_suffix(" pairs")).to_int()
 }
 
+spec fn are_below(seats: [[List<Size>; 3]], limit: Int) -> Bool {
+  every of_pair in seats {
+    every hosts in of_pair {
+      every host in hosts { host < limit }
+    }
+  }
+}
+
 // Returns the hosts at whose tables each pair sits, for each course.
 fn seats_at(tables: [Table]) -> List<[List<Size>; 3]> {
+  claim if succeeds {
+    result.size == tables.size and are_below(result, tables.size)
+  }
+
   var positions = Map<Text, Size>()
   for host, table in tables {
     if positions.get_or_insert(unicode.name_key(table.host), host) != host {
@@ -67,6 +83,12 @@ fn seats_at(tables: [Table]) -> List<[List<Size>; 3]> {
   seats
 }
 
+fn only_seat(hosts: [Size], name: Str, course: Course) -> Size {
+  [host] = hosts
+    else fail BadPage { reason: "\"{name}\" has {hosts.size} seats for the {course.name}" }
+  host
+}
+
 pub fn read(page: Str) -> Seating {
   lines = page.lines()
   club_size = read_club_size(lines)
@@ -74,20 +96,13 @@ pub fn read(page: Str) -> Seating {
   tables = read_tables(lines)
   if tables.is_empty() { fail BadPage { reason: "it has no tables" } }
 
-  seats = seats_at(tables)
   var routes = List<Route>()
-  for pair, table in tables {
-    var route = Route { starter: pair, main: pair, dessert: pair }
-    for course in Course.all {
-      hosts = seats[pair][Int(course)]
-      if hosts.size != 1 {
-        fail BadPage { reason: "\"{table.host}\" has {hosts.size} seats for the {course.name}" }
-      }
-
-      route.set_host(course, hosts[0])
-    }
-
-    routes.push(route)
+  for pair, seats in seats_at(tables) {
+    routes.push(Route {
+      starter: only_seat(seats[0], tables[pair].host, :starter),
+      main: only_seat(seats[1], tables[pair].host, :main),
+      dessert: only_seat(seats[2], tables[pair].host, :dessert),
+    })
   }
 
   Seating { names: tables.map(table => table.host), routes, club_size }
