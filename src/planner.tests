@@ -241,3 +241,17 @@ test "a revision finds a plan whenever a fresh run does, even with the least eff
 
   expect possible > 10
 }
+
+test "pairs who join get the tables and the short journeys that a fresh plan would give them" {
+  var club = plain_club(24)
+  for position, edit pair in club {
+    (pair.name, pair.home.longitude) = ("Q{position}", F64(position % 2))
+  }
+
+  history = history_of(plain_club(9), samples.nine_routes(), club)
+  plan = revise(club, history, 1, 20)
+  expect rank(plan.routes, history) == (0, 0, 0, 0)
+
+  // The two towns are over 100 km apart, and each can fill a dinner.
+  for pair in 0..24 { expect plan.journeys(pair).all(km => km < 30.0) }
+}

@@ -13,7 +13,7 @@ import ./repairs
 import ./search { Best, Cooling, Effort }
 
 // An attempt seldom recovers from a poor choice of cooks, so more effort buys more attempts, and
-// not longer ones. Those in a batch start at different temperatures.
+// not longer ones. Until travel counts, those in a batch start at different temperatures.
 const effort_per_batch = 20
 const warmths = [1.0, 2.0, 4.0, 8.0]
 
@@ -96,7 +96,7 @@ fn Round.harm(self, before: Score, after: Score) -> F64 {
 }
 
 // What every attempt shares.
-type Reviser { pairs: [Pair], old_routes: [OldRoute?], neighbors: List<List<Size>>, rounds: Int }
+type Reviser { pairs: [Pair], old_routes: [OldRoute?], neighbors: List<List<Size>>, seed: Int }
 
 fn Reviser.pick_pair(self, round: Round, edit rng: Rng) -> Size {
   favored = match rng.below(8) {
@@ -155,11 +155,11 @@ fn Reviser.repair(self, edit draft: Draft, round: Round, edit rng: Rng) {
   if round.harm(mark.score, draft.score) > 0.0 { draft.undo_to(mark) }
 }
 
-fn Reviser.anneal(self, stage: Stage, warmth: F64, edit best: Best, edit rng: Rng) {
+fn Reviser.anneal(self, stage: Stage, warmth: F64, rounds: Int, edit best: Best, edit rng: Rng) {
   var draft = Draft.new(@pairs, best.routes, @old_routes)
-  for index in 0..@rounds {
+  for index in 0..rounds {
     if stage.is_done(best.score) { return }
-    round = Round(draft, stage, warmth, F64(index) / F64(@rounds))
+    round = Round(draft, stage, warmth, F64(index) / F64(rounds))
     var tries_left = search.moves_per_pair * max(@pairs.size, min_club_size)
     while tries_left > 0 {
       before = draft.score
@@ -176,6 +176,21 @@ fn Reviser.anneal(self, stage: Stage, warmth: F64, edit best: Best, edit rng: Rn
   }
 }
 
+// Returns the best of several attempts, which all run these stages from `start`.
+fn Reviser.run_batch(self, batch: Int, start: Best, stages: [Stage], rounds: Int) -> Best {
+  attempts = parallel.filled_by(warmths.size, index => {
+    var rng = random.stream(@seed, batch * warmths.size + index), best = copy start
+    for stage in stages {
+      warmth = if stage.travel_cooling is none { warmths[index] } else { 1.0 }
+      @anneal(stage, warmth, rounds, edit best, edit rng)
+    }
+
+    best
+  })
+
+  attempts.min_by(best => best.score) else panic("there's at least one attempt")
+}
+
 // Returns the best routes that it finds, which never score worse than `start`, but may still break
 // a rule. The same arguments always give the same routes.
 pub fn best_routes(
@@ -185,27 +200,21 @@ pub fn best_routes(
   seed: Int,
   effort: Effort,
 ) -> List<Route> {
+  reviser = Reviser { pairs, old_routes, neighbors: search.nearest_neighbors(pairs), seed }
+  rounds = search.rounds_per_effort * effort
   batches = effort.ceil_div(effort_per_batch)
-  reviser = Reviser {
-    pairs,
-    old_routes,
-    neighbors: search.nearest_neighbors(pairs),
-    rounds: search.rounds_per_effort * effort / batches,
-  }
-
-  var best = Best { routes: start, score: Draft.new(pairs, start, old_routes).score }
-  first = copy best
+  first = Best { routes: start, score: Draft.new(pairs, start, old_routes).score }
+  var best = copy first
   for batch in 0..batches {
-    attempts = parallel.filled_by(warmths.size, index => {
-      var rng = random.stream(seed, batch * warmths.size + index), found = copy first
-      for stage in Stage.all { reviser.anneal(stage, warmths[index], edit found, edit rng) }
-      found
-    })
-
-    for found in take attempts {
-      if found.score < best.score { best = found }
-    }
+    found = reviser.run_batch(
+      batch,
+      first,
+      Stage.all.filter(stage => stage != :shorten),
+      rounds / batches,
+    )
+    if found.score < best.score { best = found }
   }
 
-  best.routes
+  // Journeys do gain from one long attempt, when many pairs are unsettled.
+  reviser.run_batch(batches, best, [:shorten, :polish], rounds).routes
 }
