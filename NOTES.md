@@ -2,8 +2,8 @@
 
 ## Open questions
 - When one pair cancels, does "reseating just its guests" cover only the course that it was to cook?
-  We take it so. If its guests would have to move at another course too, as when it was a host's only
-  guest, the usual order decides who moves.
+  We take it so. If its guests would have to move at another course too, as when it was a host's
+  only guest, the usual order decides who moves.
 
 ## Rules that must always hold
 1. We cook exactly one course, at our own home, and somebody comes to eat it.
@@ -33,22 +33,22 @@
   warning. Related animals count as one, so a pair that avoids hamsters is kept from every rodent.
 - Only the bare words `fish` and `chicken` are both an animal and a food. `chickens` is a bird under
   either heading, and `2 fish` under `pet_allergies` is a pet.
-- An item under `pet_allergies` is left out of the pair's diets only if exactly the same text, in the
-  same case, is under `diets`.
+- An item under `pet_allergies` is left out of the pair's diets only if exactly the same text, in
+  the same case, is under `diets`.
 - A pair may have a pet that it's allergic to. It still cooks at home.
 - Halal and kosher rule out some foods, but the cook is told to ask, and no food is called fine.
 - A pair's own diet isn't in its own note.
 - Two pairs met last time if either says so. A name that isn't in this dinner gets a warning.
 - Names and headings match in any case. A language is printed as it's first spelled in the file.
-- Items that aren't on the list of languages are reported before any other mistake in a pair's cells.
-  An item's line is the one on which its row starts.
+- Items that aren't on the list of languages are reported before any other mistake in a pair's
+  cells. An item's line is the one on which its row starts.
 - Blank rows are ignored. So are invisible characters, such as a zero-width space, apart from a
   joiner or a variation selector after a character that isn't ASCII.
 - Cells are separated by a comma, a semicolon, a tab or `|`, whichever the headings use.
 - A comma also separates a list's items, and nothing does inside brackets, or after one that isn't
   closed. Under `met_last_time`, every `;` and line break does, and nothing else.
-- Each of Unicode's line breaks counts as one, such as a lone CR or U+2028. Blank lines in a cell are
-  ignored, so `none` and a line break is still an empty list.
+- Each of Unicode's line breaks counts as one, such as a lone CR or U+2028. Blank lines in a cell
+  are ignored, so `none` and a line break is still an empty list.
 - A cell that says only `-`, `no`, `none` or `n/a` is an empty list. Under `languages`, `no` is a
   mistake.
 - An item isn't a language if it has no letters, or if its letters are just `none`, `na`, `nil`,
@@ -61,15 +61,17 @@
 
 ### Revising
 - A revision looks for few pairs who cook another course, then few who share a table twice, then few
-  moves, and then for what a fresh plan does. As there, sharing all three tables counts as two repeats.
-- If one pair cancels, and reseating its guests can give a plan where nobody meets twice, nobody else
-  moves. If a fresh run with the same seed and effort finds a plan, so does a revision.
-- A home is known by its hosts. So a new address isn't a move, and a renamed host's guests have moved.
+  moves, and then for what a fresh plan does. As there, sharing all three tables counts as two
+  repeats.
+- If one pair cancels, and reseating its guests can give a plan where nobody meets twice, nobody
+  else moves. If a fresh run with the same seed and effort finds a plan, so does a revision.
+- A home is known by its hosts. So a new address isn't a move, and a renamed host's guests have
+  moved.
 - Only the first line of plan.txt and the hosts and guests in its three tables are used. Its line
   endings don't matter. A mistake in the spreadsheet is reported before one in plan.txt.
 - A pair's old letter is the file that has its "Itinerary for" line, under a name that the planner
-  could have given it. Any other file is a stray, even a copy of a letter. If two files fit, one whose
-  number is on another pair's only letter is the stray. If that doesn't settle it and they differ,
-  the letter counts as unreadable.
+  could have given it. Any other file is a stray, even a copy of a letter. If two files fit, one
+  whose number is on another pair's only letter is the stray. If that doesn't settle it and they
+  differ, the letter counts as unreadable.
 - Letters are compared byte for byte, so one that was edited by hand is sent again.
 - A pair that joined is never under `New guests or diets`. `Left` spells names as the old page did.
