@@ -1,4 +1,3 @@
-import arrays
 import random
 import ./history { OldRoute }
 import ./meetings
@@ -15,7 +14,8 @@ fn can_be_reseated(club: [Pair], old_routes: [OldRoute?], take routes: List<Rout
   if routes.size == club.size { return is_plan_without_repeats(club, routes) }
   before = old_routes[routes.size] else panic("nobody has joined")
   for home in 0..if before.hosts.has(none) { club.size } else { 1 } {
-    [starter, main, dessert] = arrays.map(before.hosts, host => host else Size(home))
+    [starter, main, dessert] =
+      before.hosts.map(host => host else Size(home)) else panic("there are three courses")
     if can_be_reseated(club, old_routes, routes + [Route { starter, main, dessert }]) {
       return true
     }

@@ -1,4 +1,3 @@
-import arrays
 import ./samples { Member, club_of, nine_routes, plain_club }
 
 const size = 6
@@ -72,9 +71,7 @@ test "the running score is the one worked out from nothing" (
   var old_routes = List<OldRoute?>()
   if old_hosts is some(all) {
     for known in all {
-      old_routes.push(known.map(hosts => OldRoute {
-        hosts: arrays.map(hosts, host => host.map(at => Size(at))),
-      }))
+      old_routes.push(known.map(hosts => OldRoute { hosts: [hosts[0], hosts[1], hosts[2]] }))
     }
   }
 
