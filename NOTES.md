@@ -1,25 +1,31 @@
 # Notes
 
 ## Open questions
-- When one pair cancels, does "reseating just its guests" cover only the course that it was to cook?
-  We take it so. If its guests would have to move at another course too, as when it was a host's
-  only guest, the usual order decides who moves.
+- May an assistance dog change the seating? The ticket only asks for a line in a letter, but the dog
+  is in every home where its pair eats, so rule 4 covers it. We keep a pair that avoids dogs from
+  its table, even if that moves people in a revision, or leaves no plan.
+- May an assistance dog be brought to a cook who avoids dogs? That cook isn't "sent" anywhere, but
+  would have the dog at their table, so we take it that it may not.
 
 ## Rules that must always hold
 1. We cook exactly one course, at our own home, and somebody comes to eat it.
 2. We eat each course exactly once, at a home that's serving it.
 3. We never share a table with the same pair twice, unless the plan says so.
 4. We're never sent to a home with an animal that we must avoid. That includes every known animal
-   that we named under `pet_allergies` or `diets`, apart from fish and chicken under `diets`.
+   that we named under `pet_allergies` or `diets`, apart from fish and chicken under `diets`. If we
+   avoid dogs, another pair's assistance dog is never at our table, even in our own home.
 5. Every table has a language that all of its pairs speak, and that's on the planner's list or was
    added by the organizer.
 6. We never get more people than our table seats.
 7. Our note has every diet of every guest, and never calls a food fine that a guest can't eat. That
    includes an allergy to a known food under `pet_allergies`.
 8. A revised plan keeps all of the rules above.
-9. If where we go, what we cook or what our guests eat has changed, the organizer is told to send us
-   a new letter.
+9. If where we go, what we cook, what our guests eat or which of them bring an assistance dog has
+   changed, the organizer is told to send us a new letter.
 10. If the same pairs come and the old seating still keeps the rules, nobody moves.
+11. If a guest brings an assistance dog to our home, our letter says so.
+12. A spreadsheet in which nobody has an assistance dog gets the same plan and letters as it did
+    before there was a column for them.
 
 ## Other rules
 - Every pair hosts, whatever the number of pairs. So each table of four pairs is matched by a table
@@ -35,7 +41,8 @@
   either heading, and `2 fish` under `pet_allergies` is a pet.
 - An item under `pet_allergies` is left out of the pair's diets only if exactly the same text, in
   the same case, is under `diets`.
-- A pair may have a pet that it's allergic to. It still cooks at home.
+- A pair may have a pet that it's allergic to. It still cooks at home. Nor does its own
+  assistance dog count against it, though another pair's does.
 - Halal and kosher rule out some foods, but the cook is told to ask, and no food is called fine.
 - A pair's own diet isn't in its own note.
 - Two pairs met last time if either says so. A name that isn't in this dinner gets a warning.
@@ -65,6 +72,8 @@
   repeats.
 - If one pair cancels, and reseating its guests can give a plan where nobody meets twice, nobody
   else moves. If a fresh run with the same seed and effort finds a plan, so does a revision.
+- "Reseating its guests" covers only the course that the cancelled pair was to cook. If they'd have
+  to move at another course too, as when it was a host's only guest, the usual order decides.
 - A home is known by its hosts. So a new address isn't a move, and a renamed host's guests have
   moved.
 - Only the first line of plan.txt and the hosts and guests in its three tables are used. Its line
