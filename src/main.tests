@@ -560,3 +560,40 @@ test "one pair cooks another course when its seats are needed there" with scenar
     ]
   })
 }
+
+// Returns the club with a column assistance_dog, which has these pairs' answers and is else blank.
+fn with_dog_column(club: Str, answers: [(Str, Str)]) -> Text {
+  var file = "{club.lines()[0]},assistance_dog\n"
+  for row in club.lines()[1..] {
+    answer = answers.first_where(((name, _)) => row.starts_with("{name},"))
+    file.add("{row},{answer.map(found => found.1) else ""}\n")
+  }
+
+  file
+}
+
+test "a mistake under assistance_dog exits with 2, and prints and saves nothing" with scenarios {
+  with_june(() => {
+    write_file("three.csv", with_dog_column(three_pairs, [("Cy & Di", "guide dog")]))
+    expect run_command("three.csv --out july") == CommandResult {
+      exit_code: 2,
+      stderr: "dinner: line 3: assistance_dog must be yes, no or blank, but is \"guide dog\"\n",
+    }
+
+    club = with_dog_column(fifteen_pairs(), [("Tom & Sam", "maybe"), ("Noor & Jo", "yes")])
+    expect revise_june(club, "--out july") == CommandResult {
+      exit_code: 2,
+      stderr: "dinner: line 5: assistance_dog must be yes, no or blank, but is \"maybe\"\n",
+    }
+
+    expect not main_host().edit_disk(disk => disk.files.any((path, _) => path.contains("july")))
+  })
+}
+
+test "a column in which nobody has an assistance dog changes nothing" with scenarios {
+  with_june(() => {
+    club = with_dog_column(fifteen_pairs(), [("Ana & Luis", "no"), ("Noor & Jo", "N/A")])
+    expect run_command("- --effort 1", input: club) == run_command("club.csv --effort 1")
+    expect revise_june(club) == revise_june(fifteen_pairs())
+  })
+}

@@ -15,7 +15,8 @@ pub data Pair {
   diets: List<Diet> = [],
   pets: List<Animal> = [],
   avoids: List<Animal> = [],
-  met_last_time: List<Size> = [],  // These are positions in the list of pairs.
+  has_assistance_dog: Bool = false,  // It goes everywhere with them, and takes no seat.
+  met_last_time: List<Size> = [],    // These are positions in the list of pairs.
 }
 
 // Returns whether this pair's home has an animal that `guest` must avoid.

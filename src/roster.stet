@@ -15,18 +15,19 @@ pub data Mistake { line: Int, message: Text }
 // Every item under languages that isn't a known one, each with its line.
 pub data UnknownLanguages { items: List<(Int, Text)> }
 
-// Even a column that may be blank is required, so that a misspelled heading can't hide its cells.
-table Column    | is_required: Bool | is_list: Bool {
-  name          | true              | false
-  address       | false             | false
-  latitude      | true              | false
-  longitude     | true              | false
-  seats         | true              | false
-  languages     | true              | true
-  diets         | true              | true
-  pets          | true              | true
-  pet_allergies | true              | true
-  met_last_time | true              | true
+// Most columns that may be blank are required, so that a misspelled heading can't hide its cells.
+table Column     | is_required: Bool | is_list: Bool {
+  name           | true              | false
+  address        | false             | false
+  latitude       | true              | false
+  longitude      | true              | false
+  seats          | true              | false
+  languages      | true              | true
+  diets          | true              | true
+  pets           | true              | true
+  pet_allergies  | true              | true
+  met_last_time  | true              | true
+  assistance_dog | false             | false
 }
 
 // A row's cells, in the order of `Column.all`. Only a list may have several lines.
@@ -100,6 +101,16 @@ fn Row.degrees(self, column: Column) -> F64? { @cell(column).replace(",", ".").t
 fn Row.latitude(self) -> Latitude? { Latitude.of(try @degrees(:latitude)) }
 fn Row.longitude(self) -> Longitude? { Longitude.of(try @degrees(:longitude)) }
 fn Row.seats(self) -> Seats? { Seats.of(try @cell(:seats).to_int()) }
+
+fn Row.has_assistance_dog(self) -> Bool? {
+  spec written = @cell(:assistance_dog).lower_ascii()
+  claim (result == some(true)) == (written == "yes")
+  claim (result == some(false)) == (written is "" | "no" | "none" | "-" | "n/a")
+
+  answer = @cell(:assistance_dog).lower_ascii()
+  if answer == "yes" { return true }
+  if answer.is_empty() or words_for_nothing.has(answer) { false } else { none }
+}
 
 // Joiners and variation selectors shape the letter before them in scripts such as Persian.
 fn is_invisible(char: Char, previous: Char) -> Bool {
@@ -245,6 +256,7 @@ spec fn is_read_from(pair: Pair, row: Row) -> Bool {
     and has_every_food(pair.diets, row)
     and are_animals_of(pair.pets, row.items(:pets))
     and are_avoided_by(pair.avoids, row)
+    and row.has_assistance_dog() == some(pair.has_assistance_dog)
 }
 
 spec fn has_every_row(pairs: [Pair], rows: [Row]) -> Bool {
@@ -365,6 +377,8 @@ fn read_pair(row: Row, edit spellings: Spellings, edit warnings: List<Text>) -> 
   latitude = row.latitude() else fail row.mistake(:latitude, "a number from -90 to 90")
   longitude = row.longitude() else fail row.mistake(:longitude, "a number from -180 to 180")
   seats = row.seats() else fail row.mistake(:seats, "4 or more people, counting the hosts")
+  has_assistance_dog =
+    row.has_assistance_dog() else fail row.mistake(:assistance_dog, "yes, no or blank")
 
   languages = read_languages(row, edit spellings)
   if languages.is_empty() {
@@ -380,6 +394,7 @@ fn read_pair(row: Row, edit spellings: Spellings, edit warnings: List<Text>) -> 
     diets: read_diets(row, edit warnings),
     pets: read_animals(row, :pets, edit warnings),
     avoids: read_avoided(row, edit warnings),
+    has_assistance_dog,
   }
 }
 

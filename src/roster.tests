@@ -220,6 +220,30 @@ test "every animal of a cell counts, and not just the first" {
   expect dog_owner.is_unsafe_for(avoids_dogs) and not dog_owner.is_unsafe_for(avoids_others)
 }
 
+test "yes under assistance_dog means that the pair has one, in any case" {
+  heading = each("assistance_dog", "Assistance_Dog", "ASSISTANCE DOG")
+  answer = each("yes", "YES", " Yes ", "\"yes\n\"")
+  pairs = read("{heading},{headings}\n{answer},A,0,0,6,English,,,,\n,B,0,0,6,English,,,,").pairs
+  expect pairs.map(pair => pair.has_assistance_dog) == [true, false]
+}
+
+test "a word for nothing under assistance_dog is the same as having no such column" {
+  answer = each("", " ", "no", "No", "none", "NONE", "-", "n/a", "N/A")
+  row = "A,0,0,6,English,dog,,,"
+  roster = read("{headings},assistance_dog\n{row},{answer}")
+  expect not roster.pairs[0].has_assistance_dog and roster == read("{headings}\n{row}")
+}
+
+test "anything else under assistance_dog is a mistake" {
+  answer = each("guide dog", "maybe", "y", "true", "1", "?", "yes!", "yes; no", "no;", "na")
+  expect read(
+    "{headings},assistance_dog\nA,0,0,6,English,,,,,yes\nB,0,0,6,English,,,,,{answer}"
+  ) fails Mistake {
+    line: 3,
+    message: "assistance_dog must be yes, no or blank, but is \"{answer}\"",
+  }
+}
+
 test "pairs from last time are found by name, and a stranger gets a warning" {
   roster = read("{headings}\nA,0,0,6,English,,,\"lee, b; A; Zed\",\n\"Lee, B\",0,0,6,English,,,,")
   expect roster.pairs[0].met_last_time == [1]
