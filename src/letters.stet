@@ -8,6 +8,15 @@ pub fn letter(plan: Plan, pair: Size) -> Text {
   claim result.contains(itinerary(plan, pair))
   claim result.ends_with(menus.note(plan, pair))
 
+  // Whoever is sent to this home with an assistance dog, at whichever course, is announced.
+  claim every guest, route in plan.routes {
+    if guest != pair
+        and plan.pairs[guest].has_assistance_dog
+        and any course: Course { route.host(course) == pair } {
+      guests_with_dogs(plan, pair).has(guest) and result.contains(dogs_line(plan, pair))
+    }
+  }
+
   "Itinerary for {plan.pairs[pair].name}\n\n{itinerary(plan, pair)}\n{menus.note(plan, pair)}"
 }
 
@@ -50,6 +59,7 @@ fn paragraph(plan: Plan, pair: Size, course: Course) -> Text {
   spec sent_to = plan.routes[pair].host(course)
   claim if sent_to == pair {
     result.starts_with("{course.title}: you cook at home")
+      and result.contains(dogs_line(plan, pair))
   } else {
     result.starts_with("{course.title}: at the home of {plan.pairs[sent_to].name}\n")
       and result.contains("  Where: {whereabouts(plan, sent_to)}\n")
@@ -65,6 +75,7 @@ fn paragraph(plan: Plan, pair: Size, course: Course) -> Text {
   if host == pair {
     text.add("{course.title}: you cook at home, for {2 * (guests.size + 1)} people including you\n")
     text.add("  Guests: {other_guests}\n")
+    text.add(dogs_line(plan, host))
   } else {
     text.add("{course.title}: at the home of {plan.pairs[host].name}\n")
     text.add("  Where: {whereabouts(plan, host)}\n")
@@ -84,6 +95,24 @@ fn paragraph(plan: Plan, pair: Size, course: Course) -> Text {
   }
 
   text + "\n"
+}
+
+fn guests_with_dogs(plan: Plan, host: Size) -> List<Size> {
+  claim every pair: Size {
+    result.has(pair) == (plan.guests(host).has(pair) and plan.pairs[pair].has_assistance_dog)
+  }
+
+  plan.guests(host).filter(guest => plan.pairs[guest].has_assistance_dog)
+}
+
+// This is empty if no guest has an assistance dog.
+fn dogs_line(plan: Plan, host: Size) -> Text {
+  claim result.is_empty() == guests_with_dogs(plan, host).is_empty()
+  claim result.is_empty() or result.starts_with("  Coming with an assistance dog: ")
+  claim every guest in guests_with_dogs(plan, host) { result.contains(plan.pairs[guest].name) }
+
+  names = guests_with_dogs(plan, host).map(guest => plan.pairs[guest].name)
+  if names.is_empty() { "" } else { "  Coming with an assistance dog: {names.join("; ")}\n" }
 }
 
 fn whereabouts(plan: Plan, host: Size) -> Text {

@@ -1,3 +1,4 @@
+import ./overview
 import ./samples { nine_routes, plain_club }
 
 test "an itinerary says where to go, with whom, and how far it is" {
@@ -36,6 +37,25 @@ test "an itinerary gives the languages that the whole table speaks, and no other
   lines = letter(Plan.check(club, nine_routes()), 1).lines().map(line => "{line}")
   expect lines.filter(line => line.contains("Language"))
     == ["  Language: Thai", "  Language: Dutch or Thai", "  Language: English or Thai"]
+}
+
+test "a cook is told which guests have an assistance dog, and nothing else changes" (
+  has_dog: [Bool; 9],
+) {
+  var club = plain_club(9)
+  without_dogs = Plan.check(club, nine_routes())
+  for position, edit pair in club { pair.has_assistance_dog = has_dog[position] }
+  plan = Plan.check(club, nine_routes())
+  expect overview.page(plan) == overview.page(without_dogs)
+
+  for cook, guests in [[1, 2], [4, 7], [3, 7], [4, 5], [0, 8], [1, 6], [0, 3], [6, 8], [2, 5]] {
+    guests_line = "  Guests: P{guests[0]}; P{guests[1]}\n"
+    names = guests.filter(guest => has_dog[guest]).map(guest => "P{guest}").join("; ")
+    added = if names.is_empty() { "" } else { "  Coming with an assistance dog: {names}\n" }
+    expect letter(without_dogs, cook).count(guests_line) == 1
+    expect letter(plan, cook)
+      == letter(without_dogs, cook).replace(guests_line, guests_line + added)
+  }
 }
 
 test "a pair that starts or ends at home isn't sent there" {

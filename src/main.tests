@@ -597,3 +597,90 @@ test "a column in which nobody has an assistance dog changes nothing" with scena
     expect revise_june(club) == revise_june(fifteen_pairs())
   })
 }
+
+// Returns each line about assistance dogs that a run printed, after the title of its letter.
+fn dog_lines(printed: Str) -> List<Text> {
+  var found = List<Text>()
+  for page in printed.split_text("\n{"-".repeat(72)}\n\n") {
+    for line in page.lines() {
+      if line.contains("assistance dog") { found.push("{page.cut('\n').0} / {line.trim()}") }
+    }
+  }
+
+  found
+}
+
+test "each cook's letter names the guests who come with an assistance dog" with scenarios {
+  with_tool(() => {
+    rows = [
+      "Ana & Luis,52.0921,5.1187,6,English,no fish; no chicken,,,",
+      "Mei & Jun,52.0874,5.1242,6,English,,goldfish,,",
+      "Priya & Dev,52.1012,5.1301,6,English,,hens,,",
+    ]
+    answers = [("Ana & Luis", "yes"), ("Mei & Jun", "no"), ("Priya & Dev", "yes")]
+    planned = run_command("- --effort 1", input: with_dog_column(club_file(rows), answers))
+    expect planned.exit_code == 0 and planned.stderr == ""
+    expect dog_lines(planned.stdout) == [
+      "Itinerary for Ana & Luis / Coming with an assistance dog: Priya & Dev",
+      "Itinerary for Mei & Jun / Coming with an assistance dog: Ana & Luis; Priya & Dev",
+      "Itinerary for Priya & Dev / Coming with an assistance dog: Ana & Luis",
+    ]
+    expect letter_for("Mei & Jun", planned.stdout).contains("""
+      you cook at home, for 6 people including you
+        Guests: Ana & Luis; Priya & Dev
+        Coming with an assistance dog: Ana & Luis; Priya & Dev
+        Language: English
+      """)
+  })
+}
+
+// Priya & Dev are the only ones of the fifteen who avoid dogs.
+fn without_dog_allergy(club: Str) -> Text { club.replace("vegetarian,,dogs", "vegetarian,,") }
+
+test "a cook who gains the line about a dog is sent a letter, but has no new guests"
+    with scenarios {
+  with_june(() => {
+    answers = [
+      ("Ana & Luis", "No"),
+      ("Mei & Jun", "none"),
+      ("Tom & Sam", "-"),
+      ("Hana & Kenji", "YES"),
+    ]
+    revised = revise_june(with_dog_column(without_dog_allergy(fifteen_pairs()), answers))
+    expect changes_in(revised)[..6]
+      == nobody_moves
+        + ["New guests or diets: none", "Send a letter to: Amira & Karim; Sara & Omid"]
+    expect dog_lines(revised.stdout) == [
+      "Itinerary for Amira & Karim / Coming with an assistance dog: Hana & Kenji",
+      "Itinerary for Sara & Omid / Coming with an assistance dog: Hana & Kenji",
+    ]
+  })
+}
+
+test "a folder with an assistance dog is revised in turn, as dogs come and go" with scenarios {
+  with_june(() => {
+    just_letters =
+      nobody_moves + ["New guests or diets: none", "Send a letter to: Tom & Sam; Kofi & Abena"]
+    club = with_dog_column(without_dog_allergy(fifteen_pairs()), [("Noor & Jo", "yes")])
+    expect changes_in(revise_june(club, "--out july")) == just_letters
+
+    dropped = run_command("- --revise july", input: without_dog_allergy(fifteen_pairs()))
+    expect changes_in(dropped)[..6] == just_letters and dog_lines(dropped.stdout).is_empty()
+
+    later = with_dog_column(without_dog_allergy(fifteen_without("Olga & Ivan")), [
+      ("Priya & Dev", "yes"),
+      ("Noor & Jo", "yes"),
+    ])
+    revised = run_command("- --revise july --effort 5", input: later)
+    expect changes_in(revised)[3..6] == [
+      "Moved: Priya & Dev (dessert); Zoë & Luc (dessert)",
+      "New guests or diets: Ana & Luis; Mei & Jun; Kofi & Abena; Sara & Omid",
+      "Send a letter to: Ana & Luis; Mei & Jun; Priya & Dev; Tom & Sam; Amira & Karim; Zoë & Luc; Kofi & Abena; Hana & Kenji; Noor & Jo; Paulo & Bia; Sara & Omid",
+    ]
+    expect dog_lines(revised.stdout) == [
+      "Itinerary for Tom & Sam / Coming with an assistance dog: Noor & Jo",
+      "Itinerary for Amira & Karim / Coming with an assistance dog: Priya & Dev",
+      "Itinerary for Kofi & Abena / Coming with an assistance dog: Priya & Dev; Noor & Jo",
+    ]
+  })
+}
