@@ -2,7 +2,7 @@ import random
 import ./history { OldRoute }
 import ./meetings
 import ./plans { Plan }
-import ./samples { Cats, Member, Spare, Speaks, club_of, history_of, plain_club }
+import ./samples { Cats, Dogs, Member, Spare, Speaks, club_of, history_of, plain_club }
 import ./search
 
 fn is_plan_without_repeats(club: [Pair], routes: [Route]) -> Bool {
@@ -25,6 +25,7 @@ fn can_be_reseated(club: [Pair], old_routes: [OldRoute?], take routes: List<Rout
 }
 
 test "a cancellation's guests are reseated exactly when trying every way finds one" {
+  has_dogs = each(false, true)
   var rng = random.new(1), possible = 0
   for size in [12, 14, 15, 18] {
     routes = search.best_routes(plain_club(size), 1, 2)
@@ -38,6 +39,11 @@ test "a cancellation's guests are reseated exactly when trying every way finds o
           :dutch
         },
         cats: if rng.chance(0.8) { Cats.indifferent } else { Cats.all[rng.below(3)] },
+        dogs: if has_dogs and rng.chance(0.15) {
+          Dogs.all[rng.between(1, 3)]
+        } else {
+          :indifferent
+        },
         spare_seats: Spare(if rng.chance(0.15) { -2 } else { rng.between(0, 2) }),
         met: 255,
       }))

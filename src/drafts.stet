@@ -151,6 +151,7 @@ pub fn Draft.flaws(self, pair: Size, course: Course) -> Score {
 
   for other in seated {
     if other == pair { continue }
+    if @pairs[pair].has_dog_clash(@pairs[other]) { flaws.faults += 1 }
     if meetings.times_together(@routes[pair], @routes[other]) > 1 {
       flaws.repeats += 1
     } else if @pairs[pair].met_last_time.has(other) or @pairs[other].met_last_time.has(pair) {

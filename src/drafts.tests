@@ -47,6 +47,12 @@ fn slow_score(pairs: [Pair], routes: [Route], old_routes: [OldRoute?]) -> Score 
       times = Course.all.count(course => routes[first].host(course) == routes[second].host(course))
       if times == 0 { continue }
       score.repeats += times - 1
+      if [(first, second), (second, first)].any(
+        ((owner, other)) => pairs[owner].has_assistance_dog and pairs[other].avoids.has(:dog)
+      ) {
+        score.faults += times
+      }
+
       score.reunions += Int(
         pairs[first].met_last_time.has(second) or pairs[second].met_last_time.has(first)
       )

@@ -684,3 +684,37 @@ test "a folder with an assistance dog is revised in turn, as dogs come and go" w
     ]
   })
 }
+
+test "a fresh plan keeps an assistance dog from a pair that avoids dogs, however it says so"
+    with scenarios {
+  with_tool(() => {
+    cells = each("vegetarian,,dogs", "dog allergy,,", ",,any", ",,fur")
+    club = fifteen_pairs().replace("vegetarian,,dogs", cells)
+    owners = ["Amira & Karim", "Olga & Ivan", "Sara & Omid", "Noor & Jo"]
+    planned =
+      run_command("- --effort 1", input: with_dog_column(club, owners.map(name => (name, "yes"))))
+    expect planned.exit_code == 0 and dog_lines(planned.stdout).size >= owners.size
+    for owner in owners {
+      expect not letter_for("Priya & Dev", planned.stdout).contains(owner)
+    }
+  })
+}
+
+test "a revision parts an assistance dog from a pair that avoids dogs" with scenarios {
+  with_june(() => {
+    // In June's plan these are the host of Priya & Dev, a guest beside them, and their own guest.
+    owner = each("Amira & Karim", "Hana & Kenji", "Sara & Omid")
+    revised = revise_june(with_dog_column(fifteen_pairs(), [(owner, "yes")]), "--out july")
+    expect changes_in(revised)[2] == "Cooking another course: none"
+    expect changes_in(revised)[5].contains("Priya & Dev")
+    expect read_file("july/03-priya-dev.txt") is some(letter) and not letter.contains(owner)
+  })
+}
+
+test "an assistance dog that meets nobody who avoids dogs moves nobody" with scenarios {
+  with_june(() => {
+    // Priya & Dev avoid dogs, and Zoë & Luc, who eat with them, only avoid cats.
+    club = with_dog_column(fifteen_pairs(), [("Priya & Dev", "yes"), ("Noor & Jo", "yes")])
+    expect changes_in(revise_june(club))[..5] == nobody_moves + ["New guests or diets: none"]
+  })
+}

@@ -27,3 +27,15 @@ pub fn Pair.is_unsafe_for(self, guest: Pair) -> Bool {
 
   @pets.any(pet => guest.avoids.any(avoided => animals.may_be(pet, avoided)))
 }
+
+pub fn Pair.avoids_dogs(self) -> Bool {
+  claim result == (@avoids.has(:dog) or @avoids.has(:any_kind))
+
+  @avoids.any(avoided => animals.may_be(:dog, avoided))
+}
+
+// Returns whether either pair must avoid the other's assistance dog, so that they can't share a
+// table in any home.
+pub fn Pair.has_dog_clash(self, other: Pair) -> Bool {
+  (@has_assistance_dog and other.avoids_dogs()) or (other.has_assistance_dog and @avoids_dogs())
+}

@@ -59,6 +59,8 @@ fn describe(fault: Fault, pairs: [Pair]) -> Text {
   match fault {
     :unsafe_home(guest, host) =>
       "{pairs[guest].name} had to visit an animal at the home of {pairs[host].name}"
+    :dog_at_table(pair, owner) =>
+      "{pairs[pair].name} had to share a table with the assistance dog of {pairs[owner].name}"
     :no_guests(host) => "{pairs[host].name} had no guests"
     :too_few_seats(host) => "{pairs[host].name} had too few seats"
     :no_shared_language(host) => "the table of {pairs[host].name} had no shared language"

@@ -1,7 +1,7 @@
 import random
 import ./drafts { Draft, Score }
 import ./plans { Course }
-import ./samples { Cats, Member, Spare, Speaks, club_of, history_of, plain_club }
+import ./samples { Cats, Dogs, Member, Spare, Speaks, club_of, history_of, plain_club }
 
 // A slow model of the spec, which tries every way to choose the hosts and seat the guests. The
 // courses don't depend on each other once the hosts are chosen, since meeting twice is allowed.
@@ -14,6 +14,12 @@ fn is_good_table(members: [Member], host: Size, guests: [Size]) -> Bool {
       and guests.any(guest => members[guest].cats == :allergic))
     and not (seated.any(pair => members[pair].speaks == :english)
       and seated.any(pair => members[pair].speaks == :dutch))
+    and not seated.any(
+      owner => members[owner].dogs is :has_one | :has_one_but_allergic
+        and seated.any(
+          pair => pair != owner and members[pair].dogs is :allergic | :has_one_but_allergic
+        )
+    )
 }
 
 // `host_bits` has a bit for each pair that cooks this course.
@@ -73,6 +79,26 @@ test "a small club gets a plan exactly when one exists" {
   expect 40 < possible < 170  // Both answers have to be common for this to be much of a test.
 }
 
+test "a small club with assistance dogs gets a plan exactly when one exists" {
+  set_time_limit(120s)
+  var rng = random.new(1), possible = 0
+  for round in 0..90 {
+    members = List.filled_by(3 + round % 6, _ => Member {
+      speaks: :both,
+      cats: Cats.all[rng.below(3)],
+      dogs: if rng.chance(0.4) { :indifferent } else { Dogs.all[rng.below(4)] },
+      spare_seats: Spare(rng.between(-2, 4)),
+      met: 255,
+    })
+
+    expected = has_a_plan(members)
+    expect finds_a_plan(members) == expected
+    possible += Int(expected)
+  }
+
+  expect 20 < possible < 70  // Both answers have to be common for this to be much of a test.
+}
+
 test "one hall can serve a whole course, so that the other courses have enough hosts" {
   var club = plain_club(9)
   for edit pair in club { pair.seats = 4 }
@@ -97,6 +123,8 @@ test "a failed search says what was in the way, and doesn't say that no plan is 
 test "a fault names the pair to ask about it" {
   club = plain_club(3)
   expect describe(:unsafe_home(1, 2), club) == "P1 had to visit an animal at the home of P2"
+  expect describe(:dog_at_table(1, 2), club)
+    == "P1 had to share a table with the assistance dog of P2"
   expect describe(:no_guests(1), club) == "P1 had no guests"
   expect describe(:too_few_seats(2), club) == "P2 had too few seats"
   expect describe(:no_shared_language(1), club) == "the table of P1 had no shared language"

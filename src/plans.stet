@@ -49,6 +49,7 @@ pub type Fault =
   | not_cooking_once(pair: Size)
   | nobody_serving(pair: Size, course: Course)
   | unsafe_home(guest: Size, host: Size)
+  | dog_at_table(pair: Size, owner: Size)
   | no_guests(host: Size)
   | too_few_seats(host: Size)
   | no_shared_language(host: Size)
@@ -70,6 +71,7 @@ spec fn eats_well(pairs: [Pair], routes: [Route], pair: Int, course: Course) -> 
   host = routes[pair].host(course)
   host < pairs.size
     and routes[host].host(course) == host
+    and is_safe_from_dogs(pairs, routes, pair, course)
     and if host == pair {
       4 <= 2 * routes.count(route => route.host(course) == host) <= pairs[host].seats
         and any language in pairs[host].languages {
@@ -82,6 +84,18 @@ spec fn eats_well(pairs: [Pair], routes: [Route], pair: Int, course: Course) -> 
         }
       }
     }
+}
+
+// A pair that avoids dogs, as a guest or as the cook, eats with no other pair's assistance dog.
+spec fn is_safe_from_dogs(pairs: [Pair], routes: [Route], pair: Int, course: Course) -> Bool {
+  if routes.size != pairs.size or not (0 <= pair < pairs.size) { return false }
+  every owner in 0..pairs.size {
+    if owner != pair
+        and pairs[owner].has_assistance_dog
+        and routes[owner].host(course) == routes[pair].host(course) {
+      not pairs[pair].avoids.has(:dog) and not pairs[pair].avoids.has(:any_kind)
+    }
+  }
 }
 
 spec fn all_speak(
@@ -113,6 +127,22 @@ fn is_spoken_at(
   true
 }
 
+// Returns another pair at this pair's table whose assistance dog it must avoid.
+fn owner_to_avoid(pairs: [Pair], routes: [Route], pair: Size, course: Course) -> Size? {
+  require routes.size == pairs.size, pair < pairs.size
+  claim (result is none) == is_safe_from_dogs(pairs, routes, pair, course)
+
+  if not pairs[pair].avoids_dogs() { return none }
+  host = routes[pair].host(course)
+  for owner, route in routes {
+    if owner != pair and pairs[owner].has_assistance_dog and route.host(course) == host {
+      return owner
+    }
+  }
+
+  none
+}
+
 fn fault_at(pairs: [Pair], routes: [Route], pair: Size, course: Course) -> Fault? {
   require routes.size == pairs.size, pair < pairs.size
   claim (result is none) == eats_well(pairs, routes, pair, course)
@@ -120,6 +150,10 @@ fn fault_at(pairs: [Pair], routes: [Route], pair: Size, course: Course) -> Fault
   host = routes[pair].host(course)
   if host >= pairs.size or routes[host].host(course) != host {
     return :nobody_serving(pair, course)
+  }
+
+  if owner_to_avoid(pairs, routes, pair, course) is some(owner) {
+    return :dog_at_table(pair, owner)
   }
 
   if host != pair {

@@ -28,6 +28,27 @@ test "a guest can't visit an animal that it avoids, but a host may live with one
   expect Plan.check(club, nine_routes()) fails :unsafe_home(1, 0)
 }
 
+test "a pair that avoids dogs can't eat with an assistance dog, whichever of them cooks" {
+  // P0 cooks the starter for P1 and P2.
+  (avoider, owner) = each((1, 0), (1, 2), (0, 1))
+  var club = plain_club(9)
+  club[owner].has_assistance_dog = true
+  club[avoider].avoids = [:cat]
+  _ = Plan.check(club, nine_routes())
+
+  club[avoider].avoids.push(each(:dog, :any_kind))
+  expect Plan.check(club, nine_routes()) fails :dog_at_table(avoider, owner)
+}
+
+test "a pair isn't kept from its own assistance dog, or from one that it never meets" {
+  var club = plain_club(9)
+  for pair in [0, 5] {
+    (club[pair].has_assistance_dog, club[pair].avoids) = (true, [:dog])
+  }
+
+  _ = Plan.check(club, nine_routes())
+}
+
 test "a table needs a guest" {
   var routes = nine_routes()
   routes[1].starter = 3

@@ -20,10 +20,19 @@ pub fn plain_club(size: Size) -> List<Pair> {
 
 pub type Speaks = english | both | dutch
 pub type Cats = indifferent | has_one | allergic
+
+// `has_one` means an assistance dog.
+pub type Dogs = indifferent | has_one | allergic | has_one_but_allergic
 pub type Spare = Int where -4 <= it <= 4
 
 // A pair for tests to generate. It has few choices, so that pairs often clash.
-pub data Member { speaks: Speaks, cats: Cats, spare_seats: Spare, met: u8 }
+pub data Member {
+  speaks: Speaks,
+  cats: Cats,
+  dogs: Dogs = :indifferent,
+  spare_seats: Spare,
+  met: u8,
+}
 
 pub fn club_of(members: [Member]) -> List<Pair> {
   var club = plain_club(members.size)
@@ -34,6 +43,8 @@ pub fn club_of(members: [Member]) -> List<Pair> {
     if member.speaks == :both { pair.languages.push("English") }
     if member.cats == :has_one { pair.pets = [:cat] }
     if member.cats == :allergic { pair.avoids = [:cat] }
+    pair.has_assistance_dog = member.dogs is :has_one | :has_one_but_allergic
+    if member.dogs is :allergic | :has_one_but_allergic { pair.avoids.push(:dog) }
     if member.met < members.size and member.met != position { pair.met_last_time = [member.met] }
   }
 
