@@ -718,3 +718,17 @@ test "an assistance dog that meets nobody who avoids dogs moves nobody" with sce
     expect changes_in(revise_june(club))[..5] == nobody_moves + ["New guests or diets: none"]
   })
 }
+
+test "there's no plan if an assistance dog has to meet a pair that avoids dogs" with scenarios {
+  with_tool(() => {
+    refused = run_command("- --effort 1 --out june", input: with_dog_column(three_pairs, [
+      ("Ann & Bo", "yes"),
+    ]))
+    expect refused.exit_code == 1 and refused.stdout == "" and read_file("june/plan.txt") is none
+    expect refused.stderr.starts_with("dinner: no plan is possible:\n  Ann & Bo must visit")
+    expect refused.stderr.contains("\n  Ed & Flo must visit")
+    expect refused.stderr.count(
+      "leaves out 1 pair that they can't eat with, since an assistance dog"
+    ) == 2
+  })
+}

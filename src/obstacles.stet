@@ -16,27 +16,39 @@ pub fn find(pairs: [Pair]) -> List<Text> {
   }
 
   for position, pair in pairs {
-    var homes = 0, guests = 0
+    var homes = 0, guests = 0, dog_clashes = 0
     for other_position, other in pairs {
       if other_position == position or not share_a_language(pair, other) { continue }
+      if pair.has_dog_clash(other) {
+        dog_clashes += 1
+        continue
+      }
+
       homes += Int(not other.is_unsafe_for(pair))
       guests += Int(not pair.is_unsafe_for(other))
     }
 
+    caveat = describe_dog_clashes(dog_clashes)
     if homes < 2 {
       reasons.push(
-        "{pair.name} must visit two homes that share a language with them and have no animal that they avoid, but the club has {homes}."
+        "{pair.name} must visit two homes that share a language with them and have no animal that they avoid, but the club has {homes}.{caveat}"
       )
     }
 
     if guests == 0 {
       reasons.push(
-        "{pair.name} can have no guests, since every pair avoids their pets or shares no language with them."
+        "{pair.name} can have no guests, since every pair avoids their pets or shares no language with them.{caveat}"
       )
     }
   }
 
   reasons
+}
+
+// Returns a sentence to follow a reason, or nothing if there are no clashes.
+fn describe_dog_clashes(count: Int) -> Text {
+  if count == 0 { return "" }
+  " That leaves out {count.with_noun("pair", "pairs")} that they can't eat with, since an assistance dog would meet somebody who avoids dogs."
 }
 
 fn share_a_language(one: Pair, other: Pair) -> Bool {

@@ -46,7 +46,7 @@ test "a pair isn't kept from its own assistance dog, or from one that it never m
     (club[pair].has_assistance_dog, club[pair].avoids) = (true, [:dog])
   }
 
-  _ = Plan.check(club, nine_routes())
+  expect Plan.check(club, nine_routes()).routes == nine_routes()
 }
 
 test "a table needs a guest" {
