@@ -46,7 +46,10 @@ KEPT_FROM = {
 KEPT_FROM_BY_DIET = {"cat allergy": KEPT_FROM["cats"]}
 
 Pair = collections.namedtuple(
-    "Pair", "address latitude longitude seats languages diets pets pet_allergies met_last_time"
+    "Pair",
+    "address latitude longitude seats languages diets pets pet_allergies met_last_time "
+    "assistance_dog",
+    defaults=[""],
 )
 
 
@@ -66,6 +69,14 @@ def make_club(size):
             met_last_time=rng.sample(names, 2),
         )
         for number, name in enumerate(names)
+    }
+
+
+def with_dogs(club):
+    """Gives every tenth pair an assistance dog."""
+    return {
+        name: pair._replace(assistance_dog="no" if number % 10 else "yes")
+        for number, (name, pair) in enumerate(club.items())
     }
 
 
@@ -143,6 +154,15 @@ def check_table(club, page, letters, course, host, seated):
             assert KEPT_FROM[allergy].isdisjoint(club[host].pets), guest
         for diet in club[guest].diets:
             assert KEPT_FROM_BY_DIET.get(diet, set()).isdisjoint(club[host].pets), guest
+
+    owners = [name for name in seated if club[name].assistance_dog == "yes"]
+    for name in seated:
+        if any(owner != name for owner in owners):
+            assert not any("dog" in KEPT_FROM[allergy] for allergy in club[name].pet_allergies), name
+
+    visiting = "; ".join(owner for owner in owners if owner != host)
+    announced = re.findall("^  Coming with an assistance dog: (.*)", letters[host], re.M)
+    assert announced == ([visiting] if visiting else []), host
 
     for name in seated:
         paragraph = section(letters[name], f"{course}: ")
@@ -273,3 +293,8 @@ assert check_revision(cancelled, 5, "thousand", "cancelled") == (0, 0, len(guest
 newcomers = {f"Pair {1000 + number}": pair for number, pair in enumerate(make_club(100).values())}
 turned_over = without(cancelled, list(cancelled)[:100]) | newcomers
 assert check_revision(turned_over, 10, "cancelled", "turned-over")[:2] == (0, 0)
+
+check(with_dogs(make_club(200)), effort=20)
+
+# Some of these dogs were to meet a pair that avoids them, so somebody has to move.
+assert check_revision(with_dogs(make_club(50)), 40, "fifty", "fifty-with-dogs")[2] > 0
