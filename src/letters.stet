@@ -111,7 +111,10 @@ fn dogs_line(plan: Plan, host: Size) -> Text {
   claim result.is_empty() or result.starts_with("  Coming with an assistance dog: ")
   claim every guest in guests_with_dogs(plan, host) { result.contains(plan.pairs[guest].name) }
 
-  names = guests_with_dogs(plan, host).map(guest => plan.pairs[guest].name)
+  owners = guests_with_dogs(plan, host)
+  names = owners.map(guest => plan.pairs[guest].name)
+  prove every guest in owners { names.has(plan.pairs[guest].name) }
+  prove every name in names { names.join("; ").contains(name) }
   if names.is_empty() { "" } else { "  Coming with an assistance dog: {names.join("; ")}\n" }
 }
 
