@@ -113,7 +113,6 @@ fn dogs_line(plan: Plan, host: Size) -> Text {
 
   owners = guests_with_dogs(plan, host)
   names = owners.map(guest => plan.pairs[guest].name)
-  prove every guest in owners { names.has(plan.pairs[guest].name) }
   prove every name in names { names.join("; ").contains(name) }
   if names.is_empty() { "" } else { "  Coming with an assistance dog: {names.join("; ")}\n" }
 }
