@@ -74,3 +74,71 @@ These follow README.md or NOTES.md, but could hurt somebody.
    soy sauce and beer.
 9. **The search can miss the best plan.** One of the 18 tight clubs got a repeat that it didn't need.
    The page reported it.
+
+## 2027-01-07, at d516304
+One new bug, on ordinary input, and another way to meet the last review's slow revision. The code
+hasn't changed since that review, so its bugs and gaps still stand. No plan broke a rule, and nothing
+panicked.
+
+Tried, with the built program:
+- Journeys in clubs that span two or three towns, against planning each town alone. Many pairs in
+  one building, and wrong coordinates.
+- Clubs of 30 to 212 with only just enough of something: a language that few speak, two homes with
+  no cat, two tables of eight. Each got a plan. Also three halls, and the largest number of seats.
+- 120 random clubs with no assistance dog, against the build from before that column (2ef06e5). The
+  pages, letters and messages were the same, and so were revisions of that build's 112 folders.
+- 299 revisions in chains of up to 12, sending only what `Send a letter to` named. After each one,
+  everybody held the right letter.
+- Revisions where half leave, a course loses every cook, the club doubles or a pair is renamed, and
+  12 built around a known answer. None of the 12 changed more than that answer did.
+- One, two and four cores, which gave the same plans. Other encodings and line endings, stray quotes,
+  and 29 wordings under each of `diets`, `pets` and `pet_allergies`.
+
+### Bugs
+**1. In a club that spans two towns, pairs are sent to the other town for nothing.** This prints
+`towns.csv`, with 15 pairs in each of two towns that are 55 km apart. Everyone has 8 seats and speaks
+English, and there's nothing else to satisfy.
+
+```python
+print("name,latitude,longitude,seats,languages,diets,pets,pet_allergies,met_last_time")
+for town, latitude in ("North", 52.5), ("South", 52.0):
+    for i in range(15):
+        print(f"{town} {i},{latitude + i % 6 * .002:.3f},{5 + i // 6 * .003:.3f},8,English,,,,")
+```
+
+- Right: `./dinner towns.csv` keeps everyone in their own town, since SPEC.md asks for short
+  journeys. With 6 seats in place of 8 it does, for each of seeds 1 to 20. Seed 1's plan has no
+  repeats, only tables of three and no journey over 0.7 km, and it suits 8 seats too.
+- Seen: North 12 and South 5 each travel about 54 km to the other's town for dessert, and as far
+  again to get home. The average evening is 8.3 km, and could be 1.1 km. Each of seeds 1 to 20 gave
+  a journey of over 54 km, and so did `--effort 2000`. `--effort 20000` didn't, and took 66 s.
+- It's common. I drew 30 clubs with two or three towns 17 to 44 km apart, each town having 9, 12, 15,
+  18 or 21 pairs with 6 to 10 seats. In 16 of them somebody was sent to another town, though planning
+  each town alone was as good in every other way.
+
+README.md says that the plan "isn't always the best one". I count this as a bug all the same, since
+no organizer would accept it, and another seed may not help.
+
+**2. The slow revision when a hall cancels needs no dogs.** In the last review's script, give every
+pair `English; French`. In `after.csv`, in place of the dogs and the allergies, leave those nine
+guests with only `English` and the other seven with only `French`.
+
+- Right: it takes seconds, as a fresh plan does (4 s).
+- Seen: it took 183 s, and then gave a good plan. So check a fix with this input too.
+
+### For the owner to decide
+These follow README.md or NOTES.md, but could hurt somebody.
+1. **A column such as `allergies` is ignored, with no warning.** I added one to the example club,
+   with `peanuts` for Ana & Luis. Both of their cooks read `Ana & Luis: anything`.
+2. **A home that's far from all the others gets no warning.** With Tom & Sam's latitude and longitude
+   swapped, the example club got a plan with journeys of 6,760 km, and their guests' letters had the
+   wrong coordinates. On the page, only the two lines under `Journeys` show it.
+3. **Tables of three outrank any distance.** With 13 pairs in one town and 14 in another, pairs are
+   sent 55 km so that every table has three. Two larger and two smaller tables in each town would
+   keep every journey to about 0.7 km.
+4. **"No plan was found" can name the wrong pair.** In a club of 30, three pairs speak only Thai, and
+   one of them has 4 seats. Giving it 6 makes a plan possible. But for each of three seeds the message
+   blamed the table of an English-speaking pair, and named none of the three.
+5. **Correcting a name can really move people.** After README.md's example, renaming Kofi & Abena and
+   revising `july` sent one of their guests to another home, though the old seating still worked.
+   `Moved` lists that guest with the two who stay, and all three are sent letters.
