@@ -1,12 +1,5 @@
 # Notes
 
-## Open questions
-- May an assistance dog change the seating? The ticket only asks for a line in a letter, but the dog
-  is in every home where its pair eats, so rule 4 covers it. We keep a pair that avoids dogs from
-  its table, even if that moves people in a revision, or leaves no plan.
-- May an assistance dog be brought to a cook who avoids dogs? That cook isn't "sent" anywhere, but
-  would have the dog at their table, so we take it that it may not.
-
 ## Rules that must always hold
 1. We cook exactly one course, at our own home, and somebody comes to eat it.
 2. We eat each course exactly once, at a home that's serving it.
@@ -24,8 +17,7 @@
    changed, the organizer is told to send us a new letter.
 10. If the same pairs come and the old seating still keeps the rules, nobody moves.
 11. If a guest brings an assistance dog to our home, our letter says so.
-12. A spreadsheet in which nobody has an assistance dog gets the same plan and letters as it did
-    before there was a column for them.
+12. An `assistance_dog` column with no `yes` changes nothing.
 
 ## Other rules
 - Every pair hosts, whatever the number of pairs. So each table of four pairs is matched by a table
