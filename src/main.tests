@@ -732,3 +732,25 @@ test "there's no plan if an assistance dog has to meet a pair that avoids dogs" 
     ) == 2
   })
 }
+
+test "a column that isn't read gets a warning, with a plan, in a revision or with no plan"
+    with scenarios {
+  with_june(() => {
+    (heading, cell) = each(("Food allergies", "peanuts"), ("assistance_dogs", "yes"))
+    warning =
+      "dinner: warning: the column \"{heading}\" wasn't read, since that isn't a known heading\n"
+    two_pairs = three_pairs.lines()[..3].join("\n")
+    for (club, flags, exit_code) in [
+      (fifteen_pairs(), "", 0),
+      (fifteen_pairs(), "--revise june", 0),
+      (two_pairs, "", 1),
+    ] {
+      plain = run_command("- --effort 1 {flags}", input: club)
+      extended = with_dog_column(club, [("Ana & Luis", cell), ("Ann & Bo", cell)])
+        .replace("assistance_dog", heading)
+      expect plain.exit_code == exit_code
+      expect run_command("- --effort 1 {flags}", input: extended)
+        == CommandResult { ..plain, stderr: warning + plain.stderr }
+    }
+  })
+}
