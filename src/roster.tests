@@ -451,7 +451,7 @@ test "a mistake in a cell of several lines is reported on one" {
 
 type Clutter = column(at: u8, heading: u8) | blank_row(at: u8, width: u8)
 
-test "spare columns and blank rows change nothing, wherever they are" (clutter: List<Clutter>) {
+test "spare columns and blank rows change no pair, wherever they are" (clutter: List<Clutter>) {
   plain = "{headings}\nA,1,2,6,English,cat,dog,B,vegan\nB,3,4,8,Dutch,,,,"
   var rows = csv.rows(plain, ',')
   for piece in clutter {
@@ -468,7 +468,59 @@ test "spare columns and blank rows change nothing, wherever they are" (clutter: 
   }
 
   separator = each(",", ";", "\t", "|")
-  expect read(rows.map(row => row.join(separator)).join("\n")) == read(plain)
+  roster = read(rows.map(row => row.join(separator)).join("\n"))
+  expect roster.pairs == read(plain).pairs
+  expect roster.warnings.size == clutter.count(piece => piece is :column(_, _))
+}
+
+// `shown` is empty if the organizer can't see the heading.
+table Heading | written: Str       | shown: Str {
+  other       | "Food allergies"   | "Food allergies"
+  plural      | "assistance_dogs"  | "assistance_dogs"
+  asked       | " Assistance dog?" | "Assistance dog?"
+  two_lines   | "Özel\nnot"        | "Özel not"
+  escape      | "\u{1b}Notes"      | "Notes"
+  empty       | ""                 | ""
+  invisible   | " \u{200b}"        | ""
+}
+
+table Cell  | written: Str      | is_blank: Bool {
+  empty     | ""                | true
+  invisible | "\u{a0}\n\u{ad} " | true
+  food      | "peanuts"         | false
+  no        | "no"              | false
+  dash      | "-"               | false
+}
+
+// A column that the planner doesn't know, with a cell for each of three pairs.
+data Spare { at: u8, heading: Heading, cells: [Cell; 3] }
+
+test "each ignored column that has anything in it gets one warning" (spares: List<Spare>) {
+  var rows = csv.rows("{headings}\nA,0,0,6,Thai,,,,\nB,0,0,6,Thai,,,,\nC,0,0,6,Thai,,,,", ',')
+  var columns: List<Spare?> = List.filled(rows[0].size, none)
+  for spare in spares {
+    at = Int(spare.at) % (columns.size + 1)
+    columns.insert(at, spare)
+    rows[0].insert(at, spare.heading.written)
+    for pair, cell in spare.cells { rows[pair + 1].insert(at, cell.written) }
+  }
+
+  var expected = List<Text>()
+  for at, column in columns {
+    spare = column else continue
+    if spare.cells.all(cell => cell.is_blank) { continue }
+    expected.push(
+      if spare.heading.shown.is_empty() {
+        "column {at + 1} wasn't read, since it has no heading"
+      } else {
+        "the column \"{spare.heading.shown}\" wasn't read, since that isn't a known heading"
+      }
+    )
+  }
+
+  var writer = csv.Writer.for_programs(',')
+  for row in rows { writer.write_row(row) }
+  expect read(writer.take_text()).warnings == expected
 }
 
 test "an invisible character changes nothing, wherever it is" {
