@@ -18,6 +18,7 @@
 10. If the same pairs come and the old seating still keeps the rules, nobody moves.
 11. If a guest brings an assistance dog to our home, our letter says so.
 12. An `assistance_dog` column with no `yes` changes nothing.
+13. Nothing in an ignored column goes without a warning.
 
 ## Other rules
 - Every pair hosts, whatever the number of pairs. So each table of four pairs is matched by a table
@@ -43,6 +44,8 @@
   cells. An item's line is the one on which its row starts.
 - Blank rows are ignored. So are invisible characters, such as a zero-width space, apart from a
   joiner or a variation selector after a character that isn't ASCII.
+- The warnings about ignored columns come first, from left to right. Even `-` or `no` in one gets a
+  warning. A file that's refused for a mistake gets no warnings of any kind until that's mended.
 - Cells are separated by a comma, a semicolon, a tab or `|`, whichever the headings use.
 - A comma also separates a list's items, and nothing does inside brackets, or after one that isn't
   closed. Under `met_last_time`, every `;` and line break does, and nothing else.

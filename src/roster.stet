@@ -186,14 +186,28 @@ fn check_headings(headings: [Column?], line: Int) {
   }
 }
 
+// `position` counts from 0.
+fn unread_warning(heading: Str, position: Size) -> Text {
+  shown = tidy(heading)
+  if shown.is_empty() {
+    return "column {position + 1} wasn't read, since it has no heading"
+  }
+
+  "the column \"{shown}\" wasn't read, since that isn't a known heading"
+}
+
+// There's a warning for each column that has something in it, but isn't in the rows.
+type Sheet { rows: List<Row>, warnings: List<Text> }
+
 // This can't use `csv.named_reader`, which refuses a repeated heading even on a column we ignore.
-fn read_rows(text: Str) -> List<Row> {
+fn read_sheet(text: Str) -> Sheet {
   var reader = csv.reader(text, separator_of(text))
   if not next_filled_row(edit reader) { fail Mistake { line: 1, message: "the file is empty" } }
-  headings = reader.row.map(heading => column_of(heading))
+  written = reader.row
+  headings = written.map(heading => column_of(heading))
   check_headings(headings, reader.line)
 
-  var rows = List<Row>()
+  var rows = List<Row>(), is_unread = List.filled(headings.size, false)
   while next_filled_row(edit reader) {
     if reader.row.size != headings.size {
       fail csv.ParseError { line: reader.line, kind: :wrong_cell_count }
@@ -202,9 +216,17 @@ fn read_rows(text: Str) -> List<Row> {
     cells =
       Column.all.map(column => headings.find(column).map(at => column.tidy(reader.row[at])) else "")
     rows.push(Row { line: reader.line, cells: copy cells })
+    for at, cell in reader.row {
+      if headings[at] is none and not tidy(cell).is_empty() { is_unread[at] = true }
+    }
   }
 
-  rows
+  var warnings = List<Text>()
+  for at, heading in written {
+    if is_unread[at] { warnings.push(unread_warning(heading, at)) }
+  }
+
+  Sheet { rows, warnings }
 }
 
 // `found` has the animal that each item names, and no other. An unknown one is every kind.
@@ -398,11 +420,10 @@ fn read_pair(row: Row, edit spellings: Spellings, edit warnings: List<Text>) -> 
   }
 }
 
-fn roster_of(rows: [Row]) -> Roster {
+fn roster_of(rows: [Row], take warnings: List<Text>) -> Roster {
   claim if succeeds { has_every_row(result.pairs, rows) }
 
   var pairs = List<Pair>(), positions = Map<Text, Size>(), spellings = Spellings {}
-  var warnings = List<Text>()
   for position, row in rows {
     invariant has_every_row(pairs, rows[..position])
 
@@ -466,7 +487,7 @@ pub fn names_in(list: Str) -> List<Text> { list.split(';').map(name => tidy(name
 // `added` has the languages that are accepted besides those on the list.
 pub fn read(text: Str, added: [Text] = []) -> Roster {
   claim if succeeds {
-    if read_rows(text) returns rows { has_every_row(result.pairs, rows) }
+    if read_sheet(text) returns sheet { has_every_row(result.pairs, sheet.rows) }
   }
 
   // Whatever a table shares is on the list, or was added by the organizer.
@@ -476,10 +497,10 @@ pub fn read(text: Str, added: [Text] = []) -> Roster {
     }
   }
 
-  rows = read_rows(text) catch csv.ParseError(e) {
+  sheet = read_sheet(text) catch csv.ParseError(e) {
     fail Mistake { line: e.line, message: "{e.kind.message()}" }
   }
 
-  check_languages(rows, added)
-  roster_of(rows)
+  check_languages(sheet.rows, added)
+  roster_of(sheet.rows, sheet.warnings)
 }
