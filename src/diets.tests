@@ -84,15 +84,19 @@ fn meaning(written: Str) -> (Bool, Text) {
 }
 
 test meaning {
-  "vegan"       => (true, "beef and lamb, pork, poultry, gelatin, fish, shellfish, dairy, eggs, honey")
-  "vegetarian"  => (true, "beef and lamb, pork, poultry, gelatin, fish, shellfish")
-  "pescatarian" => (true, "beef and lamb, pork, poultry, gelatin")
-  "pescetarian" => (true, "beef and lamb, pork, poultry, gelatin")
-  "celiac"      => (true, "gluten")
-  "coeliac"     => (true, "gluten")
-  "halal"       => (false, "pork, gelatin, alcohol")
-  "kosher"      => (false, "pork, gelatin, shellfish")
-  "no kiwi"     => (false, "")
+  "vegan"               => (true, "beef and lamb, pork, poultry, gelatin, fish, shellfish, dairy, eggs, honey")
+  "vegetarian"          => (true, "beef and lamb, pork, poultry, gelatin, fish, shellfish")
+  "pescatarian"         => (true, "beef and lamb, pork, poultry, gelatin")
+  "pescetarian"         => (true, "beef and lamb, pork, poultry, gelatin")
+  "celiac"              => (true, "gluten")
+  "coeliac"             => (true, "gluten")
+  "halal"               => (false, "pork, gelatin, alcohol")
+  "kosher"              => (false, "pork, gelatin, shellfish")
+  "no kiwi"             => (false, "")
+  "Sesame or SHELLFISH" => (false, "shellfish, sesame")
+  "no beef/pork"        => (false, "beef and lamb, pork, gelatin")
+  "coconut milk"        => (false, "dairy")
+  "tree nuts"           => (false, "tree nuts, peanuts")
 }
 
 test "a guest who refuses a food by the name in the note is never allowed it" {

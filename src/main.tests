@@ -754,3 +754,31 @@ test "a column that isn't read gets a warning, with a plan, in a revision or wit
     }
   })
 }
+
+test "the foods that a guest named are left out, though the diet isn't understood" with scenarios {
+  with_tool(() => {
+    rows = [
+      `Ana & Luis,52.0921,5.1187,6,English,"no nuts, eggs, fish",,,`,
+      "Mei & Jun,52.0874,5.1242,6,English,no eggplant,,,",
+      "Priya & Dev,52.1012,5.1301,6,English,no nuts (severe),,,",
+    ]
+    planned = run_command("- --effort 1", input: club_file(rows))
+    expect letter_for("Priya & Dev", planned.stdout).ends_with("""
+        Ana & Luis: no nuts; eggs; fish
+        Mei & Jun: no eggplant
+        Leave out: fish, eggs, tree nuts, peanuts.
+        Before you choose a dish, ask Ana & Luis what "eggs" means for them.
+        Before you choose a dish, ask Ana & Luis what "fish" means for them.
+        Before you choose a dish, ask Mei & Jun what "no eggplant" means for them.
+
+      """)
+    expect letter_for("Ana & Luis", planned.stdout).ends_with("""
+        Mei & Jun: no eggplant
+        Priya & Dev: no nuts (severe)
+        Leave out: tree nuts, peanuts.
+        Before you choose a dish, ask Mei & Jun what "no eggplant" means for them.
+        Before you choose a dish, ask Priya & Dev what "no nuts (severe)" means for them.
+
+      """)
+  })
+}
