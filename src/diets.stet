@@ -1,4 +1,5 @@
 // Works out which foods a diet rules out, from the way that it's written.
+import unicode
 
 pub table Food | title: Str {
   red_meat     | "beef and lamb"
@@ -85,8 +86,25 @@ fn excluded_by_phrase(phrase: Str) -> List<Food>? {
   none
 }
 
+// Returns each run of letters.
+pub fn words_of(item: Str) -> List<Str> {
+  unicode.split_where(item, char => not unicode.is_letter(char)).filter(word => not word.is_empty())
+}
+
+// One of the words would rule out this food if it came after "no".
+spec fn names_food(written: Str, food: Food) -> Bool {
+  any word in words_of(written) {
+    foods_called(word.lower_ascii()) is some(foods) and foods.has(food)
+  }
+}
+
 pub fn Diet.read(written: Str) -> Diet {
   claim result.written == written
+
+  // Whatever else a guest writes around a food, it's left out.
+  claim result.is_understood or every food: Food {
+    if names_food(written, food) { result.excludes.has(food) }
+  }
 
   phrase = written.lower_ascii().replace("-", " ")
   if (excluded_by_name(phrase) else excluded_by_phrase(phrase)) is some(excludes) {

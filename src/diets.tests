@@ -53,7 +53,38 @@ test "each word for a food rules out that food, however it's phrased" {
   }
 }
 
-test "under either heading, an allergy to a food reaches both cooks, and it's never called fine" {
+table Gap      | written: Str {
+  space        | " "
+  and_word     | " and "
+  slash        | "/"
+  hyphen       | "-"
+  bracket      | " ("
+  digit        | "2"
+  dash         | "—"
+  longer_words | " eggplant, coconut or soyé "
+  other_script | "。不要、"
+}
+
+data Mention { word: u8, is_in_capitals: Bool, gap: Gap }
+
+test "a diet that isn't understood leaves out just the foods that it names" (
+  mentions: List<Mention>,
+) {
+  single_words = food_words.filter(((word, _)) => not word.contains(" "))
+  var written = "please: ", named = Set<Text>()
+  for mention in mentions {
+    (word, foods) = single_words[Int(mention.word) % single_words.size]
+    written.add(if mention.is_in_capitals { word.upper_ascii() } else { word })
+    written.add(mention.gap.written)
+    for food in foods.split_text(", ") { named.add(food) }
+  }
+
+  diet = Diet.read(written)
+  expect diet.written == written and not diet.is_understood
+  expect Set.of(diet.excludes.map(food => "{food.title}")) == named
+}
+
+test "under either heading, an allergy to a food is left out by both cooks, and never called fine" {
   phrasing = each("_", "no _", "Allergic to _", "_-free", "_ allergy", "_ (badly)")
   cells = each("no honey; _,", "no honey,_", ",cats; _", "_,_")
   for (word, foods) in food_words {
@@ -68,6 +99,9 @@ test "under either heading, an allergy to a food reaches both cooks, and it's ne
     for cook in 1..=2 {
       lines = menus.note(plan, cook).lines()
       expect lines[1].starts_with("  A: ") and lines[1].ends_with(" {written}")
+      to_leave_out = lines.first_where(line => line.starts_with("  Leave out: ")) else ""
+      listed = to_leave_out.trim_prefix("  Leave out: ").trim_suffix(".").split_text(", ").list()
+      expect (written, foods.split_text(", ").all(food => listed.has(food))) == (written, true)
       for line in lines {
         fine = line.strip_prefix("  Fine for all of them: ") else continue
         called_fine = fine.trim_suffix(".").split_text(", ").list()

@@ -2,7 +2,7 @@
 import csv
 import unicode
 import ./animals { Animal }
-import ./diets { Diet }
+import ./diets { Diet, words_of }
 import ./languages
 import ./pairs { Pair, Seats }
 import ./places { Latitude, Longitude, Place }
@@ -51,11 +51,6 @@ const fillers: List<Text> = ["none", "na", "nil", "other", "others", "unknown", 
 fn may_be_language(item: Str) -> Bool {
   letters = words_of(item).join("").lower_ascii()
   not letters.is_empty() and not fillers.has(letters)
-}
-
-// Returns each run of letters.
-fn words_of(item: Str) -> List<Str> {
-  unicode.split_where(item, char => not unicode.is_letter(char)).filter(word => not word.is_empty())
 }
 
 // Splits at commas, semicolons and line breaks. A bracket that isn't closed runs to the end.
