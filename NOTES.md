@@ -19,6 +19,7 @@
 11. If a guest brings an assistance dog to our home, our letter says so.
 12. An `assistance_dog` column with no `yes` changes nothing.
 13. Nothing in an ignored column goes without a warning.
+14. A known food that a guest's diet names is on our list to leave out.
 
 ## Other rules
 - Every pair hosts, whatever the number of pairs. So each table of four pairs is matched by a table
@@ -37,6 +38,8 @@
 - A pair may have a pet that it's allergic to. It still cooks at home. Nor does its own
   assistance dog count against it, though another pair's does.
 - Halal and kosher rule out some foods, but the cook is told to ask, and no food is called fine.
+- In a diet that isn't understood, only the words for foods count, one at a time. So `mostly vegan`
+  leaves out nothing, and `tree nuts (severe)` leaves out peanuts too, as `nuts` does.
 - A pair's own diet isn't in its own note.
 - Two pairs met last time if either says so. A name that isn't in this dinner gets a warning.
 - Names and headings match in any case. A language is printed as it's first spelled in the file.

@@ -110,7 +110,8 @@ pub fn Diet.read(written: Str) -> Diet {
   if (excluded_by_name(phrase) else excluded_by_phrase(phrase)) is some(excludes) {
     Diet { written, excludes, is_understood: true }
   } else {
-    Diet { written, excludes: partly_excluded_by_name(phrase), is_understood: false }
+    named = words_of(written).flat_map(word => foods_called(word.lower_ascii()) else [])
+    Diet { written, excludes: partly_excluded_by_name(phrase) + named, is_understood: false }
   }
 }
 

@@ -215,7 +215,7 @@ test "a food under pet_allergies reaches both cooks" with scenarios {
       What your guests can eat
         Ana & Luis: vegan; peanuts
         Mei & Jun: sesame allergy; fish
-        Leave out: beef and lamb, pork, poultry, gelatin, fish, shellfish, dairy, eggs, honey, sesame.
+        Leave out: beef and lamb, pork, poultry, gelatin, fish, shellfish, dairy, eggs, honey, peanuts, sesame.
         Before you choose a dish, ask Ana & Luis what "peanuts" means for them.
         Before you choose a dish, ask Mei & Jun what "fish" means for them.
 

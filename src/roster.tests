@@ -272,7 +272,11 @@ test "a bracket that isn't closed hides no animal and no diet" {
   pair = read_under_headings("A,0,0,6,English,,cats (badly; dogs,,no nuts (badly; vegan").pairs[0]
   expect pair.avoids == [:any_kind]
   expect pair.diets == [
-    Diet { written: "no nuts (badly; vegan", excludes: [], is_understood: false },
+    Diet {
+      written: "no nuts (badly; vegan",
+      excludes: [:tree_nuts, :peanuts],
+      is_understood: false,
+    },
     Diet { written: "cats (badly; dogs", excludes: [], is_understood: false },
   ]
 }
