@@ -782,3 +782,22 @@ test "the foods that a guest named are left out, though the diet isn't understoo
       """)
   })
 }
+
+test "a Turkish name matches its capitals" with scenarios {
+  with_tool(() => {
+    write_file("tables/plan.txt", june_tables.replace("Lars & Ebba", "Işık & İpek"))
+    club = fifteen_pairs().replace("Lars & Ebba", "Işık & İpek")
+    expect run_command("- --revise tables --out june", input: club).exit_code == 0
+
+    revised = revise_june(club.replace("Işık & İpek", "IŞIK & İPEK"))
+    expect changes_in(revised)[..4] == nobody_moves
+    expect revised.stdout.contains("Itinerary for IŞIK & İPEK\n")
+
+    listed = revise_june(club.replace("French,,,,\n", "French,,,,ışık & ipek\n"))
+    expect listed.stderr == "" and listed.stdout.contains("Işık & İpek with Inés & Marta")
+
+    twice = revise_june(club.replace("Sara & Omid", "IŞIK & İPEK"))
+    expect twice.exit_code == 2
+      and twice.stderr.contains("\"IŞIK & İPEK\" is also the name on line")
+  })
+}
