@@ -42,7 +42,7 @@
   leaves out nothing, and `tree nuts (severe)` leaves out peanuts too, as `nuts` does.
 - A pair's own diet isn't in its own note.
 - Two pairs met last time if either says so. A name that isn't in this dinner gets a warning.
-- Names and headings match in any case. A language is printed as it's first spelled in the file.
+- Headings match in any case. A language is printed as it's first spelled in the file.
 - Items that aren't on the list of languages are reported before any other mistake in a pair's
   cells. An item's line is the one on which its row starts.
 - Blank rows are ignored. So are invisible characters, such as a zero-width space, apart from a

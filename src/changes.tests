@@ -1,5 +1,5 @@
-import unicode
 import ./diets { Diet }
+import ./names
 import ./pairs { Pair }
 import ./plans { Route }
 import ./samples { history_of, nine_routes, plain_club }
@@ -9,7 +9,7 @@ fn revision_to(club: [Pair], routes: [Route]) -> Revision {
   before = Plan.check(plain_club(9), nine_routes())
   var by_key = Map<Text, Text>()
   for position, pair in before.pairs {
-    by_key[unicode.name_key(pair.name)] = letters.letter(before, position)
+    by_key[names.key(pair.name)] = letters.letter(before, position)
   }
 
   Revision {

@@ -1,5 +1,5 @@
 // An earlier plan's seating, as it bears on the pairs who are coming now.
-import unicode
+import ./names
 import ./pairs { Pair }
 import ./plans { Course, Route }
 import ./seatings { Seating }
@@ -20,9 +20,7 @@ pub data History {
   left: List<Text>,  // These are in the order of the old page's hosts.
 }
 
-spec fn is_same_name(one: Str, other: Str) -> Bool {
-  unicode.name_key(one) == unicode.name_key(other)
-}
+spec fn is_same_name(one: Str, other: Str) -> Bool { names.key(one) == names.key(other) }
 
 // `found` is the position of a pair with this name, and is only none if there's no such pair.
 spec fn is_position_of(found: Size?, name: Str, pairs: [Pair]) -> Bool {
@@ -50,11 +48,11 @@ pub fn History.of(seating: Seating, pairs: [Pair]) -> History {
     }
   }
 
-  old_keys = seating.names.map(name => unicode.name_key(name))
-  keys = pairs.map(pair => unicode.name_key(pair.name))
+  old_keys = seating.names.map(name => names.key(name))
+  keys = pairs.map(pair => names.key(pair.name))
   History {
     routes: keys.map(key => old_route(seating.routes[try old_keys.find(key)], old_keys, keys)),
-    left: seating.names.filter(name => not keys.has(unicode.name_key(name))),
+    left: seating.names.filter(name => not keys.has(names.key(name))),
   }
 }
 

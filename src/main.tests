@@ -793,8 +793,8 @@ test "a Turkish name matches its capitals" with scenarios {
     expect changes_in(revised)[..4] == nobody_moves
     expect revised.stdout.contains("Itinerary for IŞIK & İPEK\n")
 
-    listed = revise_june(club.replace("French,,,,\n", "French,,,,ışık & ipek\n"))
-    expect listed.stderr == "" and listed.stdout.contains("Işık & İpek with Inés & Marta")
+    listed = revise_june(club.replace("gluten-free,,,", "gluten-free,,,ışık & ipek"))
+    expect listed.stderr == "" and listed.stdout.contains("Inés & Marta with Işık & İpek")
 
     twice = revise_june(club.replace("Sara & Omid", "IŞIK & İPEK"))
     expect twice.exit_code == 2

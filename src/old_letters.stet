@@ -1,15 +1,15 @@
 // Finds each pair's letter among the files in a folder that an earlier run saved. The page doesn't
 // say which number a pair had, and two pairs' file names may differ in nothing else.
-import unicode
 import ./letters
+import ./names
 import ./seatings { Seating }
 
 pub data File { name: Text, text: Text }
 
-// Each letter that was found, by the `name_key` of its pair.
+// Each letter that was found, by the `names.key` of its pair.
 pub data OldLetters { by_key: Map<Text, Text> }
 
-pub fn OldLetters.of_pair(self, name: Str) -> Text? { @by_key.get(unicode.name_key(name)) }
+pub fn OldLetters.of_pair(self, name: Str) -> Text? { @by_key.get(names.key(name)) }
 
 // Returns the number in a file's name, or none if no letter of this plan could have that name.
 pub fn number_of(file_name: Str, seating: Seating) -> Int? {
@@ -26,13 +26,13 @@ fn as_letter(file: File, seating: Seating) -> Letter? {
 
   // Some disks change the case of a file's name, or how its accents are encoded.
   expected = letters.numbered_file_name(number, seating.club_size, name)
-  if unicode.name_key(file.name) != unicode.name_key(expected) { return none }
-  Letter { key: unicode.name_key(name), number, text: file.text }
+  if names.key(file.name) != names.key(expected) { return none }
+  Letter { key: names.key(name), number, text: file.text }
 }
 
 // Where it's in doubt which letter a pair was sent, the pair has none, and so is sent a new one.
 pub fn find(files: [File], seating: Seating) -> OldLetters {
-  var candidates = Map.of(seating.names, name => (unicode.name_key(name), List<Letter>()))
+  var candidates = Map.of(seating.names, name => (names.key(name), List<Letter>()))
   for file in files {
     letter = as_letter(file, seating) else continue
     if edit candidates.get(letter.key) is some(found) { found.push(letter) }

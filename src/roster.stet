@@ -4,6 +4,7 @@ import unicode
 import ./animals { Animal }
 import ./diets { Diet, words_of }
 import ./languages
+import ./names
 import ./pairs { Pair, Seats }
 import ./places { Latitude, Longitude, Place }
 
@@ -315,9 +316,9 @@ fn read_animals(row: Row, column: Column, edit warnings: List<Text>) -> List<Ani
 // Returns the animals that a diet names, as "cat allergy" does, apart from foods that we know.
 fn animals_in(diet: Str) -> List<Animal> {
   words = words_of(diet).map(word => word.lower_ascii())
-  var names = words.filter(word => word != "any" and word != "all" and not diets.is_food(word))
-  for at in 1..words.size { names.push("{words[at - 1]} {words[at]}") }  // As in "guinea pig".
-  names.filter_map(name => animals.recognize(name))
+  var phrases = words.filter(word => word != "any" and word != "all" and not diets.is_food(word))
+  for at in 1..words.size { phrases.push("{words[at - 1]} {words[at]}") }  // As in "guinea pig".
+  phrases.filter_map(phrase => animals.recognize(phrase))
 }
 
 fn read_avoided(row: Row, edit warnings: List<Text>) -> List<Animal> {
@@ -423,7 +424,7 @@ fn roster_of(rows: [Row], take warnings: List<Text>) -> Roster {
     invariant has_every_row(pairs, rows[..position])
 
     pair = read_pair(row, edit spellings, edit warnings)
-    first = positions.get_or_insert(unicode.name_key(pair.name), position)
+    first = positions.get_or_insert(names.key(pair.name), position)
     if first != position {
       fail Mistake {
         line: row.line,
@@ -440,7 +441,7 @@ fn roster_of(rows: [Row], take warnings: List<Text>) -> Roster {
     var met = List<Size>()
     for name in row.items(:met_last_time) {
       // This isn't a mistake, since a pair from last time needn't come again.
-      other = positions.get(unicode.name_key(name)) else {
+      other = positions.get(names.key(name)) else {
         warnings.push("line {row.line}: \"{name}\" under met_last_time isn't in this dinner")
         continue
       }

@@ -1,5 +1,5 @@
 // Reads who sat where from an organizer's page that an earlier run saved.
-import unicode
+import ./names
 import ./plans { Course, Route }
 
 // A pair is identified by its position in `names`, which has the page's hosts from the top.
@@ -66,7 +66,7 @@ fn seats_at(tables: [Table]) -> List<[List<Size>; 3]> {
 
   var positions = Map<Text, Size>()
   for host, table in tables {
-    if positions.get_or_insert(unicode.name_key(table.host), host) != host {
+    if positions.get_or_insert(names.key(table.host), host) != host {
       fail BadPage { reason: "\"{table.host}\" cooks more than once" }
     }
   }
@@ -74,7 +74,7 @@ fn seats_at(tables: [Table]) -> List<[List<Size>; 3]> {
   var seats = tables.map(_ => [List<Size>(), List<Size>(), List<Size>()])
   for host, table in tables {
     for name in [table.host] + table.guests {
-      pair = positions.get(unicode.name_key(name))
+      pair = positions.get(names.key(name))
         else fail BadPage { reason: "\"{name}\" has no course to cook" }
       seats[pair][Int(table.course)].push(host)
     }
