@@ -76,6 +76,8 @@
   moved.
 - Only the first line of plan.txt and the hosts and guests in its three tables are used. Its line
   endings don't matter. A mistake in the spreadsheet is reported before one in plan.txt.
+- An older plan.txt may have two pairs whose names now count as one, such as `Sıla` and `Sila`. Once
+  one is renamed in the spreadsheet it can be revised, and just those names are still told apart.
 - A pair's old letter is the file that has its "Itinerary for" line, under a name that the planner
   could have given it. Any other file is a stray, even a copy of a letter. If two files fit, one
   whose number is on another pair's only letter is the stray. If that doesn't settle it and they

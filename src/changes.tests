@@ -15,7 +15,7 @@ fn revision_to(club: [Pair], routes: [Route]) -> Revision {
   Revision {
     plan: Plan.check(club, routes),
     history: history_of(before.pairs, before.routes, club),
-    old_letters: OldLetters { by_key },
+    old_letters: OldLetters { keys: names.PageKeys([]), by_key },
   }
 }
 

@@ -1,5 +1,5 @@
 // An earlier plan's seating, as it bears on the pairs who are coming now.
-import ./names
+import ./names { PageKeys }
 import ./pairs { Pair }
 import ./plans { Course, Route }
 import ./seatings { Seating }
@@ -20,13 +20,15 @@ pub data History {
   left: List<Text>,  // These are in the order of the old page's hosts.
 }
 
-spec fn is_same_name(one: Str, other: Str) -> Bool { names.key(one) == names.key(other) }
+spec fn is_same_name(one: Str, other: Str, keys: PageKeys) -> Bool {
+  keys.of(one) == keys.of(other)
+}
 
 // `found` is the position of a pair with this name, and is only none if there's no such pair.
-spec fn is_position_of(found: Size?, name: Str, pairs: [Pair]) -> Bool {
+spec fn is_position_of(found: Size?, name: Str, pairs: [Pair], keys: PageKeys) -> Bool {
   match found {
-    some(position) => position < pairs.size and is_same_name(pairs[position].name, name)
-    none => every pair in pairs { not is_same_name(pair.name, name) }
+    some(position) => position < pairs.size and is_same_name(pairs[position].name, name, keys)
+    none => every pair in pairs { not is_same_name(pair.name, name, keys) }
   }
 }
 
@@ -34,25 +36,31 @@ spec fn is_position_of(found: Size?, name: Str, pairs: [Pair]) -> Bool {
 pub fn History.of(seating: Seating, pairs: [Pair]) -> History {
   claim result.routes.size == pairs.size
   claim every name: Text {
-    result.left.has(name) == (seating.names.has(name) and is_position_of(none, name, pairs))
+    result.left.has(name)
+      == (seating.names.has(name) and is_position_of(none, name, pairs, seating.keys))
   }
 
   claim every position, pair in pairs {
     match result.routes[position] {
-      none => every name in seating.names { not is_same_name(pair.name, name) }
+      none => every name in seating.names { not is_same_name(pair.name, name, seating.keys) }
       some(route) => any at in 0..seating.names.size {
-        is_same_name(pair.name, seating.names[at]) and every course: Course {
-          is_position_of(route.host(course), seating.names[seating.routes[at].host(course)], pairs)
+        is_same_name(pair.name, seating.names[at], seating.keys) and every course: Course {
+          is_position_of(
+            route.host(course),
+            seating.names[seating.routes[at].host(course)],
+            pairs,
+            seating.keys,
+          )
         }
       }
     }
   }
 
-  old_keys = seating.names.map(name => names.key(name))
-  keys = pairs.map(pair => names.key(pair.name))
+  old_keys = seating.names.map(name => seating.keys.of(name))
+  keys = pairs.map(pair => seating.keys.of(pair.name))
   History {
     routes: keys.map(key => old_route(seating.routes[try old_keys.find(key)], old_keys, keys)),
-    left: seating.names.filter(name => not keys.has(names.key(name))),
+    left: seating.names.filter(name => not keys.has(seating.keys.of(name))),
   }
 }
 

@@ -75,3 +75,22 @@ test "a name with another letter matches nowhere" (name: Name, at: u8, letter: L
   changed.letter = letter
   expect matches(written(name, 0), written(other, 1)) == List.filled(6, false)
 }
+
+test "a folder from when Sıla and Sila were two pairs is revised once either is renamed" {
+  var club = plain_club(9)
+  (club[0].name, club[4].name, club[8].name) = ("Sıla", "Sila", "Işık")
+  plan = Plan.check(club, nine_routes())
+  seating = seatings.read(overview.page(plan))
+  files = List.filled_by(9, pair => File {
+    name: letters.file_name(plan, pair),
+    text: letters.letter(plan, pair),
+  })
+
+  (renamed, kept) = each((0, 4), (4, 0))
+  var now = copy club
+  (now[renamed].name, now[8].name) = ("Sıla B", "IŞIK")
+  history = History.of(seating, now)
+  expect history.left == [club[renamed].name] and history.routes[renamed] is none
+  expect history.routes[kept]?.course_cooked(kept) == nine_routes()[kept].course_cooked(kept)
+  expect old_letters.find(files, seating).of_pair(now[kept].name) == files[kept].text
+}

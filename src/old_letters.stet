@@ -1,15 +1,15 @@
 // Finds each pair's letter among the files in a folder that an earlier run saved. The page doesn't
 // say which number a pair had, and two pairs' file names may differ in nothing else.
 import ./letters
-import ./names
+import ./names { PageKeys }
 import ./seatings { Seating }
 
 pub data File { name: Text, text: Text }
 
-// Each letter that was found, by the `names.key` of its pair.
-pub data OldLetters { by_key: Map<Text, Text> }
+// Each letter that was found, by the key of its pair's name.
+pub data OldLetters { keys: PageKeys, by_key: Map<Text, Text> }
 
-pub fn OldLetters.of_pair(self, name: Str) -> Text? { @by_key.get(names.key(name)) }
+pub fn OldLetters.of_pair(self, name: Str) -> Text? { @by_key.get(@keys.of(name)) }
 
 // Returns the number in a file's name, or none if no letter of this plan could have that name.
 pub fn number_of(file_name: Str, seating: Seating) -> Int? {
@@ -27,12 +27,12 @@ fn as_letter(file: File, seating: Seating) -> Letter? {
   // Some disks change the case of a file's name, or how its accents are encoded.
   expected = letters.numbered_file_name(number, seating.club_size, name)
   if names.key(file.name) != names.key(expected) { return none }
-  Letter { key: names.key(name), number, text: file.text }
+  Letter { key: seating.keys.of(name), number, text: file.text }
 }
 
 // Where it's in doubt which letter a pair was sent, the pair has none, and so is sent a new one.
 pub fn find(files: [File], seating: Seating) -> OldLetters {
-  var candidates = Map.of(seating.names, name => (names.key(name), List<Letter>()))
+  var candidates = Map.of(seating.names, name => (seating.keys.of(name), List<Letter>()))
   for file in files {
     letter = as_letter(file, seating) else continue
     if edit candidates.get(letter.key) is some(found) { found.push(letter) }
@@ -51,5 +51,5 @@ pub fn find(files: [File], seating: Seating) -> OldLetters {
     }
   }
 
-  OldLetters { by_key }
+  OldLetters { keys: seating.keys, by_key }
 }

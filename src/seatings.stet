@@ -1,10 +1,11 @@
 // Reads who sat where from an organizer's page that an earlier run saved.
-import ./names
+import ./names { PageKeys }
 import ./plans { Course, Route }
 
 // A pair is identified by its position in `names`, which has the page's hosts from the top.
 pub type Seating {
   pub readonly names: List<Text>,
+  pub readonly keys: PageKeys,
   pub readonly routes: List<Route>,
   pub readonly club_size: Int,  // This is from the page's title. The letters are numbered up to it.
 }
@@ -59,14 +60,14 @@ spec fn are_below(seats: [[List<Size>; 3]], limit: Int) -> Bool {
 }
 
 // Returns the hosts at whose tables each pair sits, for each course.
-fn seats_at(tables: [Table]) -> List<[List<Size>; 3]> {
+fn seats_at(tables: [Table], keys: PageKeys) -> List<[List<Size>; 3]> {
   claim if succeeds {
     result.size == tables.size and are_below(result, tables.size)
   }
 
   var positions = Map<Text, Size>()
   for host, table in tables {
-    if positions.get_or_insert(names.key(table.host), host) != host {
+    if positions.get_or_insert(keys.of(table.host), host) != host {
       fail BadPage { reason: "\"{table.host}\" cooks more than once" }
     }
   }
@@ -74,7 +75,7 @@ fn seats_at(tables: [Table]) -> List<[List<Size>; 3]> {
   var seats = tables.map(_ => [List<Size>(), List<Size>(), List<Size>()])
   for host, table in tables {
     for name in [table.host] + table.guests {
-      pair = positions.get(names.key(name))
+      pair = positions.get(keys.of(name))
         else fail BadPage { reason: "\"{name}\" has no course to cook" }
       seats[pair][Int(table.course)].push(host)
     }
@@ -96,8 +97,10 @@ pub fn read(page: Str) -> Seating {
   tables = read_tables(lines)
   if tables.is_empty() { fail BadPage { reason: "it has no tables" } }
 
+  hosts = tables.map(table => table.host)
+  keys = PageKeys(hosts)
   var routes = List<Route>()
-  for pair, seats in seats_at(tables) {
+  for pair, seats in seats_at(tables, keys) {
     routes.push(Route {
       starter: only_seat(seats[0], tables[pair].host, :starter),
       main: only_seat(seats[1], tables[pair].host, :main),
@@ -105,5 +108,5 @@ pub fn read(page: Str) -> Seating {
     })
   }
 
-  Seating { names: tables.map(table => table.host), routes, club_size }
+  Seating { names: hosts, keys, routes, club_size }
 }
