@@ -1,5 +1,6 @@
 import random
 import ./drafts { Draft, Score }
+import ./places { Place }
 import ./plans { Course }
 import ./samples { Cats, Dogs, Member, Spare, Speaks, club_of, history_of, plain_club }
 
@@ -282,4 +283,35 @@ test "pairs who join get the tables and the short journeys that a fresh plan wou
 
   // The two towns are over 100 km apart, and each can fill a dinner.
   for pair in 0..24 { expect plan.journeys(pair).all(km => km < 30.0) }
+}
+
+// Returns a plain club in towns of these sizes, which are 55 km apart and about 1 km across.
+fn club_in_towns(sizes: [Size]) -> List<Pair> {
+  var club = List<Pair>()
+  for town, size in sizes {
+    for at, pair in plain_club(size) {
+      home = Place {
+        latitude: 52.5 - 0.5 * F64(town) + 0.002 * F64(at % 6),
+        longitude: 5.0 + 0.003 * F64(at / 6),
+      }
+
+      club.push(Pair { ..pair, name: "P{club.size}", home })
+    }
+  }
+
+  club
+}
+
+fn longest_journey(plan: Plan) -> F64 {
+  List.filled_by(plan.pairs.size, pair => plan.journeys(pair)).join([]).max() else 0.0
+}
+
+test "two towns of 15 pairs with seats to spare don't travel to each other" {
+  expect longest_journey(make_plan(club_in_towns([15, 15]), each(1, 2, 3), 10)) < 1.0
+}
+
+test "towns of 13 and 14 pairs mix, so that every table has three" {
+  plan = make_plan(club_in_towns([13, 14]), 1, 10)
+  expect longest_journey(plan) > 50.0
+  expect Draft.new(plan.pairs, plan.routes).score is Score { repeats: 0, unevenness: 0, .. }
 }
