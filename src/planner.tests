@@ -315,3 +315,56 @@ test "towns of 13 and 14 pairs mix, so that every table has three" {
   expect longest_journey(plan) > 50.0
   expect Draft.new(plan.pairs, plan.routes).score is Score { repeats: 0, unevenness: 0, .. }
 }
+
+// Returns these pairs as the spreadsheet for their own dinner would have them.
+fn club_of_just(members: [Size], club: [Pair]) -> List<Pair> {
+  members.map(member => Pair {
+    ..club[member],
+    met_last_time: club[member].met_last_time.filter_map(other => members.find(other)),
+  })
+}
+
+fn score_of(plan: Plan) -> Score { Draft.new(plan.pairs, plan.routes).score }
+
+test "nobody leaves their town if each town does as well alone, and no plan gets worse" {
+  set_time_limit(120s)
+  var rng = random.new(1), stayed = 0
+  for seed in 0..30 {
+    // The towns are in a row, at least 15 km apart, and the spreadsheet has them in any order.
+    var town_of = List<Size>(), latitudes: List<F64> = [52.0]
+    town_count = rng.between(2, 3)
+    for town in 0..town_count {
+      town_of += List.filled(3 * rng.between(3, 7), Size(town))
+      latitudes.push(latitudes[town] + 0.14 + rng.float().powi(4))
+    }
+
+    rng.shuffle(edit town_of)
+    everyone = List.filled_by(town_of.size, pair => Size(pair))
+    towns = List.filled_by(town_count, town => everyone.filter(pair => town_of[pair] == town))
+    var club = plain_club(town_of.size)
+    for position, edit pair in club {
+      pair.home.latitude = latitudes[town_of[position]] + 0.03 * rng.float()
+      pair.home.longitude = 0.05 * rng.float()
+      pair.seats = rng.between(6, 10)
+      pair.met_last_time =
+        rng.sample(towns[town_of[position]], seed % 3).filter(other => other != position)
+    }
+
+    var alone = Score {}
+    for town in towns {
+      alone.add(score_of(make_plan(club_of_just(town, club), seed, 2)), 1)
+    }
+
+    plan = make_plan(club, seed, 2)
+    expect score_of(plan) <= Draft.new(club, search.best_routes(club, seed, 2)).score
+    if Score { ..score_of(plan), travel: 0 } < Score { ..alone, travel: 0 } { continue }
+
+    stayed += 1
+    leavers = everyone.filter(
+      pair => Course.all.any(course => town_of[plan.routes[pair].host(course)] != town_of[pair])
+    )
+    expect (seed, leavers) == (seed, [])
+  }
+
+  expect 10 < stayed < 28  // Both answers have to be common for this to be much of a test.
+}
