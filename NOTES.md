@@ -60,6 +60,10 @@
   `other`, `others`, `unknown`, `etc` or `tbd`. It's dropped, even if `--more-languages` names it,
   and a pair needs one that's left.
 - A home with 4 or 5 seats hosts one other pair. Fewer than 4 seats is a mistake.
+- A town is a group of homes with no gap of 15 km in it, and then with no gap of 5 km. A group of
+  fewer than 9 pairs belongs to the nearest town, and towns whose pairs aren't a multiple of three
+  are planned together. If one town does need another, the search over the whole club decides for
+  all of them.
 - A course may have fewer tables than the others, and larger ones, if that's what the seats allow.
 - With `--out`, the organizer's page is printed too, and is saved last as plan.txt. If saving fails,
   the letters that were saved stay, and the folder has to be emptied before another try.

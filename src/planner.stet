@@ -7,6 +7,7 @@ import ./plans { Fault, Plan, Route }
 import ./repairs
 import ./revising
 import ./search { Effort }
+import ./towns
 
 pub data NoPlan { reason: Text }
 
@@ -18,7 +19,7 @@ pub fn make_plan(pairs: [Pair], seed: Int, effort: Effort) -> Plan {
     fail NoPlan { reason: "no plan is possible:\n  {reasons.join("\n  ")}" }
   }
 
-  Plan.check(pairs, search.best_routes(pairs, seed, effort)) catch fault {
+  Plan.check(pairs, towns.best_routes(pairs, seed, effort)) catch fault {
     fail NoPlan {
       reason: "no plan was found. In the closest try, {describe(fault, pairs)}. "
         + "If a larger --effort doesn't help, ask for more seats or languages",

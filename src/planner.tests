@@ -368,3 +368,22 @@ test "nobody leaves their town if each town does as well alone, and no plan gets
 
   expect 10 < stayed < 28  // Both answers have to be common for this to be much of a test.
 }
+
+test "a pair that needs the other town's language is still sent there" {
+  var club = club_in_towns([12, 12])
+  club[0].languages = ["Thai"]
+  for edit pair in club[12..] { pair.languages.push("Thai") }
+  expect make_plan(club, 1, 5).guests(0).all(guest => guest >= 12)
+}
+
+test "a town stays together though it has two parts, and apart from one that it nearly touches" {
+  var spread = club_in_towns([21, 21]), close = club_in_towns([15, 15])
+  for position, edit pair in spread {
+    pair.home.longitude += if position % 21 < 10 { 0.1 } else { 0.0 }
+  }
+
+  for edit pair in close[15..] { pair.home.latitude += 0.4 }
+  seed = each(1, 2, 3)
+  expect longest_journey(make_plan(spread, seed, 2)) < 9.0
+  expect longest_journey(make_plan(close, seed, 2)) < 2.0
+}

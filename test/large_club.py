@@ -298,3 +298,22 @@ check(with_dogs(make_club(200)), effort=20)
 
 # Some of these dogs were to meet a pair that avoids them, so somebody has to move.
 assert check_revision(with_dogs(make_club(50)), 40, "fifty", "fifty-with-dogs")[2] > 0
+
+
+def in_towns(size, count):
+    """Returns a club with seats to spare, whose towns are 55 km apart."""
+    return {
+        f"Pair {town * size + at}": Pair(
+            "Elm Street", 52.5 - town / 2 + at % 6 * 0.002, 5 + at // 6 * 0.003, 8, ["English"],
+            [], [], [], [],
+        )
+        for town in range(count)
+        for at in range(size)
+    }
+
+
+for size, count, effort in (15, 2, 200), (333, 3, 8):
+    folder = f"towns-of-{size}"
+    assert check(in_towns(size, count), effort, folder) == 0
+    for name, at in hosts_in(saved_letters(folder)).items():
+        assert len({int(pair.split()[1]) // size for pair in [name, *at.values()]}) == 1, name

@@ -1,0 +1,134 @@
+// Plans each town of a club alone, where that's better. The search over the whole club seldom finds
+// such a plan: once a town has too many cooks of one course, no single move brings a guest home.
+import graph
+import ./drafts { Draft, Score }
+import ./moves
+import ./obstacles
+import ./pairs { Pair }
+import ./places { Point }
+import ./plans { Course, Route }
+import ./search { Best, Effort }
+
+// Homes that are closer than a gap are in the same town. A town may have outlying parts, and two
+// may nearly touch, so both of these are tried.
+const gaps_km = [15.0, 5.0]
+
+const min_town_size = 9  // Fewer pairs can't dine alone without meeting twice.
+
+// A town is first planned with the effort divided by this, which gives nearly as short journeys.
+const haste = 8
+
+// Returns the groups of pairs that might each hold a dinner alone, from the smallest.
+fn find(pairs: [Pair], gap_km: F64) -> List<List<Size>> {
+  everyone = List.filled_by(pairs.size, pair => Size(pair))
+  var links = graph.UnionFind.new()
+  for pair in everyone {
+    for other in 0..pair {
+      if pairs[pair].home.km_to(pairs[other].home) < gap_km { _ = links.union(pair, other) }
+    }
+  }
+
+  // A farm or a hamlet belongs to the nearest town.
+  homes = pairs.map(pair => pair.home.point())
+  loop {
+    hamlet = groups_by(links.labels(pairs.size)).first_where(group => group.size < min_town_size)
+      else break
+    others = everyone.filter(other => not hamlet.has(other))
+    nearest = others.min_by(other => squared_distance(homes[other], hamlet, homes)) else break
+    _ = links.union(hamlet[0], nearest)
+  }
+
+  // Towns that can't fill tables of three alone stay together, since those outrank journeys.
+  uneven = groups_by(links.labels(pairs.size)).filter(town => town.size % 3 != 0)
+  for town in uneven { _ = links.union(town[0], uneven[0][0]) }
+  groups_by(links.labels(pairs.size)).sorted_by(town => town.size)
+}
+
+fn squared_distance(home: Point, group: [Size], homes: [Point]) -> Int {
+  group.map(pair => homes[pair].squared_distance(home)).min() else panic("a group has a pair")
+}
+
+// Returns the positions that have each label.
+fn groups_by(labels: [Size]) -> List<List<Size>> {
+  List.filled_by(labels.size, pair => Size(pair)).group_by(pair => labels[pair]).values()
+}
+
+fn has_leaver(town: [Size], routes: [Route]) -> Bool {
+  town.any(pair => Course.all.any(course => not town.has(routes[pair].host(course))))
+}
+
+// Returns the town's pairs as a club of their own.
+fn club_of(town: [Size], pairs: [Pair]) -> List<Pair> {
+  town.map(pair => Pair {
+    ..pairs[pair],
+    met_last_time: pairs[pair].met_last_time.filter_map(other => town.find(other)),
+  })
+}
+
+fn searched(pairs: [Pair], seed: Int, effort: Effort) -> Best {
+  routes = search.best_routes(pairs, seed, effort)
+  Best { score: Draft.new(pairs, routes).score, routes }
+}
+
+// Returns all that outranks the journeys.
+fn flaws(score: Score) -> Score { Score { ..score, travel: 0 } }
+
+fn total_flaws(parts: [Best]) -> Score {
+  var total = Score {}
+  for part in parts { total.add(part.score, 1) }
+  flaws(total)
+}
+
+// Returns a seating for each club. They have no more flaws than `goal`, if a search of each with
+// the whole effort can do that.
+fn search_each(clubs: [List<Pair>], goal: Score, seed: Int, effort: Effort) -> List<Best> {
+  var parts = clubs.map(club => searched(club, seed, effort.ceil_div(haste)))
+  for at, club in clubs {
+    if total_flaws(parts) <= goal or total_flaws(parts[..at]) > goal { break }
+    if flaws(parts[at].score) == Score {} { continue }
+    again = searched(club, seed, effort)
+    if again.score < parts[at].score { parts[at] = again }
+  }
+
+  parts
+}
+
+// Returns a seating that keeps the rules, in which nobody leaves their town.
+fn search_apart(
+  pairs: [Pair],
+  towns: [List<Size>],
+  goal: Score,
+  seed: Int,
+  effort: Effort,
+) -> Best? {
+  clubs = towns.map(town => club_of(town, pairs))
+  if clubs.any(club => not obstacles.find(club).is_empty()) { return none }
+
+  var routes = List.filled(pairs.size, Route { starter: 0, main: 0, dessert: 0 })
+  for at, part in search_each(clubs, goal, seed, effort) {
+    town = towns[at]
+    for member, route in part.routes {
+      for course in Course.all {
+        routes[town[member]].set_host(course, town[route.host(course)])
+      }
+    }
+  }
+
+  score = Draft.new(pairs, routes).score
+  if score.faults == 0 { Best { routes, score } } else { none }
+}
+
+// Returns what `search.best_routes` does, unless it's better to plan each town alone.
+pub fn best_routes(pairs: [Pair], seed: Int, effort: Effort) -> List<Route> {
+  require pairs.size >= moves.min_pairs
+
+  var best = searched(pairs, seed, effort), divisions = gaps_km.map(gap => find(pairs, gap))
+  divisions.dedup()
+  for towns in divisions {
+    if not towns.any(town => has_leaver(town, best.routes)) { continue }
+    apart = search_apart(pairs, towns, flaws(best.score), seed, effort) else continue
+    if apart.score < best.score { best = apart }
+  }
+
+  best.routes
+}
