@@ -2,7 +2,9 @@ import random
 import ./history { OldRoute }
 import ./meetings
 import ./plans { Plan }
-import ./samples { Cats, Dogs, Member, Spare, Speaks, club_of, history_of, plain_club }
+import ./samples {
+  Cats, Dogs, Member, Spare, Speaks, after_a_hall, club_of, history_of, plain_club,
+}
 import ./search
 
 fn is_plan_without_repeats(club: [Pair], routes: [Route]) -> Bool {
@@ -64,22 +66,6 @@ test "a cancellation's guests are reseated exactly when trying every way finds o
   }
 
   expect 40 < possible < 200  // Both answers have to be common for this to be much of a test.
-}
-
-// Returns the history of a club whose starter in a hall is cancelled. Its guests were the first
-// `count` pairs, who cook desserts. The next `count` cook starters, and the rest main courses.
-fn after_a_hall(count: Size) -> History {
-  var routes = List<OldRoute?>()
-  for at in 0..count { routes.push(OldRoute { hosts: [none, 2 * count + at, at] }) }
-  for at in 0..count {
-    routes.push(OldRoute { hosts: [count + at, 2 * count + (at + 1) % count, (at + 2) % count] })
-  }
-
-  for at in 0..count {
-    routes.push(OldRoute { hosts: [count + at, 2 * count + at, (at + 5) % count] })
-  }
-
-  History { routes, left: ["The hall"] }
 }
 
 test "a hall's guests fill the last places, and one place too few is seen at once" {

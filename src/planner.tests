@@ -2,7 +2,9 @@ import random
 import ./drafts { Draft, Score }
 import ./places { Place }
 import ./plans { Course }
-import ./samples { Cats, Dogs, Member, Spare, Speaks, club_of, history_of, plain_club }
+import ./samples {
+  Cats, Dogs, Member, Spare, Speaks, after_a_hall, club_of, history_of, plain_club,
+}
 
 // A slow model of the spec, which tries every way to choose the hosts and seat the guests. The
 // courses don't depend on each other once the hosts are chosen, since meeting twice is allowed.
@@ -386,4 +388,32 @@ test "a town stays together though it has two parts, and apart from one that it 
   seed = each(1, 2, 3)
   expect longest_journey(make_plan(spread, seed, 2)) < 9.0
   expect longest_journey(make_plan(close, seed, 2)) < 2.0
+}
+
+// There's no time limit of its own here, so stet fails a run that takes far more steps than usual.
+test "whatever keeps a hall's guests apart, the least effort gives a revision soon" {
+  var rng = random.new(each(0..12))
+  per_table = rng.between(2, 3)
+  count = per_table * rng.between(6, 9)
+  var club = plain_club(3 * count)
+  for edit pair in club { pair.languages = ["English", "French", "Thai"] }
+
+  // The other starters have just enough places between them.
+  for at, edit host in club[count..2 * count] {
+    host.seats = if at < count / per_table { 4 + 2 * per_table } else { 4 }
+  }
+
+  has_dogs = rng.chance(0.5)
+  kinds = rng.between(2, 3)
+  for edit guest in club[..count] {
+    kind = rng.below(kinds)
+    if has_dogs {
+      guest.has_assistance_dog = kind == 0
+      if kind == 1 { guest.avoids = [:dog] }
+    } else {
+      guest.languages = [guest.languages[kind]]
+    }
+  }
+
+  _ = revise(club, after_a_hall(count), 1, 1)
 }

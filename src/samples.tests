@@ -1,5 +1,5 @@
 // Clubs and plans that several modules' tests use.
-import ./history { History }
+import ./history { History, OldRoute }
 import ./overview
 import ./pairs { Pair }
 import ./places { Place }
@@ -76,4 +76,20 @@ pub fn nine_routes() -> List<Route> {
 // Returns what the page for `club` and its `routes` says about the pairs who are coming `now`.
 pub fn history_of(club: [Pair], routes: [Route], now: [Pair]) -> History {
   History.of(seatings.read(overview.page(Plan.check(club, routes))), now)
+}
+
+// Returns the history of a club whose starter in a hall is cancelled. Its guests were the first
+// `count` pairs, who cook desserts. The next `count` cook starters, and the rest main courses.
+pub fn after_a_hall(count: Size) -> History {
+  var routes = List<OldRoute?>()
+  for at in 0..count { routes.push(OldRoute { hosts: [none, 2 * count + at, at] }) }
+  for at in 0..count {
+    routes.push(OldRoute { hosts: [count + at, 2 * count + (at + 1) % count, (at + 2) % count] })
+  }
+
+  for at in 0..count {
+    routes.push(OldRoute { hosts: [count + at, 2 * count + at, (at + 5) % count] })
+  }
+
+  History { routes, left: ["The hall"] }
 }
