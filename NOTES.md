@@ -20,6 +20,7 @@
 12. An `assistance_dog` column with no `yes` changes nothing.
 13. Nothing in an ignored column goes without a warning.
 14. A known food that a guest's diet names is on our list to leave out.
+15. The same file and options give the same plan, however fast the machine.
 
 ## Other rules
 - Every pair hosts, whatever the number of pairs. So each table of four pairs is matched by a table
@@ -73,7 +74,8 @@
   moves, and then for what a fresh plan does. As there, sharing all three tables counts as two
   repeats.
 - If one pair cancels, and reseating its guests can give a plan where nobody meets twice, nobody
-  else moves. If a fresh run with the same seed and effort finds a plan, so does a revision.
+  else moves, within README.md's limit for more than four guest pairs. If a fresh run with the same
+  seed and effort finds a plan, so does a revision.
 - "Reseating its guests" covers only the course that the cancelled pair was to cook. If they'd have
   to move at another course too, as when it was a host's only guest, the usual order decides.
 - A home is known by its hosts. So a new address isn't a move, and a renamed host's guests have

@@ -1,13 +1,22 @@
 // Finds new seats for the guests of one pair that has cancelled, and leaves everyone else where
-// they were. Unlike the annealing, it never misses a way to do that.
+// they were. Unlike the annealing, it never misses a way to do that, unless it runs out of tries.
 import graph
 import ./drafts { Draft }
 import ./history { History }
 import ./pairs { Pair }
 import ./plans { Course, Route }
+import ./search { Effort }
+
+// A hall's guests may have more ways than could ever be tried. This many tries, for each pair and
+// each unit of effort, take about as long as a fresh plan. They're counted and not timed, so that
+// every machine gives the same plan.
+//
+// Four guests never need more than 80 for each pair. If each has as many tables open as there are
+// guests, the first way works, so `seat_all` has guests to seat at most 1 + 3 + 6 + 6 times.
+const tries_per_pair = 800
 
 // Returns routes that keep the rules, on which nobody meets twice and just those guests move.
-pub fn reseat_guests(pairs: [Pair], history: History) -> List<Route>? {
+pub fn reseat_guests(pairs: [Pair], history: History, effort: Effort) -> List<Route>? {
   if history.left.size != 1 { return none }
 
   // Until it has a seat, a guest waits alone at home, which counts as one fault.
@@ -33,11 +42,9 @@ pub fn reseat_guests(pairs: [Pair], history: History) -> List<Route>? {
     .filled_by(pairs.size, pair => Size(pair))
     .filter(pair => routes[pair].host(course) == pair and not waiting.has(pair))
   if not is_sound(draft, waiting.size) { return none }
-  if (Reseating { pairs, course, hosts }).seat_all(edit draft, waiting) {
-    draft.routes
-  } else {
-    none
-  }
+  tries_left = tries_per_pair * pairs.size * effort
+  var reseating = Reseating { pairs, course, hosts, tries_left }
+  if reseating.seat_all(edit draft, waiting) { draft.routes } else { none }
 }
 
 // Returns whether all that's wrong is that some guests have no seat.
@@ -46,14 +53,20 @@ fn is_sound(draft: Draft, waiting_count: Int) -> Bool {
 }
 
 // `hosts` are the other cooks of the course that has lost a table.
-type Reseating { pairs: [Pair], course: Course, hosts: List<Size> }
+type Reseating { pairs: [Pair], course: Course, hosts: List<Size>, tries_left: Int }
 
 // The hosts at whose tables a guest could sit down now.
 data Choice { guest: Size, hosts: List<Size> }
 
-// Tries every way, beginning with the guest who has the fewest. Another guest never makes a table
-// fit that didn't, so a dead end is final.
-fn Reseating.seat_all(self, edit draft: Draft, waiting: [Size]) -> Bool {
+// Tries every way while it has tries left, beginning with the guest who has the fewest. Another
+// guest never makes a table fit that didn't, so a dead end is final.
+fn Reseating.seat_all(edit self, edit draft: Draft, waiting: [Size]) -> Bool {
+  if waiting.is_empty() { return true }
+
+  // Each guest tries each table, and `has_room` has a node for each pair.
+  @tries_left -= waiting.size * @hosts.size + @pairs.size
+  if @tries_left < 0 { return false }
+
   start = draft.mark()
   var choices = List<Choice>()
   for guest in waiting {
@@ -67,7 +80,7 @@ fn Reseating.seat_all(self, edit draft: Draft, waiting: [Size]) -> Bool {
     choices.push(Choice { guest, hosts: open })
   }
 
-  next = choices.min_by(choice => choice.hosts.size) else return true
+  next = choices.min_by(choice => choice.hosts.size) else panic("a guest is waiting")
   if Course.all.any(other => other != @course and not @has_room(draft, choices, other)) {
     return false
   }

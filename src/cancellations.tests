@@ -52,7 +52,7 @@ test "a cancellation's guests are reseated exactly when trying every way finds o
 
       _ = club.remove(rng.below(size))
       history = history_of(plain_club(size), routes, club)
-      found = reseat_guests(club, history)
+      found = reseat_guests(club, history, 1)
       expect (found is not none) == can_be_reseated(club, history.routes, [])
       reseated = found else continue
       possible += 1
@@ -71,11 +71,11 @@ test "a cancellation's guests are reseated exactly when trying every way finds o
 test "a hall's guests fill the last places, and one place too few is seen at once" {
   var club = plain_club(90)
   for edit pair in club { pair.seats = 6 }
-  routes = reseat_guests(club, after_a_hall(30)) else panic("there's a place for each")
+  routes = reseat_guests(club, after_a_hall(30), 200) else panic("there's a place for each")
   expect is_plan_without_repeats(club, routes)
 
   club[30].seats = 4
-  expect reseat_guests(club, after_a_hall(30)) is none
+  expect reseat_guests(club, after_a_hall(30), 200) is none
 }
 
 test "guests who meet at another course get a table each, or it's seen at once that they can't" {
@@ -90,8 +90,33 @@ test "guests who meet at another course get a table each, or it's seen at once t
     }
   }
 
-  expect reseat_guests(club, history) is not none
+  expect reseat_guests(club, history, 200) is not none
 
   club[40].seats = 4
-  expect reseat_guests(club, history) is none
+  expect reseat_guests(club, history, 200) is none
+}
+
+test "four guests are settled with the least effort, just as with the most" {
+  var rng = random.new(1), history = after_a_hall(12), possible = 0
+  for guest in 4..12 {
+    history.routes[guest] = OldRoute { hosts: [12 + (guest + 3) % 12, 24 + guest, guest] }
+  }
+
+  for _ in 0..200 {
+    var club = plain_club(36)
+    for edit pair in club { pair.languages = ["English", "French", "Thai"] }
+    for edit guest in club[..4] {
+      guest.languages = rng.sample(guest.languages, rng.between(1, 2))
+    }
+
+    for at, edit host in club[12..24] {
+      host.seats = (if 3 <= at < 7 { 4 } else { 6 }) + if rng.chance(0.2) { 4 } else { 0 }
+    }
+
+    found = reseat_guests(club, history, 1)
+    expect found == reseat_guests(club, history, 1_000_000)
+    possible += Int(found is not none)
+  }
+
+  expect 40 < possible < 160  // Both answers have to be common for this to be much of a test.
 }

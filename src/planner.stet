@@ -1,4 +1,5 @@
-// Finds a plan, or says what's in the way.
+// Finds a plan, or says what's in the way. It can't read a clock, so the same file and options give
+// the same plan however fast the machine is.
 import ./cancellations
 import ./history { History }
 import ./obstacles
@@ -11,7 +12,7 @@ import ./towns
 
 pub data NoPlan { reason: Text }
 
-pub fn make_plan(pairs: [Pair], seed: Int, effort: Effort) -> Plan {
+pub fn make_plan(pairs: [Pair], seed: Int, effort: Effort) -> Plan uses nothing {
   claim if succeeds { identical(result.pairs[..], pairs) }
 
   reasons = obstacles.find(pairs)
@@ -28,7 +29,7 @@ pub fn make_plan(pairs: [Pair], seed: Int, effort: Effort) -> Plan {
 }
 
 // Returns a plan that changes little of an earlier one.
-pub fn revise(pairs: [Pair], history: History, seed: Int, effort: Effort) -> Plan {
+pub fn revise(pairs: [Pair], history: History, seed: Int, effort: Effort) -> Plan uses nothing {
   require history.routes.size == pairs.size
   claim if succeeds { identical(result.pairs[..], pairs) }
   claim if history.same_routes() is some(routes) and plans.keeps_the_rules(pairs, routes) {
@@ -42,7 +43,7 @@ pub fn revise(pairs: [Pair], history: History, seed: Int, effort: Effort) -> Pla
   if obstacles.find(pairs).is_empty() {
     // No plan moves fewer pairs than the first of these, so the search can only swap it for another
     // that moves the same ones.
-    start = cancellations.reseat_guests(pairs, history) else repairs.patch(history.routes)
+    start = cancellations.reseat_guests(pairs, history, effort) else repairs.patch(history.routes)
     routes = revising.best_routes(pairs, history.routes, start, seed, effort)
     if checked(pairs, routes) is some(plan) { return plan }
   }

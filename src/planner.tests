@@ -415,5 +415,5 @@ test "whatever keeps a hall's guests apart, the least effort gives a revision so
     }
   }
 
-  _ = revise(club, after_a_hall(count), 1, 1)
+  expect revise(club, after_a_hall(count), 1, 1).pairs == club
 }
