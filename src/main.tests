@@ -801,3 +801,197 @@ test "a Turkish name matches its capitals" with scenarios {
       and twice.stderr.contains("\"IŞIK & İPEK\" is also the name on line")
   })
 }
+
+const nine_pairs = """
+  name,address,latitude,longitude,seats,languages,diets,pets,pet_allergies,met_last_time
+  Ana & Luis,,52.0921,5.1187,6,English,,,,
+  Mei & Jun,,52.0874,5.1242,6,English,,,,
+  Priya & Dev,,52.1012,5.1301,6,English,no nuts; gluten-free,,,
+  Tom & Sam,7 Station Square,52.0893,5.1098,6,English,,,,
+  Zoe & Luc,,52.0812,5.1335,6,English,,,,
+  Olga & Ivan,,52.0958,5.1419,6,English,,,,
+  Kofi & Abena,,52.0779,5.1156,6,English,,,,
+  Hana & Kenji,,52.1034,5.0987,6,English,,,,
+  Noor & Jo,,52.0905,5.1221,6,English,,,,
+
+  """
+
+const nine_tables = """
+  Progressive dinner for 9 pairs
+
+  Starter
+    Hosts         Guests                   People  Language
+    Ana & Luis    Mei & Jun; Priya & Dev   6       English
+    Tom & Sam     Zoe & Luc; Olga & Ivan   6       English
+    Kofi & Abena  Hana & Kenji; Noor & Jo  6       English
+
+  Main course
+    Hosts         Guests                     People  Language
+    Mei & Jun     Tom & Sam; Noor & Jo       6       English
+    Zoe & Luc     Priya & Dev; Kofi & Abena  6       English
+    Hana & Kenji  Ana & Luis; Olga & Ivan    6       English
+
+  Dessert
+    Hosts        Guests                   People  Language
+    Priya & Dev  Tom & Sam; Hana & Kenji  6       English
+    Olga & Ivan  Mei & Jun; Kofi & Abena  6       English
+    Noor & Jo    Ana & Luis; Zoe & Luc    6       English
+
+  """
+
+// Saves the club's page and letters in the folder june, with the seating that `tables` gives.
+fn save_as_june(club: Str, tables: Str) {
+  write_file("tables/plan.txt", tables)
+  expect run_command("- --revise tables --out june", input: club).exit_code == 0
+}
+
+test "an old folder with both Sıla and Sila is revised once one of them is renamed" with scenarios {
+  with_tool(() => {
+    // No spreadsheet can have both names today, so Sila gets its name after the folder is saved.
+    club = nine_pairs.replace("Mei & Jun", "Sıla & Can")
+    save_as_june(club, nine_tables.replace("Mei & Jun", "Sıla & Can"))
+    main_host().edit_disk(disk => {
+      disk.files = Map.of_pairs(
+        disk.files.map(
+          (path, bytes) => (
+            path.replace("zoe-luc", "sila-can"),
+            bytes.replace("Zoe & Luc", "Sila & Can"),
+          )
+        )
+      )
+    })
+
+    expect changes_in(revise_june(club.replace("Zoe & Luc", "Sila & Can Demir")))[..6] == [
+      "Left: Sila & Can",
+      "Joined: Sila & Can Demir",
+      "Cooking another course: none",
+      "Moved: Priya & Dev (main); Kofi & Abena (main)",
+      "New guests or diets: Tom & Sam; Noor & Jo",
+      "Send a letter to: Ana & Luis; Priya & Dev; Tom & Sam; Sila & Can Demir; Olga & Ivan; Kofi & Abena; Noor & Jo",
+    ]
+  })
+}
+
+test "a guest with a new assistance dog trades seats, when its host avoids dogs" with scenarios {
+  with_tool(() => {
+    club = nine_pairs + """
+      Lars & Ebba,,52.0841,5.1048,6,English,,,,
+      Paulo & Bia,,52.0987,5.1204,6,English,,cat,cat,
+      Sara & Omid,,52.0998,5.1076,6,English,,,,
+      Ewa & Piotr,,52.0852,5.1391,6,English,,,dog,
+      Amira & Karim,,52.1065,5.1123,6,English,,,,
+      Kai & Bo,,52.0969,5.1148,6,English,,cat,cat,
+      """
+    save_as_june(club, """
+      Progressive dinner for 15 pairs
+
+      Starter
+        Ana & Luis     Mei & Jun; Priya & Dev     6  English
+        Tom & Sam      Zoe & Luc; Olga & Ivan     6  English
+        Kofi & Abena   Hana & Kenji; Noor & Jo    6  English
+        Lars & Ebba    Paulo & Bia; Sara & Omid   6  English
+        Ewa & Piotr    Amira & Karim; Kai & Bo    6  English
+
+      Main course
+        Mei & Jun      Tom & Sam; Kai & Bo        6  English
+        Zoe & Luc      Priya & Dev; Kofi & Abena  6  English
+        Hana & Kenji   Olga & Ivan; Lars & Ebba   6  English
+        Paulo & Bia    Noor & Jo; Ewa & Piotr     6  English
+        Amira & Karim  Ana & Luis; Sara & Omid    6  English
+
+      Dessert
+        Priya & Dev    Hana & Kenji; Ewa & Piotr  6  English
+        Olga & Ivan    Ana & Luis; Paulo & Bia    6  English
+        Noor & Jo      Tom & Sam; Amira & Karim   6  English
+        Sara & Omid    Mei & Jun; Kofi & Abena    6  English
+        Kai & Bo       Zoe & Luc; Lars & Ebba     6  English
+      """)
+
+    with_cat = club.replace("5.1335,6,English,,", "5.1335,6,English,,cat")  // That's Zoe & Luc.
+    expect changes_in(revise_june(with_dog_column(with_cat, [("Amira & Karim", "yes")])))[..6] == [
+      "Left: none",
+      "Joined: none",
+      "Cooking another course: none",
+      "Moved: Sara & Omid (starter); Amira & Karim (starter)",
+      "New guests or diets: Lars & Ebba; Ewa & Piotr",
+      "Send a letter to: Noor & Jo; Lars & Ebba; Paulo & Bia; Sara & Omid; Ewa & Piotr; Amira & Karim; Kai & Bo",
+    ]
+  })
+}
+
+test "the same club, saved with semicolons and decimal commas, changes no letter" with scenarios {
+  with_tool(() => {
+    save_as_june(nine_pairs, nine_tables)
+    rows = nine_pairs
+      .replace("no nuts; gluten-free", `"no nuts; gluten-free"`)
+      .replace(",", ";")
+      .replace(".", ",")
+      .lines()
+      .map(row => "{row};{if row.starts_with("Olga") { "paid" } else { "" }}\r\n")
+    revised = revise_june("\u{feff}{rows.join("")};;;;;;;;;;\r\n")
+    expect revised.stderr == "dinner: warning: column 11 wasn't read, since it has no heading\n"
+    expect changes_in(revised)
+      == nobody_moves + ["New guests or diets: none", "Send a letter to: none"]
+  })
+}
+
+test "a letter that was edited by hand is sent again, and an edited copy is ignored"
+    with scenarios {
+  with_tool(() => {
+    save_as_june(nine_pairs, nine_tables)
+    edited = read_file("june/4-tom-sam.txt") else panic("every letter was saved")
+    write_file("june/4-tom-sam.txt", edited.replace("Distances", "Come at six. Distances"))
+    copied = read_file("june/5-zoe-luc.txt") else panic("every letter was saved")
+    write_file("june/5-zoe-luc copy.txt", copied + "P.S. Bring chairs.\n")
+    expect changes_in(revise_june(nine_pairs))
+      == nobody_moves
+        + ["New guests or diets: none", "Send a letter to: Tom & Sam", "Itinerary for Tom & Sam"]
+  })
+}
+
+test "sorting the spreadsheet moves nobody, but changes a cook's list of guests" with scenarios {
+  with_tool(() => {
+    save_as_june(nine_pairs, nine_tables)
+    var rows = nine_pairs.lines()
+    rows.swap(2, 3)  // Mei & Jun and Priya & Dev are both guests of Ana & Luis.
+    expect changes_in(revise_june(rows.join("\n")))
+      == nobody_moves + [
+        "New guests or diets: Ana & Luis",
+        "Send a letter to: Ana & Luis",
+        "Itinerary for Ana & Luis",
+      ]
+  })
+}
+
+test "--out refuses a folder that has any file in it" with scenarios {
+  with_tool(() => {
+    write_file("june/notes.txt", "Book the hall.\n")
+    expect run_command("- --effort 1 --out june", input: nine_pairs)
+      == CommandResult { exit_code: 2, stderr: "dinner: the folder for --out isn't empty\n" }
+  })
+}
+
+test "eleven pairs with seven seats each are asked for larger tables" with scenarios {
+  with_tool(() => {
+    club = nine_pairs
+      + "Lars & Ebba,,52.0841,5.1048,6,English,,,,\nPaulo & Bia,,52.0987,5.1204,6,English,,,,"
+    expect run_command("-", input: club.replace(",6,", ",7,")) == CommandResult {
+      exit_code: 1,
+      stderr: """
+        dinner: no plan is possible:
+          The tables are too small. Between them, they need room for at least 2 more pairs.
+
+        """,
+    }
+  })
+}
+
+test "an address with a comma and no quotes is a mistake on its line" with scenarios {
+  with_tool(() => {
+    expect run_command("-", input: nine_pairs.replace("Square", "Square, Flat 2"))
+      == CommandResult {
+        exit_code: 2,
+        stderr: "dinner: line 5: a row has a different number of cells than the header\n",
+      }
+  })
+}
