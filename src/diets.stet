@@ -1,5 +1,5 @@
 // Works out which foods a diet rules out, from the way that it's written.
-import unicode
+import ./texts { words_of }
 
 pub table Food | title: Str {
   red_meat     | "beef and lamb"
@@ -84,11 +84,6 @@ fn excluded_by_phrase(phrase: Str) -> List<Food>? {
   }
 
   none
-}
-
-// Returns each run of letters.
-pub fn words_of(item: Str) -> List<Str> {
-  unicode.split_where(item, char => not unicode.is_letter(char)).filter(word => not word.is_empty())
 }
 
 // One of the words would rule out this food if it came after "no".

@@ -2,11 +2,12 @@
 import csv
 import unicode
 import ./animals { Animal }
-import ./diets { Diet, words_of }
+import ./diets { Diet }
 import ./languages
 import ./names
 import ./pairs { Pair, Seats }
 import ./places { Latitude, Longitude, Place }
+import ./texts { tidy, words_of }
 
 pub data Roster { pairs: List<Pair>, warnings: List<Text> }
 
@@ -54,27 +55,6 @@ fn may_be_language(item: Str) -> Bool {
   not letters.is_empty() and not fillers.has(letters)
 }
 
-// Splits at commas, semicolons and line breaks. A bracket that isn't closed runs to the end.
-fn split_outside_brackets(list: Str) -> List<Text> {
-  var parts = List<Text>(), part = "", depth = 0
-  for char in list.chars {
-    match unicode.category(char) {
-      // Low quotes are in this category, but the quotes that close them aren't in the next.
-      :open_punctuation if char is not '„' | '‚' | '⹂' => depth += 1
-      :close_punctuation if depth > 0 => depth -= 1
-      else => {}
-    }
-
-    if depth == 0 and char is ',' | ';' | '\n' {
-      parts.push(replace(edit part, ""))
-    } else {
-      part.push_char(if char == '\n' { ' ' } else { char })
-    }
-  }
-
-  parts + [part]
-}
-
 // Returns the items of a cell that lists several things.
 fn Row.items(self, column: Column) -> List<Text> {
   if column != :languages and words_for_nothing.has(@cell(column).lower_ascii()) { return [] }
@@ -83,7 +63,7 @@ fn Row.items(self, column: Column) -> List<Text> {
   parts = if column == :met_last_time {
     @cell(column).split_in(ascii_set(";\n")).map(name => "{name}")
   } else {
-    split_outside_brackets(@cell(column))
+    texts.split_outside_brackets(@cell(column))
   }
 
   var items = parts.filter(part => not part.is_blank()).map(part => "{part.trim()}")
@@ -108,35 +88,8 @@ fn Row.has_assistance_dog(self) -> Bool? {
   if answer.is_empty() or words_for_nothing.has(answer) { false } else { none }
 }
 
-// Joiners and variation selectors shape the letter before them in scripts such as Persian.
-fn is_invisible(char: Char, previous: Char) -> Bool {
-  may_shape = char is '\u{200c}' | '\u{200d}' or unicode.category(char) == :nonspacing_mark
-  unicode.is_default_ignorable(char) and not (may_shape and previous > '\u{7f}')
-}
-
-// Puts a cell on one line, with single spaces, nothing that a terminal would act on, and nothing
-// that the organizer can't see.
-fn tidy(cell: Str) -> Text {
-  var plain = "", previous: Char = ' '
-  for written in cell.chars {
-    char: Char = if written.is_space() { ' ' } else { written }
-    if char.is_unsafe_to_print() or is_invisible(char, previous) { continue }
-    plain.push_char(char)
-    previous = char
-  }
-
-  plain.words().list().join(" ")
-}
-
-fn is_line_break(char: Char) -> Bool {
-  char is '\n' | '\r' | '\u{b}' | '\u{c}' | '\u{85}' | '\u{2028}' | '\u{2029}'
-}
-
-// Tidies a cell. A list keeps its lines, apart from blank ones, with a line feed between them.
 fn Column.tidy(self, cell: Str) -> Text {
-  if not @is_list { return tidy(cell) }
-  lines = unicode.split_where(cell, char => is_line_break(char)).map(line => tidy(line))
-  lines.filter(line => not line.is_empty()).join("\n")
+  if @is_list { texts.tidy_lines(cell) } else { tidy(cell) }
 }
 
 fn column_of(heading: Str) -> Column? {
