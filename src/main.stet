@@ -12,6 +12,7 @@ import ./plans { Plan }
 import ./roster
 import ./search
 import ./seatings { Seating }
+import ./sheets
 
 // Plans a progressive dinner from a spreadsheet of pairs.
 data Options {
@@ -49,7 +50,7 @@ fn read_roster(file: cli.FileOrDash, added_languages: [Text]) -> roster.Roster {
 
   roster.read(text, added_languages) catch e {
     message = match e {
-      roster.Mistake(mistake) => "line {mistake.line}: {mistake.message}"
+      sheets.Mistake(mistake) => "line {mistake.line}: {mistake.message}"
       roster.UnknownLanguages(unknown) => describe(unknown)
     }
 

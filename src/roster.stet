@@ -1,5 +1,4 @@
 // Reads the organizer's spreadsheet, which has a row for each pair.
-import csv
 import unicode
 import ./animals { Animal }
 import ./diets { Diet }
@@ -7,43 +6,13 @@ import ./languages
 import ./names
 import ./pairs { Pair, Seats }
 import ./places { Latitude, Longitude, Place }
+import ./sheets { Column, Mistake, Row }
 import ./texts { tidy, words_of }
 
 pub data Roster { pairs: List<Pair>, warnings: List<Text> }
 
-// A mistake in the spreadsheet, on a line that's counted from 1.
-pub data Mistake { line: Int, message: Text }
-
 // Every item under languages that isn't a known one, each with its line.
 pub data UnknownLanguages { items: List<(Int, Text)> }
-
-// Most columns that may be blank are required, so that a misspelled heading can't hide its cells.
-table Column     | is_required: Bool | is_list: Bool {
-  name           | true              | false
-  address        | false             | false
-  latitude       | true              | false
-  longitude      | true              | false
-  seats          | true              | false
-  languages      | true              | true
-  diets          | true              | true
-  pets           | true              | true
-  pet_allergies  | true              | true
-  met_last_time  | true              | true
-  assistance_dog | false             | false
-}
-
-// A row's cells, in the order of `Column.all`. Only a list may have several lines.
-type Row { line: Int, cells: List<Text> }
-
-fn Row.cell(self, column: Column) -> Str { @cells[Int(column)] }
-
-fn Row.mistake(self, column: Column, rule: Str) -> Mistake {
-  found = if @cell(column).is_empty() { "blank" } else { "\"{tidy(@cell(column))}\"" }
-  Mistake { line: @line, message: "{column.name} must be {rule}, but is {found}" }
-}
-
-// What people write in place of leaving a cell blank.
-const words_for_nothing: List<Text> = ["-", "no", "none", "n/a"]
 
 // The letters of what people write in place of a language. "no" isn't here, since it may mean
 // Norwegian, which mustn't be dropped without a word.
@@ -55,127 +24,24 @@ fn may_be_language(item: Str) -> Bool {
   not letters.is_empty() and not fillers.has(letters)
 }
 
-// Returns the items of a cell that lists several things.
-fn Row.items(self, column: Column) -> List<Text> {
-  if column != :languages and words_for_nothing.has(@cell(column).lower_ascii()) { return [] }
-
-  // A name may have a comma, or a bracket that it doesn't close.
-  parts = if column == :met_last_time {
-    @cell(column).split_in(ascii_set(";\n")).map(name => "{name}")
-  } else {
-    texts.split_outside_brackets(@cell(column))
-  }
-
-  var items = parts.filter(part => not part.is_blank()).map(part => "{part.trim()}")
-  if column == :languages { items.retain(item => may_be_language(item)) }
-  items
+fn language_items(row: Row) -> List<Text> {
+  row.items_as_written(:languages).filter(item => may_be_language(item))
 }
 
 // Some spreadsheets write a decimal comma.
-fn Row.degrees(self, column: Column) -> F64? { @cell(column).replace(",", ".").to_float() }
+fn degrees_in(row: Row, column: Column) -> F64? { row.cell(column).replace(",", ".").to_float() }
 
-fn Row.latitude(self) -> Latitude? { Latitude.of(try @degrees(:latitude)) }
-fn Row.longitude(self) -> Longitude? { Longitude.of(try @degrees(:longitude)) }
-fn Row.seats(self) -> Seats? { Seats.of(try @cell(:seats).to_int()) }
+fn latitude_in(row: Row) -> Latitude? { Latitude.of(try degrees_in(row, :latitude)) }
+fn longitude_in(row: Row) -> Longitude? { Longitude.of(try degrees_in(row, :longitude)) }
+fn seats_in(row: Row) -> Seats? { Seats.of(try row.cell(:seats).to_int()) }
 
-fn Row.has_assistance_dog(self) -> Bool? {
-  spec written = @cell(:assistance_dog).lower_ascii()
+fn dog_answer_in(row: Row) -> Bool? {
+  spec written = row.cell(:assistance_dog).lower_ascii()
   claim (result == some(true)) == (written == "yes")
   claim (result == some(false)) == (written is "" | "no" | "none" | "-" | "n/a")
 
-  answer = @cell(:assistance_dog).lower_ascii()
-  if answer == "yes" { return true }
-  if answer.is_empty() or words_for_nothing.has(answer) { false } else { none }
-}
-
-fn Column.tidy(self, cell: Str) -> Text {
-  if @is_list { texts.tidy_lines(cell) } else { tidy(cell) }
-}
-
-fn column_of(heading: Str) -> Column? {
-  Column.from_name(tidy(heading).lower_ascii().replace(" ", "_"))
-}
-
-const separators: List<csv.Separator> = [',', ';', '\t', '|']
-
-// Only the headings decide. `csv.guess_separator` looks at the cells too, and a list that's written
-// over several lines can outvote the headings there.
-fn separator_of(text: Str) -> csv.Separator {
-  separators.max_by(separator => count_known_headings(text, separator)) else panic("there are four")
-}
-
-fn count_known_headings(text: Str, separator: csv.Separator) -> Int {
-  var reader = csv.reader(text, separator)
-
-  // Quoted headings don't parse with the wrong separator.
-  _ = next_filled_row(edit reader) catch _ { return 0 }
-  reader.row.count(heading => column_of(heading) is not none)
-}
-
-// Reads the next row that isn't blank, and returns false if there's none.
-fn next_filled_row(edit reader: csv.Reader) -> Bool {
-  while reader.next() {
-    if reader.row.any(cell => not tidy(cell).is_empty()) { return true }
-  }
-
-  false
-}
-
-fn check_headings(headings: [Column?], line: Int) {
-  if Column.all.any(column => headings.count(heading => heading == column) > 1) {
-    fail Mistake { line, message: "two columns have the same name" }
-  }
-
-  missing = Column.all.filter(column => column.is_required and not headings.has(column))
-  if not missing.is_empty() {
-    fail Mistake {
-      line,
-      message: "the headings lack {missing.map(column => column.name).join(", ")}",
-    }
-  }
-}
-
-// `position` counts from 0.
-fn unread_warning(heading: Str, position: Size) -> Text {
-  shown = tidy(heading)
-  if shown.is_empty() {
-    return "column {position + 1} wasn't read, since it has no heading"
-  }
-
-  "the column \"{shown}\" wasn't read, since that isn't a known heading"
-}
-
-// There's a warning for each column that has something in it, but isn't in the rows.
-type Sheet { rows: List<Row>, warnings: List<Text> }
-
-// This can't use `csv.named_reader`, which refuses a repeated heading even on a column we ignore.
-fn read_sheet(text: Str) -> Sheet {
-  var reader = csv.reader(text, separator_of(text))
-  if not next_filled_row(edit reader) { fail Mistake { line: 1, message: "the file is empty" } }
-  written = reader.row
-  headings = written.map(heading => column_of(heading))
-  check_headings(headings, reader.line)
-
-  var rows = List<Row>(), is_unread = List.filled(headings.size, false)
-  while next_filled_row(edit reader) {
-    if reader.row.size != headings.size {
-      fail csv.ParseError { line: reader.line, kind: :wrong_cell_count }
-    }
-
-    cells =
-      Column.all.map(column => headings.find(column).map(at => column.tidy(reader.row[at])) else "")
-    rows.push(Row { line: reader.line, cells: copy cells })
-    for at, cell in reader.row {
-      if headings[at] is none and not tidy(cell).is_empty() { is_unread[at] = true }
-    }
-  }
-
-  var warnings = List<Text>()
-  for at, heading in written {
-    if is_unread[at] { warnings.push(unread_warning(heading, at)) }
-  }
-
-  Sheet { rows, warnings }
+  if row.cell(:assistance_dog).lower_ascii() == "yes" { return true }
+  if row.says_nothing(:assistance_dog) { false } else { none }
 }
 
 // `found` has the animal that each item names, and no other. An unknown one is every kind.
@@ -219,15 +85,15 @@ spec fn has_every_food(found: [Diet], row: Row) -> Bool {
 spec fn is_read_from(pair: Pair, row: Row) -> Bool {
   pair.name == row.cell(:name)
     and pair.address == row.cell(:address)
-    and row.degrees(:latitude) == some(F64(pair.home.latitude))
-    and row.degrees(:longitude) == some(F64(pair.home.longitude))
+    and degrees_in(row, :latitude) == some(F64(pair.home.latitude))
+    and degrees_in(row, :longitude) == some(F64(pair.home.longitude))
     and row.cell(:seats).to_int() == pair.seats
-    and are_languages_of(pair.languages, row.items(:languages))
+    and are_languages_of(pair.languages, language_items(row))
     and pair.diets == (row.items(:diets) + misplaced_diets(row)).map(written => Diet.read(written))
     and has_every_food(pair.diets, row)
     and are_animals_of(pair.pets, row.items(:pets))
     and are_avoided_by(pair.avoids, row)
-    and row.has_assistance_dog() == some(pair.has_assistance_dog)
+    and dog_answer_in(row) == some(pair.has_assistance_dog)
 }
 
 spec fn has_every_row(pairs: [Pair], rows: [Row]) -> Bool {
@@ -326,9 +192,9 @@ fn Spellings.first(edit self, language: Str) -> Text {
 }
 
 fn read_languages(row: Row, edit spellings: Spellings) -> List<Text> {
-  claim are_languages_of(result, row.items(:languages))
+  claim are_languages_of(result, language_items(row))
 
-  items = row.items(:languages)
+  items = language_items(row)
   var languages = List<Text>()
   for position, language in items {
     // The prover can find this by itself, but only by a long search.
@@ -345,11 +211,10 @@ fn read_pair(row: Row, edit spellings: Spellings, edit warnings: List<Text>) -> 
 
   if row.cell(:name).is_empty() { fail row.mistake(:name, "filled in") }
   if row.cell(:name).has(';') { fail row.mistake(:name, "written without a semicolon") }
-  latitude = row.latitude() else fail row.mistake(:latitude, "a number from -90 to 90")
-  longitude = row.longitude() else fail row.mistake(:longitude, "a number from -180 to 180")
-  seats = row.seats() else fail row.mistake(:seats, "4 or more people, counting the hosts")
-  has_assistance_dog =
-    row.has_assistance_dog() else fail row.mistake(:assistance_dog, "yes, no or blank")
+  latitude = latitude_in(row) else fail row.mistake(:latitude, "a number from -90 to 90")
+  longitude = longitude_in(row) else fail row.mistake(:longitude, "a number from -180 to 180")
+  seats = seats_in(row) else fail row.mistake(:seats, "4 or more people, counting the hosts")
+  has_assistance_dog = dog_answer_in(row) else fail row.mistake(:assistance_dog, "yes, no or blank")
 
   languages = read_languages(row, edit spellings)
   if languages.is_empty() {
@@ -410,7 +275,7 @@ fn roster_of(rows: [Row], take warnings: List<Text>) -> Roster {
 
 spec fn has_only_languages(rows: [Row], added: [Text]) -> Bool {
   every row in rows {
-    every item in row.items(:languages) { languages.is_language(item, added) }
+    every item in language_items(row) { languages.is_language(item, added) }
   }
 }
 
@@ -423,7 +288,7 @@ fn check_languages(rows: [Row], added: [Text]) {
     // The prover can find this by itself, but only by a long search.
     invariant items.is_empty() == has_only_languages(rows[..position], added)
 
-    unknown = row.items(:languages).filter(item => not languages.is_known(item, added))
+    unknown = language_items(row).filter(item => not languages.is_known(item, added))
     items += unknown.map(item => (row.line, item))
   }
 
@@ -436,7 +301,7 @@ pub fn names_in(list: Str) -> List<Text> { list.split(';').map(name => tidy(name
 // `added` has the languages that are accepted besides those on the list.
 pub fn read(text: Str, added: [Text] = []) -> Roster {
   claim if succeeds {
-    if read_sheet(text) returns sheet { has_every_row(result.pairs, sheet.rows) }
+    if sheets.read(text) returns sheet { has_every_row(result.pairs, sheet.rows) }
   }
 
   // Whatever a table shares is on the list, or was added by the organizer.
@@ -446,10 +311,7 @@ pub fn read(text: Str, added: [Text] = []) -> Roster {
     }
   }
 
-  sheet = read_sheet(text) catch csv.ParseError(e) {
-    fail Mistake { line: e.line, message: "{e.kind.message()}" }
-  }
-
+  sheet = sheets.read(text)
   check_languages(sheet.rows, added)
   roster_of(sheet.rows, sheet.warnings)
 }
