@@ -13,6 +13,7 @@ import ./roster
 import ./search
 import ./seatings { Seating }
 import ./sheets
+import ./spoken_languages { UnknownLanguages }
 
 // Plans a progressive dinner from a spreadsheet of pairs.
 data Options {
@@ -51,14 +52,14 @@ fn read_roster(file: cli.FileOrDash, added_languages: [Text]) -> roster.Roster {
   roster.read(text, added_languages) catch e {
     message = match e {
       sheets.Mistake(mistake) => "line {mistake.line}: {mistake.message}"
-      roster.UnknownLanguages(unknown) => describe(unknown)
+      UnknownLanguages(unknown) => describe(unknown)
     }
 
     fail Stop { exit_code: bad_input, message }
   }
 }
 
-fn describe(unknown: roster.UnknownLanguages) -> Text {
+fn describe(unknown: UnknownLanguages) -> Text {
   "these items under languages aren't on the planner's list:\n"
     + unknown.items.map(((line, item)) => "  line {line}: \"{item}\"\n").join("")
     + "Write just each language's usual English name, with ; between them. To add languages to "
@@ -164,7 +165,7 @@ fn run(options: Options) {
     seed == options.seed and effort == options.effort
   }
 
-  club = read_roster(options.file, roster.names_in(options.more_languages))
+  club = read_roster(options.file, spoken_languages.names_in(options.more_languages))
   for warning in club.warnings { io.print_error("dinner: warning: {warning}") }
   outcome = match options.revise {
     some(folder) => revise(folder.path(), club.pairs, options)

@@ -1,5 +1,4 @@
 // Reads the organizer's spreadsheet, which has a row for each pair.
-import unicode
 import ./animals { Animal }
 import ./diets { Diet }
 import ./languages
@@ -7,26 +6,10 @@ import ./names
 import ./pairs { Pair, Seats }
 import ./places { Latitude, Longitude, Place }
 import ./sheets { Column, Mistake, Row }
-import ./texts { tidy, words_of }
+import ./spoken_languages { Spellings }
+import ./texts { words_of }
 
 pub data Roster { pairs: List<Pair>, warnings: List<Text> }
-
-// Every item under languages that isn't a known one, each with its line.
-pub data UnknownLanguages { items: List<(Int, Text)> }
-
-// The letters of what people write in place of a language. "no" isn't here, since it may mean
-// Norwegian, which mustn't be dropped without a word.
-const fillers: List<Text> = ["none", "na", "nil", "other", "others", "unknown", "etc", "tbd"]
-
-// Two pairs who both wrote "?" or "n/a" don't have a language in common.
-fn may_be_language(item: Str) -> Bool {
-  letters = words_of(item).join("").lower_ascii()
-  not letters.is_empty() and not fillers.has(letters)
-}
-
-fn language_items(row: Row) -> List<Text> {
-  row.items_as_written(:languages).filter(item => may_be_language(item))
-}
 
 // Some spreadsheets write a decimal comma.
 fn degrees_in(row: Row, column: Column) -> F64? { row.cell(column).replace(",", ".").to_float() }
@@ -62,16 +45,6 @@ spec fn are_avoided_by(found: [Animal], row: Row) -> Bool {
   }
 }
 
-// `found` has each item's language, in some spelling, and no other.
-spec fn are_languages_of(found: [Text], items: [Text]) -> Bool {
-  every item in items {
-    any language in found { unicode.name_key(language) == unicode.name_key(item) }
-  }
-    and every language in found {
-      any item in items { unicode.name_key(language) == unicode.name_key(item) }
-    }
-}
-
 // Under either heading, all that may be about food is among the diets that the cooks are given.
 spec fn has_every_food(found: [Diet], row: Row) -> Bool {
   every item in row.items(:diets) { found.has(Diet.read(item)) }
@@ -88,7 +61,7 @@ spec fn is_read_from(pair: Pair, row: Row) -> Bool {
     and degrees_in(row, :latitude) == some(F64(pair.home.latitude))
     and degrees_in(row, :longitude) == some(F64(pair.home.longitude))
     and row.cell(:seats).to_int() == pair.seats
-    and are_languages_of(pair.languages, language_items(row))
+    and spoken_languages.are_languages_of(pair.languages, spoken_languages.items_in(row))
     and pair.diets == (row.items(:diets) + misplaced_diets(row)).map(written => Diet.read(written))
     and has_every_food(pair.diets, row)
     and are_animals_of(pair.pets, row.items(:pets))
@@ -181,31 +154,6 @@ fn read_diets(row: Row, edit warnings: List<Text>) -> List<Diet> {
   (items + misplaced_diets(row)).map(written => Diet.read(written))
 }
 
-// The first spelling of each language that has been seen.
-type Spellings { by_key: Map<Text, Text> = Map() }
-  claim every key, spelling in @by_key { unicode.name_key(spelling) == key }
-
-fn Spellings.first(edit self, language: Str) -> Text {
-  claim unicode.name_key(result) == unicode.name_key(language)
-
-  @by_key.get_or_insert(unicode.name_key(language), language)
-}
-
-fn read_languages(row: Row, edit spellings: Spellings) -> List<Text> {
-  claim are_languages_of(result, language_items(row))
-
-  items = language_items(row)
-  var languages = List<Text>()
-  for position, language in items {
-    // The prover can find this by itself, but only by a long search.
-    invariant are_languages_of(languages, items[..position])
-
-    languages.push_unique(spellings.first(language))
-  }
-
-  languages
-}
-
 fn read_pair(row: Row, edit spellings: Spellings, edit warnings: List<Text>) -> Pair {
   claim if succeeds { is_read_from(result, row) }
 
@@ -216,7 +164,7 @@ fn read_pair(row: Row, edit spellings: Spellings, edit warnings: List<Text>) -> 
   seats = seats_in(row) else fail row.mistake(:seats, "4 or more people, counting the hosts")
   has_assistance_dog = dog_answer_in(row) else fail row.mistake(:assistance_dog, "yes, no or blank")
 
-  languages = read_languages(row, edit spellings)
+  languages = spoken_languages.read(row, edit spellings)
   if languages.is_empty() {
     fail row.mistake(:languages, "a list of at least one language")
   }
@@ -237,7 +185,7 @@ fn read_pair(row: Row, edit spellings: Spellings, edit warnings: List<Text>) -> 
 fn roster_of(rows: [Row], take warnings: List<Text>) -> Roster {
   claim if succeeds { has_every_row(result.pairs, rows) }
 
-  var pairs = List<Pair>(), positions = Map<Text, Size>(), spellings = Spellings {}
+  var pairs = List<Pair>(), positions = Map<Text, Size>(), spellings = Spellings.new()
   for position, row in rows {
     invariant has_every_row(pairs, rows[..position])
 
@@ -273,31 +221,6 @@ fn roster_of(rows: [Row], take warnings: List<Text>) -> Roster {
   Roster { pairs, warnings }
 }
 
-spec fn has_only_languages(rows: [Row], added: [Text]) -> Bool {
-  every row in rows {
-    every item in language_items(row) { languages.is_language(item, added) }
-  }
-}
-
-// Finds all the unknown ones at once, so that one round of edits mends the file.
-fn check_languages(rows: [Row], added: [Text]) {
-  claim succeeds == has_only_languages(rows, added)
-
-  var items = List<(Int, Text)>()
-  for position, row in rows {
-    // The prover can find this by itself, but only by a long search.
-    invariant items.is_empty() == has_only_languages(rows[..position], added)
-
-    unknown = language_items(row).filter(item => not languages.is_known(item, added))
-    items += unknown.map(item => (row.line, item))
-  }
-
-  if not items.is_empty() { fail UnknownLanguages { items } }
-}
-
-// Returns the names in a list such as "Platt; Twi", tidied as a cell would be.
-pub fn names_in(list: Str) -> List<Text> { list.split(';').map(name => tidy(name)) }
-
 // `added` has the languages that are accepted besides those on the list.
 pub fn read(text: Str, added: [Text] = []) -> Roster {
   claim if succeeds {
@@ -312,6 +235,6 @@ pub fn read(text: Str, added: [Text] = []) -> Roster {
   }
 
   sheet = sheets.read(text)
-  check_languages(sheet.rows, added)
+  spoken_languages.check(sheet.rows, added)
   roster_of(sheet.rows, sheet.warnings)
 }
