@@ -1,13 +1,11 @@
 // Reads the organizer's spreadsheet, which has a row for each pair.
-import ./animals { Animal }
-import ./diets { Diet }
+import ./allergies
 import ./languages
 import ./names
 import ./pairs { Pair, Seats }
 import ./places { Latitude, Longitude, Place }
 import ./sheets { Column, Mistake, Row }
 import ./spoken_languages { Spellings }
-import ./texts { words_of }
 
 pub data Roster { pairs: List<Pair>, warnings: List<Text> }
 
@@ -27,33 +25,6 @@ fn dog_answer_in(row: Row) -> Bool? {
   if row.says_nothing(:assistance_dog) { false } else { none }
 }
 
-// `found` has the animal that each item names, and no other. An unknown one is every kind.
-spec fn are_animals_of(found: [Animal], items: [Text]) -> Bool {
-  every item in items { found.has(animals.recognize(item) else :any_kind) }
-    and every animal in found {
-      any item in items { animal == (animals.recognize(item) else :any_kind) }
-    }
-}
-
-// `found` has the animals that the row names under pet_allergies or diets, and no other.
-spec fn are_avoided_by(found: [Animal], row: Row) -> Bool {
-  every animal: Animal {
-    found.has(animal)
-      == (any item in row.items(:pet_allergies) {
-        animal == (animals.recognize(item) else :any_kind)
-      } or any diet in row.items(:diets) { animals_in(diet).has(animal) })
-  }
-}
-
-// Under either heading, all that may be about food is among the diets that the cooks are given.
-spec fn has_every_food(found: [Diet], row: Row) -> Bool {
-  every item in row.items(:diets) { found.has(Diet.read(item)) }
-    and every item in row.items(:pet_allergies) {
-      found.has(Diet.read(item))
-        or (animals.recognize(item) is not none and not diets.is_food(item))
-    }
-}
-
 // The pair has all that its row says about its home, languages, diets and animals, and no more.
 spec fn is_read_from(pair: Pair, row: Row) -> Bool {
   pair.name == row.cell(:name)
@@ -62,96 +33,15 @@ spec fn is_read_from(pair: Pair, row: Row) -> Bool {
     and degrees_in(row, :longitude) == some(F64(pair.home.longitude))
     and row.cell(:seats).to_int() == pair.seats
     and spoken_languages.are_languages_of(pair.languages, spoken_languages.items_in(row))
-    and pair.diets == (row.items(:diets) + misplaced_diets(row)).map(written => Diet.read(written))
-    and has_every_food(pair.diets, row)
-    and are_animals_of(pair.pets, row.items(:pets))
-    and are_avoided_by(pair.avoids, row)
+    and pair.diets == allergies.diets_of(row)
+    and allergies.has_every_food(pair.diets, row)
+    and allergies.are_animals_of(pair.pets, row.items(:pets))
+    and allergies.are_avoided_by(pair.avoids, row)
     and dog_answer_in(row) == some(pair.has_assistance_dog)
 }
 
 spec fn has_every_row(pairs: [Pair], rows: [Row]) -> Bool {
   pairs.size == rows.size and every position, row in rows { is_read_from(pairs[position], row) }
-}
-
-// An animal that we don't know could be anything, as "labrador" or "fur" could, so it counts as
-// every kind. That may rule out a home that was safe, but never allows one that isn't.
-fn read_animals(row: Row, column: Column, edit warnings: List<Text>) -> List<Animal> {
-  claim are_animals_of(result, row.items(column))
-
-  var found = List<Animal>()
-  for item in row.items(column) {
-    known = animals.recognize(item)
-    if known is none {
-      for_cooks = if column == :pet_allergies {
-        ", and under both pet_allergies and diets"
-      } else {
-        ". If it's a food, move it to diets, or no cook will hear of it"
-      }
-
-      warnings.push(
-        "line {row.line}: \"{item}\" under {column.name} isn't a known animal, so it counts as "
-          + "every animal{for_cooks}"
-      )
-    } else if column == :pet_allergies and diets.is_food(item) {
-      warnings.push(
-        "line {row.line}: \"{item}\" under pet_allergies is also a food, so it counts under both "
-          + "pet_allergies and diets"
-      )
-    }
-
-    found.push_unique(known else :any_kind)
-  }
-
-  found
-}
-
-// Returns the animals that a diet names, as "cat allergy" does, apart from foods that we know.
-fn animals_in(diet: Str) -> List<Animal> {
-  words = words_of(diet).map(word => word.lower_ascii())
-  var phrases = words.filter(word => word != "any" and word != "all" and not diets.is_food(word))
-  for at in 1..words.size { phrases.push("{words[at - 1]} {words[at]}") }  // As in "guinea pig".
-  phrases.filter_map(phrase => animals.recognize(phrase))
-}
-
-fn read_avoided(row: Row, edit warnings: List<Text>) -> List<Animal> {
-  claim are_avoided_by(result, row)
-
-  var avoided = read_animals(row, :pet_allergies, edit warnings)
-  for diet in row.items(:diets) {
-    for animal in animals_in(diet) { avoided.push_unique(animal) }
-  }
-
-  avoided
-}
-
-// Returns the items under pet_allergies that may be about food, and aren't under diets already.
-fn misplaced_diets(row: Row) -> List<Text> {
-  claim every item in result {
-    row.items(:pet_allergies).has(item)
-      and not row.items(:diets).has(item)
-      and (animals.recognize(item) is none or diets.is_food(item))
-  }
-
-  own = row.items(:diets)
-  row.items(:pet_allergies)
-    .filter(item => not own.has(item) and (animals.recognize(item) is none or diets.is_food(item)))
-}
-
-fn read_diets(row: Row, edit warnings: List<Text>) -> List<Diet> {
-  claim result == (row.items(:diets) + misplaced_diets(row)).map(written => Diet.read(written))
-  claim has_every_food(result, row)
-
-  items = row.items(:diets)
-  for item in items {
-    if not animals_in(item).is_empty() {
-      warnings.push(
-        "line {row.line}: \"{item}\" under diets names an animal, so it counts under both diets "
-          + "and pet_allergies"
-      )
-    }
-  }
-
-  (items + misplaced_diets(row)).map(written => Diet.read(written))
 }
 
 fn read_pair(row: Row, edit spellings: Spellings, edit warnings: List<Text>) -> Pair {
@@ -169,15 +59,16 @@ fn read_pair(row: Row, edit spellings: Spellings, edit warnings: List<Text>) -> 
     fail row.mistake(:languages, "a list of at least one language")
   }
 
+  household = allergies.read(row, edit warnings)
   Pair {
     name: row.cell(:name),
     address: row.cell(:address),
     home: Place { latitude, longitude },
     seats,
     languages,
-    diets: read_diets(row, edit warnings),
-    pets: read_animals(row, :pets, edit warnings),
-    avoids: read_avoided(row, edit warnings),
+    diets: household.diets,
+    pets: household.pets,
+    avoids: household.avoids,
     has_assistance_dog,
   }
 }

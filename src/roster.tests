@@ -1,5 +1,6 @@
 import csv
 import random
+import ./animals { Animal }
 
 pub const headings =
   "name,latitude,longitude,seats,languages,pets,pet_allergies,met_last_time,diets"
@@ -20,99 +21,6 @@ test "a row becomes a pair" {
   expect pair.name == "Ann & Bo" and pair.address == "" and pair.seats == 8
   expect pair.home == Place { latitude: 52.37, longitude: -4.9 }
   expect pair.languages == ["English", "Dutch"]
-}
-
-test "pets and allergies match however they're spelled" {
-  roster = read_under_headings(
-    "A,0,0,6,English,2 Kittens; fish\nB,0,0,6,Norwegian,None,cats\nC,0,0,6,English,-,dog"
-  )
-  [cat_owner, avoids_cats, avoids_dogs] = roster.pairs else panic("expected three pairs")
-  expect cat_owner.is_unsafe_for(avoids_cats) and not cat_owner.is_unsafe_for(avoids_dogs)
-  expect avoids_cats.pets.is_empty() and roster.warnings.is_empty()
-}
-
-test "an unknown animal counts as every animal, with a warning" {
-  roster =
-    read_under_headings("A,0,0,6,English,labrador\nB,0,0,6,English,cat,dog\nC,0,0,6,English,,fur")
-  [labrador_owner, cat_owner, avoids_fur] = roster.pairs else panic("expected three pairs")
-  expect labrador_owner.is_unsafe_for(cat_owner) and cat_owner.is_unsafe_for(avoids_fur)
-  expect not avoids_fur.is_unsafe_for(cat_owner)
-  expect roster.warnings == [
-    `line 2: "labrador" under pets isn't a known animal, so it counts as every animal. If it's a food, move it to diets, or no cook will hear of it`,
-    `line 4: "fur" under pet_allergies isn't a known animal, so it counts as every animal, and under both pet_allergies and diets`,
-  ]
-}
-
-test "an allergy to a pet that's also a food counts under both headings, with a warning" {
-  food = each("Fish", "chicken")
-  roster = read_under_headings("A,0,0,6,English,{food}\nB,0,0,6,English,,{food}")
-  expect roster.pairs[0].is_unsafe_for(roster.pairs[1])
-  expect roster.pairs[0].diets.is_empty() and roster.pairs[1].diets == [Diet.read(food)]
-  expect roster.warnings == [
-    "line 3: \"{food}\" under pet_allergies is also a food, so it counts under both pet_allergies and diets",
-  ]
-}
-
-test "a food under pet_allergies follows the pair's own diets, unless the same text is there" {
-  pair = read_under_headings("A,0,0,6,English,,kiwi; cats; no soy; Vegan,,no soy; vegan").pairs[0]
-  expect pair.diets.map(diet => diet.written) == ["no soy", "vegan", "kiwi", "Vegan"]
-  expect pair.avoids == [:any_kind, :cat]
-}
-
-test "an allergy to cats under diets gets a warning that it counts under both headings" {
-  expect read_under_headings("A,0,0,6,English,,,,allergic to cats").warnings == [
-    `line 2: "allergic to cats" under diets names an animal, so it counts under both diets and pet_allergies`,
-  ]
-}
-
-test "under either heading, an allergy to an animal keeps the pair from it" {
-  phrasing = each("_", "_s", "no _s", "Allergic to _s!", "_-free", "nuts and _ hair (badly)")
-  row = each("A,0,0,6,English,,_,,", "A,0,0,6,English,,,,vegan; _")
-  for animal in Animal.all {
-    for listed in "{animal.name}, {animal.words}".split(',') {
-      word = listed.trim()
-
-      // Under diets, these are foods or no animal at all.
-      if word is "" | "fish" | "chicken" | "any" | "all" | "any_kind" { continue }
-      written = phrasing.replace("_", word)
-      pairs = read_under_headings("{row.replace("_", written)}\nB,0,0,6,English,{word}").pairs
-      expect (written, pairs[1].is_unsafe_for(pairs[0])) == (written, true)
-    }
-  }
-}
-
-table Allergen | written: Str  | animal: Animal {
-  cats         | "Cats"        | :cat
-  puppy        | "puppy"       | :dog
-  hens         | "hens"        | :bird
-  guinea_pigs  | "guinea pigs" | :rodent
-  goldfish     | "goldfish"    | :fish
-  pets         | "pets"        | :any_kind
-}
-
-test "a pair avoids all the animals that it names, and no others" (
-  under_diets: List<Allergen>,
-  under_allergies: List<Allergen>,
-) {
-  between = each(" and ", "/", "; no fish; no ", " or chicken or ")
-  diets = under_diets.map(allergen => allergen.written).join(between)
-  allergies = under_allergies.map(allergen => allergen.written).join("; ")
-  pair = read_under_headings("A,0,0,6,English,,{allergies},,allergic to {diets}").pairs[0]
-  expect Set.of(pair.avoids)
-    == Set.of((under_diets + under_allergies).map(allergen => allergen.animal))
-}
-
-test "a diet that's only about food gets no warning" {
-  diet = each("no fish", "chicken or fish only", "any nuts", "all dairy", "no catfish", "halal")
-  expect read_under_headings("A,0,0,6,English,,,,{diet}").warnings.is_empty()
-}
-
-test "every animal of a cell counts, and not just the first" {
-  roster = read_under_headings(
-    "A,0,0,6,English,fish; dog\nB,0,0,6,English,,cats; dogs\nC,0,0,6,English,,cats; birds"
-  )
-  [dog_owner, avoids_dogs, avoids_others] = roster.pairs else panic("expected three pairs")
-  expect dog_owner.is_unsafe_for(avoids_dogs) and not dog_owner.is_unsafe_for(avoids_others)
 }
 
 test "yes under assistance_dog means that the pair has one, in any case" {
@@ -148,12 +56,6 @@ test "pairs from last time are found by name, and a stranger gets a warning" {
 test "a name with a semicolon is a mistake, since a list would make two pairs of it" {
   expect mistake_in("Ann; Bo,0,0,6,English")
     == `2: name must be written without a semicolon, but is "Ann; Bo"`
-}
-
-test "every diet is kept as it was written" {
-  pairs = read_under_headings("A,0,0,6,English,,,,Vegan; no kiwi\nB,0,0,6,English,,,,none").pairs
-  expect pairs[0].diets.map(diet => diet.written) == ["Vegan", "no kiwi"]
-  expect pairs[1].diets.is_empty()
 }
 
 test "each mistake is reported with its line" {
