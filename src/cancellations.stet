@@ -1,11 +1,11 @@
 // Finds new seats for the guests of one pair that has cancelled, and leaves everyone else where
 // they were. Unlike the annealing, it never misses a way to do that, unless it runs out of tries.
 import graph
+import ./annealing { Effort }
 import ./drafts { Draft }
 import ./history { History }
 import ./pairs { Pair }
 import ./plans { Course, Route }
-import ./search { Effort }
 
 // A hall's guests may have more ways than could ever be tried. This many tries, for each pair and
 // each unit of effort, take about as long as a fresh plan. They're counted and not timed, so that

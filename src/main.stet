@@ -1,6 +1,7 @@
 // The command line, the files and the exit codes. No other module uses a port.
 import cli
 import io
+import ./annealing { Effort }
 import ./changes { Revision }
 import ./history { History }
 import ./letters
@@ -10,7 +11,6 @@ import ./pairs { Pair }
 import ./planner
 import ./plans { Plan }
 import ./roster
-import ./search
 import ./seatings { Seating }
 import ./sheets
 import ./spoken_languages { UnknownLanguages }
@@ -22,7 +22,7 @@ data Options {
   revise: cli.File?,  // change as little as possible of the plan that --out saved in this folder
   more_languages: Text = "",  // also accept these languages, as in "Platt; Twi"
   seed: Int = 1,  // another number gives another plan
-  effort: search.Effort = 200,  // how long to search
+  effort: Effort = 200,  // how long to search
 }
 
 Options is cli.Cli {

@@ -1,5 +1,6 @@
 // Finds a plan, or says what's in the way. It can't read a clock, so the same file and options give
 // the same plan however fast the machine is.
+import ./annealing { Effort }
 import ./cancellations
 import ./history { History }
 import ./obstacles
@@ -7,7 +8,6 @@ import ./pairs { Pair }
 import ./plans { Fault, Plan, Route }
 import ./repairs
 import ./revising
-import ./search { Effort }
 import ./towns
 
 pub data NoPlan { reason: Text }

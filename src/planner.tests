@@ -5,6 +5,7 @@ import ./plans { Course }
 import ./samples {
   Cats, Dogs, Member, Spare, Speaks, after_a_hall, club_of, history_of, plain_club,
 }
+import ./search
 
 // A slow model of the spec, which tries every way to choose the hosts and seat the guests. The
 // courses don't depend on each other once the hosts are chosen, since meeting twice is allowed.

@@ -1,16 +1,15 @@
-// Looks for good routes that are close to an old seating. Like search.stet it anneals, and what it
-// finds is only a proposal. But giving a pair another course seldom helps until several guests have
-// found seats, so each step is a disturbance followed by repairs, which are kept or undone
-// together.
+// Looks for good routes that are close to an old seating, by annealing. What it finds is only a
+// proposal. Giving a pair another course seldom helps until several guests have found seats, so
+// each step is a disturbance followed by repairs, which are kept or undone together.
 import parallel
 import random { Rng }
+import ./annealing { Best, Cooling, Effort, Judge, Weighing }
 import ./drafts { Draft, Score }
 import ./history { OldRoute }
 import ./moves
 import ./pairs { Pair }
 import ./plans { Course, Route }
 import ./repairs
-import ./search { Best, Cooling, Effort }
 
 // An attempt seldom recovers from a poor choice of cooks, so more effort buys more attempts, and
 // not longer ones. Until travel counts, those in a batch start at different temperatures.
@@ -22,8 +21,7 @@ const min_club_size = 40
 
 // The stages run in order, each from the best seating so far, and weigh the score in their own
 // ways. The first two look for any plan, and the next three take the priorities in turn. The last
-// two have a temperature for travel, as in search.stet, and only they count table sizes and
-// reunions.
+// two count travel, table sizes and reunions as well.
 table Stage | fault: Int | new_cook: Int | repeat: Int | move: Int | cooling: Cooling
     | travel_cooling: Cooling? {
   keep_courses  | 20   | 1000 | 0   | 1  | (8.0, 2.0)   | none
@@ -35,13 +33,15 @@ table Stage | fault: Int | new_cook: Int | repeat: Int | move: Int | cooling: Co
   polish        | 4000 | 2000 | 200 | 20 | (0.01, 0.01) | (0.15, 0.01)
 }
 
-fn Stage.penalty(self, score: Score) -> Int {
-  details = if @travel_cooling is none { 0 } else { 2 * score.unevenness + score.reunions }
-  @fault * score.faults
-    + @new_cook * score.new_cooks
-    + @repeat * score.repeats
-    + @move * score.moves
-    + details
+Stage is Weighing {
+  fn penalty(self, score: Score) -> Int {
+    details = if @travel_cooling is none { 0 } else { 2 * score.unevenness + score.reunions }
+    @fault * score.faults
+      + @new_cook * score.new_cooks
+      + @repeat * score.repeats
+      + @move * score.moves
+      + details
+  }
 }
 
 fn Stage.is_done(self, best: Score) -> Bool {
@@ -55,9 +55,7 @@ fn Stage.is_done(self, best: Score) -> Bool {
 
 // What holds throughout a round of steps.
 data Round {
-  stage: Stage,
-  temperature: F64,
-  travel_temperature: F64?,
+  judge: Judge<Stage>,
   unsettled: List<Size> = [],  // These pairs have joined or moved, or are at an odd or a bad table.
   troubled: List<Size> = [],   // These break a rule, or meet somebody twice.
   new_cooks: List<Size> = [],
@@ -65,14 +63,9 @@ data Round {
 
 // `progress` runs from 0 to 1.
 fn Round.new(draft: Draft, stage: Stage, warmth: F64, progress: F64) -> Round {
-  var round = Round {
-    stage,
-    temperature: search.temperature_at((warmth * stage.cooling.0, stage.cooling.1), progress),
-    travel_temperature: stage.travel_cooling.map(
-      cooling => search.temperature_at(cooling, progress) * search.median_travel(draft)
-    ),
-  }
-
+  cooling = (warmth * stage.cooling.0, stage.cooling.1)
+  judge = Judge(stage, cooling, stage.travel_cooling, progress, draft)
+  var round = Round { judge }
   for pair, before in draft.old_routes {
     var flaws = Score {}
     for course in Course.all { flaws.add(draft.flaws(pair, course), 1) }
@@ -86,13 +79,6 @@ fn Round.new(draft: Draft, stage: Stage, warmth: F64, progress: F64) -> Round {
   }
 
   round
-}
-
-// Returns how much worse `after` is, in temperatures.
-fn Round.harm(self, before: Score, after: Score) -> F64 {
-  harm = F64(@stage.penalty(after) - @stage.penalty(before)) / @temperature
-  scale = @travel_temperature else return harm
-  harm + max(F64(after.travel - before.travel) / scale, -search.max_travel_harm)
 }
 
 // What every attempt shares.
@@ -152,7 +138,7 @@ fn Reviser.repair(self, edit draft: Draft, round: Round, edit rng: Rng) {
   course = if rng.chance(0.8) { seat.course } else { Course.all[rng.below(3)] }
   mark = draft.mark()
   repairs.reseat(edit draft, course, pair, @pick_partner(pair, round, edit rng), edit rng)
-  if round.harm(mark.score, draft.score) > 0.0 { draft.undo_to(mark) }
+  if round.judge.harm(mark.score, draft.score) > 0.0 { draft.undo_to(mark) }
 }
 
 fn Reviser.anneal(self, stage: Stage, warmth: F64, rounds: Int, edit best: Best, edit rng: Rng) {
@@ -160,7 +146,7 @@ fn Reviser.anneal(self, stage: Stage, warmth: F64, rounds: Int, edit best: Best,
   for index in 0..rounds {
     if stage.is_done(best.score) { return }
     round = Round(draft, stage, warmth, F64(index) / F64(rounds))
-    var tries_left = search.moves_per_pair * max(@pairs.size, min_club_size)
+    var tries_left = annealing.moves_per_pair * max(@pairs.size, min_club_size)
     while tries_left > 0 {
       before = draft.score
       repair_count = @disturb(edit draft, round, edit rng)
@@ -168,10 +154,7 @@ fn Reviser.anneal(self, stage: Stage, warmth: F64, rounds: Int, edit best: Best,
       if draft.vacated.is_empty() { continue }
       for _ in 0..repair_count { @repair(edit draft, round, edit rng) }
       tries_left -= repair_count
-      if draft.score < best.score { best = Best { routes: draft.routes, score: draft.score } }
-
-      harm = round.harm(before, draft.score)
-      if harm <= 0.0 or rng.chance((-harm).exp()) { draft.keep() } else { draft.undo() }
+      round.judge.settle(before, edit draft, edit best, edit rng)
     }
   }
 }
@@ -200,8 +183,8 @@ pub fn best_routes(
   seed: Int,
   effort: Effort,
 ) -> List<Route> {
-  reviser = Reviser { pairs, old_routes, neighbors: search.nearest_neighbors(pairs), seed }
-  rounds = search.rounds_per_effort * effort
+  reviser = Reviser { pairs, old_routes, neighbors: annealing.nearest_neighbors(pairs), seed }
+  rounds = annealing.rounds_per_effort * effort
   batches = effort.ceil_div(effort_per_batch)
   first = Best { routes: start, score: Draft.new(pairs, start, old_routes).score }
   var best = copy first

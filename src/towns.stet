@@ -1,13 +1,14 @@
 // Plans each town of a club alone, where that's better. The search over the whole club seldom finds
 // such a plan: once a town has too many cooks of one course, no single move brings a guest home.
 import graph
+import ./annealing { Best, Effort }
 import ./drafts { Draft, Score }
 import ./moves
 import ./obstacles
 import ./pairs { Pair }
 import ./places { Point }
 import ./plans { Course, Route }
-import ./search { Best, Effort }
+import ./search
 
 // Homes that are closer than a gap are in the same town. A town may have outlying parts, and two
 // may nearly touch, so both of these are tried.
