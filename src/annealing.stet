@@ -3,9 +3,8 @@
 // some that don't. Each has its own stages, and its own changes to try.
 import parallel
 import random { Rng }
-import ./drafts { Draft, Score }
+import ./drafts { Draft, Proposal, Score }
 import ./pairs { Pair }
-import ./plans { Route }
 
 // How long to search. The time is in proportion to this, and to the number of pairs.
 pub type Effort = Int where 1 <= it <= 1_000_000
@@ -13,8 +12,6 @@ pub type Effort = Int where 1 <= it <= 1_000_000
 // A stage is a series of rounds, and the temperatures fall from one round to the next.
 pub const rounds_per_effort = 25
 pub const moves_per_pair = 4  // This is in each round.
-
-pub data Best { routes: List<Route>, score: Score }
 
 // Each stage weighs a score in its own way. It leaves out travel, which has its own temperature.
 pub trait Weighing { penalty(self, score: Score) -> Int }
@@ -67,8 +64,14 @@ pub fn Judge.harm(self, before: Score, after: Score) -> F64 {
 
 // Keeps or undoes the change that took the draft's score from `before`. The best seating so far is
 // remembered either way. This is inline because it runs for every change.
-pub inline fn Judge.settle(self, before: Score, edit draft: Draft, edit best: Best, edit rng: Rng) {
-  if draft.score < best.score { best = Best { routes: draft.routes, score: draft.score } }
+pub inline fn Judge.settle(
+  self,
+  before: Score,
+  edit draft: Draft,
+  edit best: Proposal,
+  edit rng: Rng,
+) {
+  if draft.score < best.score { best = draft.proposal() }
   harm = @harm(before, draft.score)
   if harm <= 0.0 or rng.chance((-harm).exp()) { draft.keep() } else { draft.undo() }
 }

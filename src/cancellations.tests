@@ -30,7 +30,7 @@ test "a cancellation's guests are reseated exactly when trying every way finds o
   has_dogs = each(false, true)
   var rng = random.new(1), possible = 0
   for size in [12, 14, 15, 18] {
-    routes = search.best_routes(plain_club(size), 1, 2)
+    routes = search.propose_afresh(plain_club(size), 1, 2).routes
     for _ in 0..60 {
       var club = club_of(List.filled_by(size, _ => Member {
         speaks: if rng.chance(0.85) {

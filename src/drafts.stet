@@ -74,6 +74,11 @@ pub fn Draft.new(pairs: [Pair], routes: [Route], old_routes: [OldRoute?] = []) -
   draft
 }
 
+// A seating that a search has found, with its score. It may still break a rule.
+pub type Proposal { pub readonly routes: List<Route>, pub readonly score: Score }
+
+pub fn Draft.proposal(self) -> Proposal { Proposal { routes: @routes, score: @score } }
+
 // Returns the pairs at a host's table, including the host.
 pub fn Draft.seated(self, course: Course, host: Size) -> [Size] {
   @tables[table_index(course, host)]

@@ -20,7 +20,7 @@ pub fn make_plan(pairs: [Pair], seed: Int, effort: Effort) -> Plan uses nothing 
     fail NoPlan { reason: "no plan is possible:\n  {reasons.join("\n  ")}" }
   }
 
-  Plan.check(pairs, towns.best_routes(pairs, seed, effort)) catch fault {
+  Plan.check(pairs, towns.propose_by_town(pairs, seed, effort).routes) catch fault {
     fail NoPlan {
       reason: "no plan was found. In the closest try, {describe(fault, pairs)}. "
         + "If a larger --effort doesn't help, ask for more seats or languages",
@@ -44,13 +44,14 @@ pub fn revise(pairs: [Pair], history: History, seed: Int, effort: Effort) -> Pla
     // No plan moves fewer pairs than the first of these, so the search can only swap it for another
     // that moves the same ones.
     start = cancellations.reseat_guests(pairs, history, effort) else repairs.patch(history.routes)
-    routes = revising.best_routes(pairs, history.routes, start, seed, effort)
-    if checked(pairs, routes) is some(plan) { return plan }
+    revised = revising.propose_revision(pairs, history.routes, start, seed, effort)
+    if checked(pairs, revised.routes) is some(plan) { return plan }
   }
 
   // A plan may only be found far from the old seating, and is then brought as close as it can be.
   fresh = make_plan(pairs, seed, effort)
-  checked(pairs, revising.best_routes(pairs, history.routes, fresh.routes, seed, effort)) else fresh
+  closer = revising.propose_revision(pairs, history.routes, fresh.routes, seed, effort)
+  checked(pairs, closer.routes) else fresh
 }
 
 fn checked(pairs: [Pair], routes: [Route]) -> Plan? {

@@ -359,7 +359,7 @@ test "nobody leaves their town if each town does as well alone, and no plan gets
     }
 
     plan = make_plan(club, seed, 2)
-    expect score_of(plan) <= Draft.new(club, search.best_routes(club, seed, 2)).score
+    expect score_of(plan) <= Draft.new(club, search.propose_afresh(club, seed, 2).routes).score
     if Score { ..score_of(plan), travel: 0 } < Score { ..alone, travel: 0 } { continue }
 
     stayed += 1

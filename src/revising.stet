@@ -3,8 +3,8 @@
 // each step is a disturbance followed by repairs, which are kept or undone together.
 import parallel
 import random { Rng }
-import ./annealing { Best, Cooling, Effort, Judge, Weighing }
-import ./drafts { Draft, Score }
+import ./annealing { Cooling, Effort, Judge, Weighing }
+import ./drafts { Draft, Proposal, Score }
 import ./history { OldRoute }
 import ./moves
 import ./pairs { Pair }
@@ -141,7 +141,14 @@ fn Reviser.repair(self, edit draft: Draft, round: Round, edit rng: Rng) {
   if round.judge.harm(mark.score, draft.score) > 0.0 { draft.undo_to(mark) }
 }
 
-fn Reviser.anneal(self, stage: Stage, warmth: F64, rounds: Int, edit best: Best, edit rng: Rng) {
+fn Reviser.anneal(
+  self,
+  stage: Stage,
+  warmth: F64,
+  rounds: Int,
+  edit best: Proposal,
+  edit rng: Rng,
+) {
   var draft = Draft.new(@pairs, best.routes, @old_routes)
   for index in 0..rounds {
     if stage.is_done(best.score) { return }
@@ -160,7 +167,7 @@ fn Reviser.anneal(self, stage: Stage, warmth: F64, rounds: Int, edit best: Best,
 }
 
 // Returns the best of several attempts, which all run these stages from `start`.
-fn Reviser.run_batch(self, batch: Int, start: Best, stages: [Stage], rounds: Int) -> Best {
+fn Reviser.run_batch(self, batch: Int, start: Proposal, stages: [Stage], rounds: Int) -> Proposal {
   attempts = parallel.filled_by(warmths.size, index => {
     var rng = random.stream(@seed, batch * warmths.size + index), best = copy start
     for stage in stages {
@@ -174,19 +181,19 @@ fn Reviser.run_batch(self, batch: Int, start: Best, stages: [Stage], rounds: Int
   attempts.min_by(best => best.score) else panic("there's at least one attempt")
 }
 
-// Returns the best routes that it finds, which never score worse than `start`, but may still break
-// a rule. The same arguments always give the same routes.
-pub fn best_routes(
+// Returns the best seating that it finds, which never scores worse than `start`. The same arguments
+// always give the same one.
+pub fn propose_revision(
   pairs: [Pair],
   old_routes: [OldRoute?],
   start: [Route],
   seed: Int,
   effort: Effort,
-) -> List<Route> {
+) -> Proposal {
   reviser = Reviser { pairs, old_routes, neighbors: annealing.nearest_neighbors(pairs), seed }
   rounds = annealing.rounds_per_effort * effort
   batches = effort.ceil_div(effort_per_batch)
-  first = Best { routes: start, score: Draft.new(pairs, start, old_routes).score }
+  first = Draft.new(pairs, start, old_routes).proposal()
   var best = copy first
   for batch in 0..batches {
     found = reviser.run_batch(
@@ -199,5 +206,5 @@ pub fn best_routes(
   }
 
   // Journeys do gain from one long attempt, when many pairs are unsettled.
-  reviser.run_batch(batches, best, [:shorten, :polish], rounds).routes
+  reviser.run_batch(batches, best, [:shorten, :polish], rounds)
 }

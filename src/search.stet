@@ -2,11 +2,11 @@
 // What it finds is only a proposal (see `Plan.check`).
 import parallel
 import random { Rng }
-import ./annealing { Best, Cooling, Effort, Judge, Weighing }
-import ./drafts { Draft, Score }
+import ./annealing { Cooling, Effort, Judge, Weighing }
+import ./drafts { Draft, Proposal, Score }
 import ./moves
 import ./pairs { Pair }
-import ./plans { Course, Route }
+import ./plans { Course }
 
 // This is fixed, so that the plan doesn't depend on the number of cores.
 const attempt_count = 4
@@ -51,7 +51,7 @@ fn Search.pick_pair(self, favored: [Size], edit rng: Rng) -> Size {
   if rng.chance(0.5) and rng.choice(favored) is some(pair) { pair } else { rng.below(@pairs.size) }
 }
 
-fn Search.anneal(self, stage: Stage, edit best: Best, edit rng: Rng) {
+fn Search.anneal(self, stage: Stage, edit best: Proposal, edit rng: Rng) {
   var draft = Draft.new(@pairs, best.routes)
   counts_travel = stage.travel_cooling is not none
   rounds = annealing.rounds_per_effort * @effort
@@ -70,20 +70,19 @@ fn Search.anneal(self, stage: Stage, edit best: Best, edit rng: Rng) {
   }
 }
 
-fn Search.attempt(self, index: Int) -> Best {
+fn Search.attempt(self, index: Int) -> Proposal {
   var rng = random.stream(@seed, index)
   routes = moves.deal(@pairs.size, edit rng)
-  var best = Best { score: Draft.new(@pairs, routes).score, routes }
+  var best = Draft.new(@pairs, routes).proposal()
   for stage in Stage.all { @anneal(stage, edit best, edit rng) }
   best
 }
 
-// Returns the best routes that it finds, which may still break a rule. The same arguments always
-// give the same routes.
-pub fn best_routes(pairs: [Pair], seed: Int, effort: Effort) -> List<Route> {
+// Returns the best seating that it finds. The same arguments always give the same one.
+pub fn propose_afresh(pairs: [Pair], seed: Int, effort: Effort) -> Proposal {
   require pairs.size >= moves.min_pairs
 
   search = Search { pairs, neighbors: annealing.nearest_neighbors(pairs), seed, effort }
   attempts = parallel.filled_by(attempt_count, index => search.attempt(index))
-  (attempts.min_by(best => best.score) else panic("there's at least one attempt")).routes
+  attempts.min_by(best => best.score) else panic("there's at least one attempt")
 }

@@ -3,7 +3,7 @@ import ./plans { Plan }
 import ./samples { plain_club }
 
 fn plan_for(club: [Pair], effort: Effort = 5) -> Plan {
-  Plan.check(club, best_routes(club, 1, effort))
+  Plan.check(club, propose_afresh(club, 1, effort).routes)
 }
 
 // Returns how many tables have each number of pairs, from none to five.
@@ -54,8 +54,8 @@ test "a second dinner brings nobody together again" {
 
 test "the seed alone decides the plan" {
   club = plain_club(12)
-  expect best_routes(club, 7, 1) == best_routes(club, 7, 1)
-  expect best_routes(club, 7, 1) != best_routes(club, 8, 1)
+  expect propose_afresh(club, 7, 1).routes == propose_afresh(club, 7, 1).routes
+  expect propose_afresh(club, 7, 1).routes != propose_afresh(club, 8, 1).routes
 }
 
 fn longest_journey(plan: Plan) -> F64 {

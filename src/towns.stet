@@ -1,8 +1,8 @@
 // Plans each town of a club alone, where that's better. The search over the whole club seldom finds
 // such a plan: once a town has too many cooks of one course, no single move brings a guest home.
 import graph
-import ./annealing { Best, Effort }
-import ./drafts { Draft, Score }
+import ./annealing { Effort }
+import ./drafts { Draft, Proposal, Score }
 import ./moves
 import ./obstacles
 import ./pairs { Pair }
@@ -66,15 +66,10 @@ fn club_of(town: [Size], pairs: [Pair]) -> List<Pair> {
   })
 }
 
-fn searched(pairs: [Pair], seed: Int, effort: Effort) -> Best {
-  routes = search.best_routes(pairs, seed, effort)
-  Best { score: Draft.new(pairs, routes).score, routes }
-}
-
 // Returns all that outranks the journeys.
 fn flaws(score: Score) -> Score { Score { ..score, travel: 0 } }
 
-fn total_flaws(parts: [Best]) -> Score {
+fn total_flaws(parts: [Proposal]) -> Score {
   var total = Score {}
   for part in parts { total.add(part.score, 1) }
   flaws(total)
@@ -82,12 +77,12 @@ fn total_flaws(parts: [Best]) -> Score {
 
 // Returns a seating for each club. They have no more flaws than `goal`, if a search of each with
 // the whole effort can do that.
-fn search_each(clubs: [List<Pair>], goal: Score, seed: Int, effort: Effort) -> List<Best> {
-  var parts = clubs.map(club => searched(club, seed, effort.ceil_div(haste)))
+fn search_each(clubs: [List<Pair>], goal: Score, seed: Int, effort: Effort) -> List<Proposal> {
+  var parts = clubs.map(club => search.propose_afresh(club, seed, effort.ceil_div(haste)))
   for at, club in clubs {
     if total_flaws(parts) <= goal or total_flaws(parts[..at]) > goal { break }
     if flaws(parts[at].score) == Score {} { continue }
-    again = searched(club, seed, effort)
+    again = search.propose_afresh(club, seed, effort)
     if again.score < parts[at].score { parts[at] = again }
   }
 
@@ -101,7 +96,7 @@ fn search_apart(
   goal: Score,
   seed: Int,
   effort: Effort,
-) -> Best? {
+) -> Proposal? {
   clubs = towns.map(town => club_of(town, pairs))
   if clubs.any(club => not obstacles.find(club).is_empty()) { return none }
 
@@ -115,15 +110,16 @@ fn search_apart(
     }
   }
 
-  score = Draft.new(pairs, routes).score
-  if score.faults == 0 { Best { routes, score } } else { none }
+  joined = Draft.new(pairs, routes).proposal()
+  if joined.score.faults == 0 { joined } else { none }
 }
 
-// Returns what `search.best_routes` does, unless it's better to plan each town alone.
-pub fn best_routes(pairs: [Pair], seed: Int, effort: Effort) -> List<Route> {
+// Returns what `search.propose_afresh` does, unless it's better to plan each town alone.
+pub fn propose_by_town(pairs: [Pair], seed: Int, effort: Effort) -> Proposal {
   require pairs.size >= moves.min_pairs
 
-  var best = searched(pairs, seed, effort), divisions = gaps_km.map(gap => find(pairs, gap))
+  var best = search.propose_afresh(pairs, seed, effort)
+  var divisions = gaps_km.map(gap => find(pairs, gap))
   divisions.dedup()
   for towns in divisions {
     if not towns.any(town => has_leaver(town, best.routes)) { continue }
@@ -131,5 +127,5 @@ pub fn best_routes(pairs: [Pair], seed: Int, effort: Effort) -> List<Route> {
     if apart.score < best.score { best = apart }
   }
 
-  best.routes
+  best
 }
