@@ -84,6 +84,13 @@ pub fn Draft.seated(self, course: Course, host: Size) -> [Size] {
   @tables[table_index(course, host)]
 }
 
+// Returns the pair's host in the plan that's being revised, if they still serve this course.
+pub fn Draft.old_table(self, course: Course, pair: Size) -> Size? {
+  if @old_routes.is_empty() { return none }
+  host = try @old_routes[pair]?.host(course)
+  if @routes[host].host(course) == host { host } else { none }
+}
+
 // Moves a pair to another table for one course.
 pub fn Draft.seat(edit self, pair: Size, course: Course, host: Size) {
   old_host = @routes[pair].host(course)

@@ -35,7 +35,7 @@ pub fn make_random_move(edit draft: Draft, pair: Size, other: Size, edit rng: Rn
     0..=9 => swap_guests(edit draft, course, pair, other)
     10..=13 => swap_evenings(edit draft, pair, other)
     14 => move_guest(edit draft, course, pair, other)
-    else => change_course(edit draft, course, pair, edit rng)
+    else => cook_for_anyone(edit draft, course, pair, edit rng)
   }
 }
 
@@ -73,16 +73,30 @@ fn swapped(host: Size, pair: Size, other: Size) -> Size {
   if host == pair { other } else if host == other { pair } else { host }
 }
 
-// The pair cooks this course in place of its own, which is how a course gains or loses a table.
-fn change_course(edit draft: Draft, course: Course, pair: Size, edit rng: Rng) {
-  old_course = draft.routes[pair].course_cooked(pair)
-  if course == old_course or draft.seated(old_course, pair).size == draft.routes.size { return }
+// The pair cooks this course in place of its own, which is how a course gains or loses a table. It
+// has no guests yet. Those it had go back to their old tables in a revision, or else to any table.
+// Returns false, and changes nothing, if it cooks this course already or is the only cook of its
+// own.
+pub fn switch_course(edit draft: Draft, course: Course, pair: Size, edit rng: Rng) -> Bool {
+  dropped = draft.routes[pair].course_cooked(pair)
+  if course == dropped or draft.seated(dropped, pair).size == draft.routes.size { return false }
 
-  while draft.seated(old_course, pair).last() is some(leaver) {
-    draft.seat(leaver, old_course, draft.routes[rng.below(draft.routes.size)].host(old_course))
+  while draft.seated(dropped, pair).last() is some(leaver) {
+    host = match draft.old_table(dropped, leaver) {
+      some(old_host) if old_host != pair => old_host
+      else => draft.routes[rng.below(draft.routes.size)].host(dropped)
+    }
+
+    draft.seat(leaver, dropped, host)
   }
 
   draft.seat(pair, course, pair)
+  true
+}
+
+// The pair cooks this course in place of its own, for a few guests who are picked at random.
+fn cook_for_anyone(edit draft: Draft, course: Course, pair: Size, edit rng: Rng) {
+  if not switch_course(edit draft, course, pair, edit rng) { return }
   for _ in 0..rng.between(1, 3) {
     move_guest(edit draft, course, rng.below(draft.routes.size), pair)
   }

@@ -68,10 +68,10 @@ pub fn reseat(edit draft: Draft, course: Course, pair: Size, other: Size, edit r
     0 | 1 => moves.swap_guests(edit draft, course, pair, other)
     2 | 3 => moves.move_guest(edit draft, course, pair, other)
     4 => moves.move_guest(edit draft, course, other, pair)
-    5 => if old_table(draft, course, pair) is some(host) {
+    5 => if draft.old_table(course, pair) is some(host) {
       moves.move_guest(edit draft, course, pair, host)
     }
-    else => if old_table(draft, course, pair) is some(host) {
+    else => if draft.old_table(course, pair) is some(host) {
       strangers =
         draft.seated(course, host).filter(guest => draft.old_routes[guest]?.host(course) != host)
       moves.swap_guests(edit draft, course, pair, rng.choice(strangers) else return)
@@ -79,28 +79,11 @@ pub fn reseat(edit draft: Draft, course: Course, pair: Size, other: Size, edit r
   }
 }
 
-// Returns the pair's host in the old plan, if they still serve this course.
-fn old_table(draft: Draft, course: Course, pair: Size) -> Size? {
-  host = try draft.old_routes[pair]?.host(course)
-  if draft.routes[host].host(course) == host { host } else { none }
-}
-
-// The pair cooks this course in place of its own. Its guests go back to their old tables where they
-// can. It invites its own old guests among `unsettled`, or else some who have moved already.
+// The pair cooks this course in place of its own. It invites its own old guests among `unsettled`,
+// or else some who have moved already.
 pub fn recook(edit draft: Draft, course: Course, pair: Size, unsettled: [Size], edit rng: Rng) {
-  dropped = draft.routes[pair].course_cooked(pair)
-  if course == dropped or draft.seated(dropped, pair).size == draft.routes.size { return }
+  if not moves.switch_course(edit draft, course, pair, edit rng) { return }
 
-  while draft.seated(dropped, pair).last() is some(leaver) {
-    host = match old_table(draft, dropped, leaver) {
-      some(old_host) if old_host != pair => old_host
-      else => draft.routes[rng.below(draft.routes.size)].host(dropped)
-    }
-
-    draft.seat(leaver, dropped, host)
-  }
-
-  draft.seat(pair, course, pair)
   var invited = unsettled.filter(guest => draft.old_routes[guest]?.host(course) == pair)
   if invited.is_empty() {
     moved = unsettled.filter(
