@@ -84,6 +84,7 @@ fn Round.new(draft: Draft, stage: Stage, warmth: F64, progress: F64) -> Round {
 // What every attempt shares.
 type Reviser { pairs: [Pair], old_routes: [OldRoute?], neighbors: List<List<Size>>, seed: Int }
 
+// Most picks are of pairs who need a change, since the rest should stay where they are.
 fn Reviser.pick_pair(self, round: Round, edit rng: Rng) -> Size {
   favored = match rng.below(8) {
     0 => none
@@ -94,6 +95,7 @@ fn Reviser.pick_pair(self, round: Round, edit rng: Rng) -> Size {
   favored else rng.below(@pairs.size)
 }
 
+// Half of the picks are from the whole club, since a free seat may be anywhere.
 fn Reviser.pick_partner(self, pair: Size, round: Round, edit rng: Rng) -> Size {
   favored = match rng.below(4) {
     0 => rng.choice(@neighbors[pair])
@@ -104,38 +106,71 @@ fn Reviser.pick_partner(self, pair: Size, round: Round, edit rng: Rng) -> Size {
   favored else rng.below(@pairs.size)
 }
 
+type Disturbance = change_course | swap_evenings | restore_course | reseat
+
+// The odds and counts from here to `repair` are rough, but changing one changes every seed's plan.
+// A revision wants few new cooks above all, so most of the draws only change who is a guest where.
+const disturbance_draws = 32
+
+table disturbance_for(draw: Int) -> Disturbance {
+  0      => :change_course
+  1      => :swap_evenings
+  2 or 3 => :restore_course
+  else   => :reseat
+}
+
+// A step gets fewer repairs than this. A change of cooks upsets several tables, and a guest two.
+const repair_limit_for_cooks = 100
+const repair_limit_for_guests = 8
+
+// Either pair may be the one to change course, since a troubled pair may need another to cook.
+const odds_of_first_cooking = 0.5
+
+// The pair that steps in usually takes the course that was given up, so that it loses no table.
+const odds_of_filling_the_gap = 0.7
+
 // Makes a random change, and returns how many repairs to try after it.
 fn Reviser.disturb(self, edit draft: Draft, round: Round, edit rng: Rng) -> Int {
   pair = @pick_pair(round, edit rng)
   other = @pick_partner(pair, round, edit rng)
   course = Course.all[rng.below(3)]
-  match rng.below(32) {
-    0 => {
-      cook = if rng.chance(0.5) { pair } else { other }
+  match disturbance_for(rng.below(disturbance_draws)) {
+    :change_course => {
+      cook = if rng.chance(odds_of_first_cooking) { pair } else { other }
       repairs.recook(edit draft, course, cook, round.unsettled, edit rng)
     }
-    1 => moves.swap_evenings(edit draft, pair, other)
+    :swap_evenings => moves.swap_evenings(edit draft, pair, other)
     // A pair gets its old course back, and another pair steps in.
-    2 | 3 if rng.choice(round.new_cooks) is some(cook) and @old_routes[cook] is some(before) => {
-      wanted = if rng.chance(0.7) { draft.routes[cook].course_cooked(cook) } else { course }
+    :restore_course
+        if rng.choice(round.new_cooks) is some(cook) and @old_routes[cook] is some(before) => {
+      given_up = draft.routes[cook].course_cooked(cook)
+      wanted = if rng.chance(odds_of_filling_the_gap) { given_up } else { course }
       repairs.recook(edit draft, before.course_cooked(cook), cook, round.unsettled, edit rng)
       repairs.recook(edit draft, wanted, other, round.unsettled, edit rng)
     }
-    else => {
+    :restore_course | :reseat => {
       repairs.reseat(edit draft, course, pair, other, edit rng)
-      return rng.below(8)
+      return rng.below(repair_limit_for_guests)
     }
   }
 
-  rng.below(100)
+  rng.below(repair_limit_for_cooks)
 }
+
+// The table that a pair left may be short of guests. But the one that it joined has more ways to go
+// wrong, such as its seats, a pet or a repeat, so that gets most of the repairs.
+const odds_of_table_left = 0.3
+
+// Most flaws are mended at the course that changed, but a repeat can be mended at either meeting.
+const odds_of_same_course = 0.8
 
 // Tries a change at a table that the step has disturbed, and undoes it if it does harm.
 fn Reviser.repair(self, edit draft: Draft, round: Round, edit rng: Rng) {
   seat = rng.choice(draft.vacated) else panic("the step has changed something")
-  host = if rng.chance(0.3) { seat.host } else { draft.routes[seat.pair].host(seat.course) }
+  joined = draft.routes[seat.pair].host(seat.course)
+  host = if rng.chance(odds_of_table_left) { seat.host } else { joined }
   pair = rng.choice(draft.seated(seat.course, host)) else seat.pair
-  course = if rng.chance(0.8) { seat.course } else { Course.all[rng.below(3)] }
+  course = if rng.chance(odds_of_same_course) { seat.course } else { Course.all[rng.below(3)] }
   mark = draft.mark()
   repairs.reseat(edit draft, course, pair, @pick_partner(pair, round, edit rng), edit rng)
   if round.judge.harm(mark.score, draft.score) > 0.0 { draft.undo_to(mark) }
