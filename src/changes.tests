@@ -1,5 +1,5 @@
 import ./diets { Diet }
-import ./names
+import ./page_names { PageNames }
 import ./pairs { Pair }
 import ./plans { Route }
 import ./samples { history_of, nine_routes, plain_club }
@@ -7,15 +7,13 @@ import ./samples { history_of, nine_routes, plain_club }
 // Returns the revision that leads from the plain club of nine to these pairs and routes.
 fn revision_to(club: [Pair], routes: [Route]) -> Revision {
   before = Plan.check(plain_club(9), nine_routes())
-  var by_key = Map<Text, Text>()
-  for position, pair in before.pairs {
-    by_key[names.key(pair.name)] = letters.letter(before, position)
-  }
-
   Revision {
     plan: Plan.check(club, routes),
     history: history_of(before.pairs, before.routes, club),
-    old_letters: OldLetters { keys: names.PageKeys([]), by_key },
+    old_letters: OldLetters {
+      names: PageNames(before.pairs.map(pair => pair.name)),
+      texts: List.filled_by(9, pair => some(letters.letter(before, pair))),
+    },
   }
 }
 
@@ -62,12 +60,12 @@ test "a new diet goes to both cooks, and a new address to both guests" {
 
 test "a diet that's dropped from the end of a note is a change too" {
   var revision = revision_to(plain_club(9), nine_routes())
-  revision.old_letters.by_key["p3"] += "  Leave out: soy.\n"
+  revision.old_letters.texts[3] = letters.letter(revision.plan, 3) + "  Leave out: soy.\n"
   expect revision.section().ends_with("  New guests or diets: P3\n  Send a letter to: P3\n")
 }
 
 test "a pair with no old letter is in both lists" {
   var revision = revision_to(plain_club(9), nine_routes())
-  _ = revision.old_letters.by_key.swap_remove("p3")
+  revision.old_letters.texts[3] = none
   expect revision.section().ends_with("  New guests or diets: P3\n  Send a letter to: P3\n")
 }

@@ -1,5 +1,4 @@
 // An earlier plan's seating, as it bears on the pairs who are coming now.
-import ./names { PageKeys }
 import ./pairs { Pair }
 import ./plans { Course, Route }
 import ./seatings { Seating }
@@ -20,15 +19,12 @@ pub data History {
   left: List<Text>,  // These are in the order of the old page's hosts.
 }
 
-spec fn is_same_name(one: Str, other: Str, keys: PageKeys) -> Bool {
-  keys.of(one) == keys.of(other)
-}
-
-// `found` is the position of a pair with this name, and is only none if there's no such pair.
-spec fn is_position_of(found: Size?, name: Str, pairs: [Pair], keys: PageKeys) -> Bool {
+// `found` is the position of the pair that's `at` this place on the old page, and is only none if
+// there's no such pair.
+spec fn is_position_of(found: Size?, at: Int, pairs: [Pair], seating: Seating) -> Bool {
   match found {
-    some(position) => position < pairs.size and is_same_name(pairs[position].name, name, keys)
-    none => every pair in pairs { not is_same_name(pair.name, name, keys) }
+    some(position) => position < pairs.size and seating.names.find(pairs[position].name) == at
+    none => every pair in pairs { seating.names.find(pair.name) != at }
   }
 }
 
@@ -36,41 +32,36 @@ spec fn is_position_of(found: Size?, name: Str, pairs: [Pair], keys: PageKeys) -
 pub fn History.of(seating: Seating, pairs: [Pair]) -> History {
   claim result.routes.size == pairs.size
   claim every name: Text {
-    result.left.has(name)
-      == (seating.names.has(name) and is_position_of(none, name, pairs, seating.keys))
+    result.left.has(name) == any at, listed in seating.names.all {
+      listed == name and is_position_of(none, at, pairs, seating)
+    }
   }
 
   claim every position, pair in pairs {
     match result.routes[position] {
-      none => every name in seating.names { not is_same_name(pair.name, name, seating.keys) }
-      some(route) => any at in 0..seating.names.size {
-        is_same_name(pair.name, seating.names[at], seating.keys) and every course: Course {
-          is_position_of(
-            route.host(course),
-            seating.names[seating.routes[at].host(course)],
-            pairs,
-            seating.keys,
-          )
-        }
+      none => seating.names.find(pair.name) is none
+      some(route) => seating.names.find(pair.name) is some(at) and every course: Course {
+        is_position_of(route.host(course), seating.routes[at].host(course), pairs, seating)
       }
     }
   }
 
-  old_keys = seating.names.map(name => seating.keys.of(name))
-  keys = pairs.map(pair => seating.keys.of(pair.name))
+  on_page = pairs.map(pair => seating.names.find(pair.name))
+  var left = List<Text>()
+  for at, name in seating.names.all {
+    if not on_page.has(at) { left.push(name) }
+  }
+
   History {
-    routes: keys.map(key => old_route(seating.routes[try old_keys.find(key)], old_keys, keys)),
-    left: seating.names.filter(name => not keys.has(seating.keys.of(name))),
+    routes: on_page.map(found => found.map(at => old_route(seating.routes[at], on_page))),
+    left,
   }
 }
 
-fn old_route(route: Route, old_keys: [Text], keys: [Text]) -> OldRoute? {
+// `on_page` has each pair's position on the old page, which is how `route` gives its hosts.
+fn old_route(route: Route, on_page: [Size?]) -> OldRoute {
   OldRoute {
-    hosts: [
-      keys.find(old_keys[route.starter]),
-      keys.find(old_keys[route.main]),
-      keys.find(old_keys[route.dessert]),
-    ],
+    hosts: [on_page.find(route.starter), on_page.find(route.main), on_page.find(route.dessert)],
   }
 }
 

@@ -16,21 +16,3 @@ pub fn key(name: Str) -> Text {
 
   folded
 }
-
-// The keys by which names are matched to a saved page. An earlier release told ı and İ from i, so
-// its page may have two pairs whose names have one key. Just those names are still told apart.
-pub type PageKeys { shared: Set<Text> }
-
-pub fn PageKeys.new(hosts: [Text]) -> PageKeys {
-  var seen = Set<Text>(), shared = Set<Text>()
-  for host in hosts {
-    if not seen.add(key(host)) { shared.add(key(host)) }
-  }
-
-  PageKeys { shared }
-}
-
-pub fn PageKeys.of(self, name: Str) -> Text {
-  usual = key(name)
-  if @shared.has(usual) { unicode.name_key(name) } else { usual }
-}

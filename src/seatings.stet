@@ -1,17 +1,16 @@
 // Reads who sat where from an organizer's page that an earlier run saved.
-import ./names { PageKeys }
+import ./page_names { PageNames }
 import ./plans { Course, Route }
 
 // A pair is identified by its position in `names`, which has the page's hosts from the top.
 pub type Seating {
-  pub readonly names: List<Text>,
-  pub readonly keys: PageKeys,
+  pub readonly names: PageNames,
   pub readonly routes: List<Route>,
   pub readonly club_size: Int,  // This is from the page's title. The letters are numbered up to it.
 }
-  claim @routes.size == @names.size
+  claim @routes.size == @names.all.size
   claim every route in @routes {
-    every course: Course { route.host(course) < @names.size }
+    every course: Course { route.host(course) < @names.all.size }
   }
 
 pub data BadPage { reason: Text }
@@ -60,23 +59,15 @@ spec fn are_below(seats: [[List<Size>; 3]], limit: Int) -> Bool {
 }
 
 // Returns the hosts at whose tables each pair sits, for each course.
-fn seats_at(tables: [Table], keys: PageKeys) -> List<[List<Size>; 3]> {
+fn seats_at(tables: [Table], hosts: PageNames) -> List<[List<Size>; 3]> {
   claim if succeeds {
     result.size == tables.size and are_below(result, tables.size)
-  }
-
-  var positions = Map<Text, Size>()
-  for host, table in tables {
-    if positions.get_or_insert(keys.of(table.host), host) != host {
-      fail BadPage { reason: "\"{table.host}\" cooks more than once" }
-    }
   }
 
   var seats = tables.map(_ => [List<Size>(), List<Size>(), List<Size>()])
   for host, table in tables {
     for name in [table.host] + table.guests {
-      pair = positions.get(keys.of(name))
-        else fail BadPage { reason: "\"{name}\" has no course to cook" }
+      pair = hosts.find(name) else fail BadPage { reason: "\"{name}\" has no course to cook" }
       seats[pair][Int(table.course)].push(host)
     }
   }
@@ -97,10 +88,12 @@ pub fn read(page: Str) -> Seating {
   tables = read_tables(lines)
   if tables.is_empty() { fail BadPage { reason: "it has no tables" } }
 
-  hosts = tables.map(table => table.host)
-  keys = PageKeys(hosts)
+  hosts = PageNames(tables.map(table => table.host)) catch repeated {
+    fail BadPage { reason: "\"{repeated.name}\" cooks more than once" }
+  }
+
   var routes = List<Route>()
-  for pair, seats in seats_at(tables, keys) {
+  for pair, seats in seats_at(tables, hosts) {
     routes.push(Route {
       starter: only_seat(seats[0], tables[pair].host, :starter),
       main: only_seat(seats[1], tables[pair].host, :main),
@@ -108,5 +101,5 @@ pub fn read(page: Str) -> Seating {
     })
   }
 
-  Seating { names: hosts, keys, routes, club_size }
+  Seating { names: hosts, routes, club_size }
 }

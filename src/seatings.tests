@@ -9,7 +9,7 @@ fn page_of(club: [Pair]) -> Text { overview.page(Plan.check(club, nine_routes())
 fn expect_to_read_back(club: [Pair]) {
   seating = read(page_of(club))
   hosts: List<Size> = [0, 3, 7, 1, 6, 8, 2, 4, 5]
-  expect seating.names == hosts.map(host => club[host].name) and seating.club_size == 9
+  expect seating.names.all == hosts.map(host => club[host].name) and seating.club_size == 9
   for position, route in seating.routes {
     for course in Course.all {
       expect hosts[route.host(course)] == nine_routes()[hosts[position]].host(course)
