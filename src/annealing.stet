@@ -5,6 +5,7 @@ import parallel
 import random { Rng }
 import ./drafts { Draft, Proposal, Score }
 import ./pairs { Pair }
+import ./plans
 
 // How long to search. The time is in proportion to this, and to the number of pairs.
 pub type Effort = Int where 1 <= it <= 1_000_000
@@ -82,7 +83,7 @@ const neighbor_count = 16
 pub fn nearest_neighbors(pairs: [Pair]) -> List<List<Size>> {
   homes = pairs.map(pair => pair.home.point())
   parallel.map(homes, home => {
-    var others = List.filled_by(homes.size, other => Size(other))
+    var others = plans.everyone(homes.size)
     others.sort_by_int(other => home.squared_distance(homes[other]))
     copy others.first_items(neighbor_count)
   })

@@ -23,7 +23,7 @@ pub fn reseat_guests(pairs: [Pair], history: History, effort: Effort) -> List<Ro
   var routes = List<Route>(), waiting = List<Size>(), lost: Course? = none
   for pair, known in history.routes {
     before = try known
-    var route = Route { starter: pair, main: pair, dessert: pair }
+    var route = Route.at_home(pair)
     for course in Course.all {
       if before.host(course) is some(host) {
         route.set_host(course, host)
@@ -38,8 +38,7 @@ pub fn reseat_guests(pairs: [Pair], history: History, effort: Effort) -> List<Ro
 
   var draft = Draft.new(pairs, routes)
   course = lost else panic("every table on a page has a guest")
-  hosts = List
-    .filled_by(pairs.size, pair => Size(pair))
+  hosts = plans.everyone(pairs.size)
     .filter(pair => routes[pair].host(course) == pair and not waiting.has(pair))
   if not is_sound(draft, waiting.size) { return none }
   tries_left = tries_per_pair * pairs.size * effort

@@ -7,7 +7,7 @@ import ./plans { Course, Plan }
 
 pub data Revision { plan: Plan, history: History, old_letters: OldLetters }
 
-fn Revision.everyone(self) -> List<Size> { List.filled_by(@plan.pairs.size, pair => Size(pair)) }
+fn Revision.everyone(self) -> List<Size> { plans.everyone(@plan.pairs.size) }
 fn Revision.name(self, pair: Size) -> Str { @plan.pairs[pair].name }
 fn Revision.has_joined(self, pair: Size) -> Bool { @history.routes[pair] is none }
 

@@ -58,7 +58,7 @@ pub fn Draft.new(pairs: [Pair], routes: [Route], old_routes: [OldRoute?] = []) -
     pairs,
     old_routes,
     homes: pairs.map(pair => pair.home.point()),
-    routes: List.filled_by(pairs.size, pair => Route { starter: pair, main: pair, dessert: pair }),
+    routes: List.filled_by(pairs.size, pair => Route.at_home(pair)),
     tables: List.filled_by(3 * pairs.size, index => [Size(index / 3)]),
   }
 

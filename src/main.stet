@@ -136,11 +136,7 @@ fn plan_afresh(pairs: [Pair], options: Options) -> Outcome {
   }
 
   plan = planner.make_plan(pairs, options.seed, options.effort)
-  Outcome {
-    page: overview.page(plan),
-    recipients: List.filled_by(pairs.size, pair => Size(pair)),
-    plan,
-  }
+  Outcome { page: overview.page(plan), recipients: plans.everyone(pairs.size), plan }
 }
 
 fn revise(folder: Path, pairs: [Pair], options: Options) -> Outcome {

@@ -10,11 +10,10 @@ pub const min_pairs = 3  // Each course needs a cook.
 pub fn deal(pair_count: Size, edit rng: Rng) -> List<Route> {
   require pair_count >= min_pairs
 
-  var order = List.filled_by(pair_count, pair => Size(pair)), courses = Course.all
+  var order = plans.everyone(pair_count), courses = Course.all
   rng.shuffle(edit order)
   rng.shuffle(edit courses)
-  var routes =
-    List.filled_by(pair_count, pair => Route { starter: pair, main: pair, dessert: pair })
+  var routes = List.filled_by(pair_count, pair => Route.at_home(pair))
   for turn, course in courses {
     var hosts = List<Size>(), guests = List<Size>()
     for position, pair in order {

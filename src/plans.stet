@@ -4,6 +4,9 @@
 // A pair is identified by its position in the list of pairs.
 import ./pairs { Pair }
 
+// Returns the position of each pair in a club of this size.
+pub fn everyone(club_size: Size) -> List<Size> { List.filled_by(club_size, pair => Size(pair)) }
+
 pub table Course | title: Str {
   starter        | "Starter"
   main           | "Main course"
@@ -13,6 +16,10 @@ pub table Course | title: Str {
 // At whose home a pair eats each course. It has one place for each, so no pair can miss a course or
 // eat one twice. A pair cooks the course that it eats at home.
 pub data Route { starter: Size, main: Size, dessert: Size }
+
+// Returns the route of a pair that stays at home all evening. No plan has one, but a seating is
+// built up from them.
+pub fn Route.at_home(pair: Size) -> Route { Route { starter: pair, main: pair, dessert: pair } }
 
 pub fn Route.host(self, course: Course) -> Size {
   // The rules below are stated by this function, so a slip in it mustn't change them.

@@ -11,8 +11,7 @@ import ./plans { Course, Route }
 pub fn patch(old_routes: [OldRoute?]) -> List<Route> {
   require old_routes.size >= moves.min_pairs
 
-  var routes =
-    List.filled_by(old_routes.size, pair => Route { starter: pair, main: pair, dessert: pair })
+  var routes = List.filled_by(old_routes.size, pair => Route.at_home(pair))
   for turn, hosts in share_courses(old_routes) {
     course = Course.all[turn]
     var sizes = List.filled(old_routes.size, 0), unseated = List<Size>()

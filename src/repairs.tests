@@ -18,7 +18,7 @@ test "whoever leaves and joins, every pair cooks once and eats at homes that are
 
   if club.size < moves.min_pairs { return }
   old_routes = history_of(plain_club(9), nine_routes(), club).routes
-  everyone = List.filled_by(club.size, pair => Size(pair))
+  everyone = plans.everyone(club.size)
   var rng = random.new(seed), draft = Draft.new(club, patch(old_routes), old_routes)
   for _ in 0..40 {
     for pair, route in draft.routes {

@@ -1,6 +1,7 @@
 import csv
 import random
 import ./animals { Animal }
+import ./plans
 
 pub const headings =
   "name,latitude,longitude,seats,languages,pets,pet_allergies,met_last_time,diets"
@@ -177,7 +178,7 @@ test "every name that's accepted can be listed under met_last_time" (endings: Li
   }
 
   roster = read("{text}Z,0,0,6,English,,,\"{names.join("; ")}\",")
-  expect roster.pairs[names.size].met_last_time == List.filled_by(names.size, other => Size(other))
+  expect roster.pairs[names.size].met_last_time == plans.everyone(names.size)
   expect roster.warnings.is_empty()
 }
 

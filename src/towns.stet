@@ -21,7 +21,7 @@ const haste = 8
 
 // Returns the groups of pairs that might each hold a dinner alone, from the smallest.
 fn find(pairs: [Pair], gap_km: F64) -> List<List<Size>> {
-  everyone = List.filled_by(pairs.size, pair => Size(pair))
+  everyone = plans.everyone(pairs.size)
   var links = graph.UnionFind.new()
   for pair in everyone {
     for other in 0..pair {
@@ -51,7 +51,7 @@ fn squared_distance(home: Point, group: [Size], homes: [Point]) -> Int {
 
 // Returns the positions that have each label.
 fn groups_by(labels: [Size]) -> List<List<Size>> {
-  List.filled_by(labels.size, pair => Size(pair)).group_by(pair => labels[pair]).values()
+  plans.everyone(labels.size).group_by(pair => labels[pair]).values()
 }
 
 fn has_leaver(town: [Size], routes: [Route]) -> Bool {
