@@ -130,6 +130,10 @@ fn save_letters(folder: Path, plan: Plan, page: Str) {
 data Outcome { plan: Plan, page: Text, recipients: List<Size> }
 
 fn plan_afresh(pairs: [Pair], options: Options) -> Outcome {
+  claim before planner.make_plan(_, seed, effort) {
+    seed == options.seed and effort == options.effort
+  }
+
   claim if succeeds {
     result.recipients.size == result.plan.pairs.size
       and every position, pair in result.recipients { pair == position }
@@ -157,10 +161,6 @@ fn revise(folder: Path, pairs: [Pair], options: Options) -> Outcome {
 }
 
 fn run(options: Options) {
-  claim before planner.make_plan(_, seed, effort) {
-    seed == options.seed and effort == options.effort
-  }
-
   club = read_roster(options.file, spoken_languages.names_in(options.more_languages))
   for warning in club.warnings { io.print_error("dinner: warning: {warning}") }
   outcome = match options.revise {

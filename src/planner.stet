@@ -36,13 +36,16 @@ pub fn revise(pairs: [Pair], history: History, seed: Int, effort: Effort) -> Pla
     succeeds and result.routes == routes
   }
 
-  // It only gives up when a fresh run does.
+  // It only gives up when a fresh run does, and it tries no other seed or effort.
   claim if fails { make_plan(pairs, seed, effort) failed _ }
+  claim before make_plan(_, fresh_seed, fresh_effort) {
+    fresh_seed == seed and fresh_effort == effort
+  }
 
   if history.same_routes() is some(routes) and checked(pairs, routes) is some(plan) { return plan }
   if obstacles.find(pairs).is_empty() {
-    // No plan moves fewer pairs than the first of these, so the search can only swap it for another
-    // that moves the same ones.
+    // If `reseat_guests` finds routes, no plan moves fewer pairs, so the search can only swap them
+    // for others that move the same ones. Otherwise the search starts from a rough patch.
     start = cancellations.reseat_guests(pairs, history, effort) else repairs.patch(history.routes)
     revised = revising.propose_revision(pairs, history.routes, start, seed, effort)
     if checked(pairs, revised.routes) is some(plan) { return plan }
