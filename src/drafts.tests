@@ -13,7 +13,7 @@ type Step =
 // Works out the score from nothing, a table and a meeting at a time.
 fn slow_score(pairs: [Pair], routes: [Route], old_routes: [OldRoute?]) -> Score {
   var score = Score {}
-  everyone = plans.everyone(pairs.size)
+  everyone = List.filled_by(pairs.size, pair => pair)
   for host, home in pairs {
     for course in Course.all {
       seated = everyone.filter(pair => routes[pair].host(course) == host)

@@ -28,7 +28,7 @@ fn is_good_table(members: [Member], host: Size, guests: [Size]) -> Bool {
 
 // `host_bits` has a bit for each pair that cooks this course.
 fn can_serve_course(members: [Member], host_bits: Int) -> Bool {
-  everyone = plans.everyone(members.size)
+  everyone = List.filled_by(members.size, pair => Size(pair))
   hosts = everyone.filter(pair => ((host_bits >> pair) & 1) == 1)
   guests = everyone.filter(pair => not hosts.has(pair))
   if hosts.is_empty() or guests.size < hosts.size { return false }
@@ -342,7 +342,7 @@ test "nobody leaves their town if each town does as well alone, and no plan gets
     }
 
     rng.shuffle(edit town_of)
-    everyone = plans.everyone(town_of.size)
+    everyone = List.filled_by(town_of.size, pair => Size(pair))
     towns = List.filled_by(town_count, town => everyone.filter(pair => town_of[pair] == town))
     var club = plain_club(town_of.size)
     for position, edit pair in club {
