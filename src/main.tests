@@ -2,6 +2,7 @@
 import server/scenarios {
   CommandResult, check_concurrent, main_host, power_loss, read_file, run_command, write_file,
 }
+import ./scenes/printed { Changes, changes_in, letter_for, letters_in, pages_of }
 
 const three_pairs = """
   name,latitude,longitude,seats,languages,diets,pets,pet_allergies,met_last_time
@@ -84,7 +85,7 @@ test "every warning is printed" with scenarios {
 
 test "every pair's letter follows the organizer's page" with scenarios {
   with_tool(() => {
-    pages = run_command("three.csv --effort 1").stdout.split_text("\n{"-".repeat(72)}\n\n").list()
+    pages = pages_of(run_command("three.csv --effort 1").stdout)
     expect pages.map(page => page.cut('\n').0) == [
       "Progressive dinner for 3 pairs",
       "Itinerary for Ann & Bo",
@@ -96,7 +97,7 @@ test "every pair's letter follows the organizer's page" with scenarios {
 
 test "--out saves the pages that would have been printed" with scenarios {
   with_tool(() => {
-    pages = run_command("three.csv --effort 1").stdout.split_text("\n{"-".repeat(72)}\n\n").list()
+    pages = pages_of(run_command("three.csv --effort 1").stdout)
     expect run_command("three.csv --effort 1 --out june") == CommandResult { stdout: pages[0] }
     for page, name in ["plan", "1-ann-bo", "2-cy-di", "3-ed-flo"] {
       expect read_file("june/{name}.txt") == pages[page]
@@ -133,7 +134,7 @@ test "a full disk exits with 3, and leaves no plan.txt" with scenarios {
 
 test "whatever fails, a folder that has plan.txt has every letter, whole" with scenarios {
   with_tool(() => {
-    pages = run_command("three.csv --effort 1").stdout.split_text("\n{"-".repeat(72)}\n\n").list()
+    pages = pages_of(run_command("three.csv --effort 1").stdout)
     saved = simulate(() => run_command("three.csv --effort 1 --out june"))
     power_loss()
     is_complete = read_file("june/plan.txt") is not none
@@ -150,12 +151,6 @@ test "whatever fails, a folder that has plan.txt has every letter, whole" with s
 
 // Returns a file with these rows, which have no address.
 fn club_file(rows: [Str]) -> Text { "{three_pairs.lines()[0]}\n{rows.join("\n")}" }
-
-// Returns a pair's letter, from all that a run printed.
-fn letter_for(name: Str, printed: Str) -> Text {
-  pages = printed.split_text("\n{"-".repeat(72)}\n\n").list()
-  pages.first_where(page => page.starts_with("Itinerary for {name}\n")) else panic("no letter")
-}
 
 test "a pair that wrote a cat allergy under diets isn't sent to a cat" with scenarios {
   with_tool(() => {
@@ -350,27 +345,12 @@ fn revise_june(club: Str, flags: Str = "") -> CommandResult {
   run_command("- --revise june --effort 5 {flags}", input: club)
 }
 
-// Returns the lines under Changes, and then the title of each letter that was printed.
-fn changes_in(revised: CommandResult) -> List<Text> {
-  expect revised.exit_code == 0
-  pages = revised.stdout.split_text("\n{"-".repeat(72)}\n\n")
-  section = pages[0].cut_text("\n\nChanges\n").1 else panic("no changes")
-  section.lines().map(line => "{line.trim()}") + pages[1..].map(page => "{page.cut('\n').0}")
-}
-
-const nobody_moves: List<Text> = [
-  "Left: none",
-  "Joined: none",
-  "Cooking another course: none",
-  "Moved: none",
-]
-
 test "with the same spreadsheet, the seating is kept and no letter is sent" with scenarios {
   with_june(() => {
     revised = revise_june(fifteen_pairs(), "--seed 7")
     expect revised.stdout.starts_with(june_tables)
-    expect changes_in(revised)
-      == nobody_moves + ["New guests or diets: none", "Send a letter to: none"]
+    expect changes_in(revised) == Changes {}
+    expect letters_in(revised).is_empty()
   })
 }
 
@@ -378,14 +358,10 @@ test "a new address and a lost letter move nobody, and a stray file is ignored" 
   with_june(() => {
     main_host().edit_disk(disk => { _ = disk.files.swap_remove("june/02-mei-jun.txt") })
     write_file("june/notes.txt", "Book the hall for drinks afterwards.\n")
-    expect changes_in(revise_june(fifteen_pairs().replace("33 Garden", "38 Garden")))
-      == nobody_moves + [
-        "New guests or diets: Mei & Jun",
-        "Send a letter to: Ana & Luis; Mei & Jun; Lars & Ebba",
-        "Itinerary for Ana & Luis",
-        "Itinerary for Mei & Jun",
-        "Itinerary for Lars & Ebba",
-      ]
+    revised = revise_june(fifteen_pairs().replace("33 Garden", "38 Garden"))
+    expect changes_in(revised)
+      == Changes { new_notes: "Mei & Jun", recipients: "Ana & Luis; Mei & Jun; Lars & Ebba" }
+    expect letters_in(revised) == ["Ana & Luis", "Mei & Jun", "Lars & Ebba"]
   })
 }
 
@@ -393,8 +369,9 @@ test "a letter that can't be read is sent again" with scenarios {
   with_june(() => {
     write_file("june/02-mei-jun.txt", [u8(0xe9)])
     main_host().edit_disk(disk => { disk.denied = ["june/04-tom-sam.txt"] })
-    expect changes_in(revise_june(fifteen_pairs()))[4..6]
-      == ["New guests or diets: Mei & Jun; Tom & Sam", "Send a letter to: Mei & Jun; Tom & Sam"]
+    revised = revise_june(fifteen_pairs())
+    expect changes_in(revised)
+      == Changes { new_notes: "Mei & Jun; Tom & Sam", recipients: "Mei & Jun; Tom & Sam" }
   })
 }
 
@@ -406,10 +383,11 @@ test "a revision saves every letter, and never in the folder that it revises" wi
       == CommandResult { exit_code: 2, stderr: "dinner: the folder for --out isn't empty\n" }
 
     saved = revise_june(club, "--out july")
-    expect changes_in(saved)[5..] == ["Send a letter to: Kofi & Abena; Ewa & Piotr"]
+    expect changes_in(saved).recipients == "Kofi & Abena; Ewa & Piotr"
+    expect letters_in(saved).is_empty()
     expect read_file("july/plan.txt") == saved.stdout and read_file("june/plan.txt") == before
-    expect changes_in(run_command("- --revise july", input: club))[5..]
-      == ["Send a letter to: none"]
+    again = run_command("- --revise july", input: club)
+    expect changes_in(again).recipients == "none" and letters_in(again).is_empty()
   })
 }
 
@@ -447,7 +425,7 @@ test "whatever fails, a cook whose guest has a new diet is told, unless the run 
     revised = simulate(() => run_command("club.csv --revise june"))
     if revised.exit_code == 0 {
       for cook in ["Kofi & Abena", "Ewa & Piotr"] {
-        expect changes_in(revised)[5].contains(cook)
+        expect changes_in(revised).recipients.contains(cook)
         expect letter_for(cook, revised.stdout).contains("  Mei & Jun: no soy\n")
       }
     }
@@ -477,14 +455,14 @@ test "a cancellation moves two guests, and the new folder is revised in turn" wi
   with_june(() => {
     club = fifteen_without("Olga & Ivan")
     revised = revise_june(club, "--out july")
-    expect changes_in(revised) == [
-      "Left: Olga & Ivan",
-      "Joined: none",
-      "Cooking another course: none",
-      "Moved: Priya & Dev (dessert); Zoë & Luc (dessert)",
-      "New guests or diets: Ana & Luis; Mei & Jun; Kofi & Abena; Sara & Omid",
-      "Send a letter to: Ana & Luis; Mei & Jun; Priya & Dev; Tom & Sam; Zoë & Luc; Kofi & Abena; Hana & Kenji; Noor & Jo; Paulo & Bia; Sara & Omid",
-    ]
+    expect changes_in(revised) == Changes {
+      left: "Olga & Ivan",
+      moved: "Priya & Dev (dessert); Zoë & Luc (dessert)",
+      new_notes: "Ana & Luis; Mei & Jun; Kofi & Abena; Sara & Omid",
+      recipients: "Ana & Luis; Mei & Jun; Priya & Dev; Tom & Sam; Zoë & Luc; Kofi & Abena; Hana & Kenji; Noor & Jo; Paulo & Bia; Sara & Omid",
+    }
+
+    expect letters_in(revised).is_empty()
     expect new_tables(revised) == [
       "Ana & Luis: Sara & Omid",
       "Mei & Jun: Paulo & Bia",
@@ -494,27 +472,22 @@ test "a cancellation moves two guests, and the new folder is revised in turn" wi
     expect revise_june(club, "--out again") == revised
 
     later = club.replace("Spanish; English,,cat", "Spanish; English,sesame allergy,cat")
-    expect changes_in(run_command("- --revise july", input: later))
-      == nobody_moves + [
-        "New guests or diets: Hana & Kenji; Paulo & Bia",
-        "Send a letter to: Hana & Kenji; Paulo & Bia",
-        "Itinerary for Hana & Kenji",
-        "Itinerary for Paulo & Bia",
-      ]
+    in_turn = run_command("- --revise july", input: later)
+    expect changes_in(in_turn)
+      == Changes { new_notes: "Hana & Kenji; Paulo & Bia", recipients: "Hana & Kenji; Paulo & Bia" }
+    expect letters_in(in_turn) == ["Hana & Kenji", "Paulo & Bia"]
   })
 }
 
 test "a pair that remembers an allergy trades one seat" with scenarios {
   with_june(() => {
     revised = revise_june(fifteen_pairs().replace("Persian; English,,,", "Persian; English,,,cats"))
-    expect changes_in(revised)[..6] == [
-      "Left: none",
-      "Joined: none",
-      "Cooking another course: none",
-      "Moved: Tom & Sam (starter); Sara & Omid (starter)",
-      "New guests or diets: Ana & Luis; Lars & Ebba",
-      "Send a letter to: Ana & Luis; Tom & Sam; Olga & Ivan; Kofi & Abena; Lars & Ebba; Sara & Omid",
-    ]
+    expect changes_in(revised) == Changes {
+      moved: "Tom & Sam (starter); Sara & Omid (starter)",
+      new_notes: "Ana & Luis; Lars & Ebba",
+      recipients: "Ana & Luis; Tom & Sam; Olga & Ivan; Kofi & Abena; Lars & Ebba; Sara & Omid",
+    }
+
     expect new_tables(revised)
       == ["Ana & Luis: Tom & Sam; Olga & Ivan", "Lars & Ebba: Kofi & Abena; Sara & Omid"]
   })
@@ -524,14 +497,14 @@ test "a pair that joins takes the place of one that left" with scenarios {
   with_june(() => {
     joining = "Kai & Bo,4 Bakery Court,52.0969,5.1148,6,English; French,no pork,,,"
     revised = revise_june(fifteen_without("Tom & Sam") + joining)
-    expect changes_in(revised)[..6] == [
-      "Left: Tom & Sam",
-      "Joined: Kai & Bo",
-      "Cooking another course: none",
-      "Moved: Amira & Karim (main); Noor & Jo (main)",
-      "New guests or diets: Lars & Ebba; Sara & Omid",
-      "Send a letter to: Amira & Karim; Kofi & Abena; Hana & Kenji; Noor & Jo; Lars & Ebba; Sara & Omid; Kai & Bo",
-    ]
+    expect changes_in(revised) == Changes {
+      left: "Tom & Sam",
+      joined: "Kai & Bo",
+      moved: "Amira & Karim (main); Noor & Jo (main)",
+      new_notes: "Lars & Ebba; Sara & Omid",
+      recipients: "Amira & Karim; Kofi & Abena; Hana & Kenji; Noor & Jo; Lars & Ebba; Sara & Omid; Kai & Bo",
+    }
+
     expect new_tables(revised) == [
       "Lars & Ebba: Kofi & Abena; Kai & Bo",
       "Kai & Bo: Amira & Karim; Noor & Jo",
@@ -543,14 +516,14 @@ test "a pair that joins takes the place of one that left" with scenarios {
 test "one pair cooks another course when its seats are needed there" with scenarios {
   with_june(() => {
     revised = revise_june(fifteen_without("Priya & Dev"))
-    expect changes_in(revised)[..6] == [
-      "Left: Priya & Dev",
-      "Joined: none",
-      "Cooking another course: Olga & Ivan (main, was dessert)",
-      "Moved: Zoë & Luc (dessert); Olga & Ivan (main, dessert); Sara & Omid (main); Ewa & Piotr (main)",
-      "New guests or diets: Mei & Jun; Amira & Karim; Olga & Ivan; Kofi & Abena; Sara & Omid",
-      "Send a letter to: Mei & Jun; Tom & Sam; Amira & Karim; Zoë & Luc; Olga & Ivan; Kofi & Abena; Hana & Kenji; Noor & Jo; Paulo & Bia; Sara & Omid; Ewa & Piotr",
-    ]
+    expect changes_in(revised) == Changes {
+      left: "Priya & Dev",
+      new_cooks: "Olga & Ivan (main, was dessert)",
+      moved: "Zoë & Luc (dessert); Olga & Ivan (main, dessert); Sara & Omid (main); Ewa & Piotr (main)",
+      new_notes: "Mei & Jun; Amira & Karim; Olga & Ivan; Kofi & Abena; Sara & Omid",
+      recipients: "Mei & Jun; Tom & Sam; Amira & Karim; Zoë & Luc; Olga & Ivan; Kofi & Abena; Hana & Kenji; Noor & Jo; Paulo & Bia; Sara & Omid; Ewa & Piotr",
+    }
+
     expect new_tables(revised) == [
       "Amira & Karim: Hana & Kenji",
       "Mei & Jun: Paulo & Bia; Sara & Omid",
@@ -601,7 +574,7 @@ test "a column in which nobody has an assistance dog changes nothing" with scena
 // Returns each line about assistance dogs that a run printed, after the title of its letter.
 fn dog_lines(printed: Str) -> List<Text> {
   var found = List<Text>()
-  for page in printed.split_text("\n{"-".repeat(72)}\n\n") {
+  for page in pages_of(printed) {
     for line in page.lines() {
       if line.contains("assistance dog") { found.push("{page.cut('\n').0} / {line.trim()}") }
     }
@@ -647,9 +620,7 @@ test "a cook who gains the line about a dog is sent a letter, but has no new gue
       ("Hana & Kenji", "YES"),
     ]
     revised = revise_june(with_dog_column(without_dog_allergy(fifteen_pairs()), answers))
-    expect changes_in(revised)[..6]
-      == nobody_moves
-        + ["New guests or diets: none", "Send a letter to: Amira & Karim; Sara & Omid"]
+    expect changes_in(revised) == Changes { recipients: "Amira & Karim; Sara & Omid" }
     expect dog_lines(revised.stdout) == [
       "Itinerary for Amira & Karim / Coming with an assistance dog: Hana & Kenji",
       "Itinerary for Sara & Omid / Coming with an assistance dog: Hana & Kenji",
@@ -659,24 +630,26 @@ test "a cook who gains the line about a dog is sent a letter, but has no new gue
 
 test "a folder with an assistance dog is revised in turn, as dogs come and go" with scenarios {
   with_june(() => {
-    just_letters =
-      nobody_moves + ["New guests or diets: none", "Send a letter to: Tom & Sam; Kofi & Abena"]
+    just_letters = Changes { recipients: "Tom & Sam; Kofi & Abena" }
     club = with_dog_column(without_dog_allergy(fifteen_pairs()), [("Noor & Jo", "yes")])
-    expect changes_in(revise_june(club, "--out july")) == just_letters
+    saved = revise_june(club, "--out july")
+    expect changes_in(saved) == just_letters and letters_in(saved).is_empty()
 
     dropped = run_command("- --revise july", input: without_dog_allergy(fifteen_pairs()))
-    expect changes_in(dropped)[..6] == just_letters and dog_lines(dropped.stdout).is_empty()
+    expect changes_in(dropped) == just_letters and dog_lines(dropped.stdout).is_empty()
 
     later = with_dog_column(without_dog_allergy(fifteen_without("Olga & Ivan")), [
       ("Priya & Dev", "yes"),
       ("Noor & Jo", "yes"),
     ])
     revised = run_command("- --revise july --effort 5", input: later)
-    expect changes_in(revised)[3..6] == [
-      "Moved: Priya & Dev (dessert); Zoë & Luc (dessert)",
-      "New guests or diets: Ana & Luis; Mei & Jun; Kofi & Abena; Sara & Omid",
-      "Send a letter to: Ana & Luis; Mei & Jun; Priya & Dev; Tom & Sam; Amira & Karim; Zoë & Luc; Kofi & Abena; Hana & Kenji; Noor & Jo; Paulo & Bia; Sara & Omid",
-    ]
+    expect changes_in(revised) == Changes {
+      left: "Olga & Ivan",
+      moved: "Priya & Dev (dessert); Zoë & Luc (dessert)",
+      new_notes: "Ana & Luis; Mei & Jun; Kofi & Abena; Sara & Omid",
+      recipients: "Ana & Luis; Mei & Jun; Priya & Dev; Tom & Sam; Amira & Karim; Zoë & Luc; Kofi & Abena; Hana & Kenji; Noor & Jo; Paulo & Bia; Sara & Omid",
+    }
+
     expect dog_lines(revised.stdout) == [
       "Itinerary for Tom & Sam / Coming with an assistance dog: Noor & Jo",
       "Itinerary for Amira & Karim / Coming with an assistance dog: Priya & Dev",
@@ -705,8 +678,8 @@ test "a revision parts an assistance dog from a pair that avoids dogs" with scen
     // In June's plan these are the host of Priya & Dev, a guest beside them, and their own guest.
     owner = each("Amira & Karim", "Hana & Kenji", "Sara & Omid")
     revised = revise_june(with_dog_column(fifteen_pairs(), [(owner, "yes")]), "--out july")
-    expect changes_in(revised)[2] == "Cooking another course: none"
-    expect changes_in(revised)[5].contains("Priya & Dev")
+    expect changes_in(revised).new_cooks == "none"
+    expect changes_in(revised).recipients.contains("Priya & Dev")
     expect read_file("july/03-priya-dev.txt") is some(letter) and not letter.contains(owner)
   })
 }
@@ -715,7 +688,8 @@ test "an assistance dog that meets nobody who avoids dogs moves nobody" with sce
   with_june(() => {
     // Priya & Dev avoid dogs, and Zoë & Luc, who eat with them, only avoid cats.
     club = with_dog_column(fifteen_pairs(), [("Priya & Dev", "yes"), ("Noor & Jo", "yes")])
-    expect changes_in(revise_june(club))[..5] == nobody_moves + ["New guests or diets: none"]
+    changes = changes_in(revise_june(club))
+    expect changes == Changes { recipients: changes.recipients }
   })
 }
 
@@ -790,7 +764,8 @@ test "a Turkish name matches its capitals" with scenarios {
     expect run_command("- --revise tables --out june", input: club).exit_code == 0
 
     revised = revise_june(club.replace("Işık & İpek", "IŞIK & İPEK"))
-    expect changes_in(revised)[..4] == nobody_moves
+    expect changes_in(revised)
+      is Changes { left: "none", joined: "none", new_cooks: "none", moved: "none", .. }
     expect revised.stdout.contains("Itinerary for IŞIK & İPEK\n")
 
     listed = revise_june(club.replace("gluten-free,,,", "gluten-free,,,ışık & ipek"))
@@ -861,14 +836,14 @@ test "an old folder with both Sıla and Sila is revised once one of them is rena
       )
     })
 
-    expect changes_in(revise_june(club.replace("Zoe & Luc", "Sila & Can Demir")))[..6] == [
-      "Left: Sila & Can",
-      "Joined: Sila & Can Demir",
-      "Cooking another course: none",
-      "Moved: Priya & Dev (main); Kofi & Abena (main)",
-      "New guests or diets: Tom & Sam; Noor & Jo",
-      "Send a letter to: Ana & Luis; Priya & Dev; Tom & Sam; Sila & Can Demir; Olga & Ivan; Kofi & Abena; Noor & Jo",
-    ]
+    revised = revise_june(club.replace("Zoe & Luc", "Sila & Can Demir"))
+    expect changes_in(revised) == Changes {
+      left: "Sila & Can",
+      joined: "Sila & Can Demir",
+      moved: "Priya & Dev (main); Kofi & Abena (main)",
+      new_notes: "Tom & Sam; Noor & Jo",
+      recipients: "Ana & Luis; Priya & Dev; Tom & Sam; Sila & Can Demir; Olga & Ivan; Kofi & Abena; Noor & Jo",
+    }
   })
 }
 
@@ -908,14 +883,12 @@ test "a guest with a new assistance dog trades seats, when its host avoids dogs"
       """)
 
     with_cat = club.replace("5.1335,6,English,,", "5.1335,6,English,,cat")  // That's Zoe & Luc.
-    expect changes_in(revise_june(with_dog_column(with_cat, [("Amira & Karim", "yes")])))[..6] == [
-      "Left: none",
-      "Joined: none",
-      "Cooking another course: none",
-      "Moved: Sara & Omid (starter); Amira & Karim (starter)",
-      "New guests or diets: Lars & Ebba; Ewa & Piotr",
-      "Send a letter to: Noor & Jo; Lars & Ebba; Paulo & Bia; Sara & Omid; Ewa & Piotr; Amira & Karim; Kai & Bo",
-    ]
+    revised = revise_june(with_dog_column(with_cat, [("Amira & Karim", "yes")]))
+    expect changes_in(revised) == Changes {
+      moved: "Sara & Omid (starter); Amira & Karim (starter)",
+      new_notes: "Lars & Ebba; Ewa & Piotr",
+      recipients: "Noor & Jo; Lars & Ebba; Paulo & Bia; Sara & Omid; Ewa & Piotr; Amira & Karim; Kai & Bo",
+    }
   })
 }
 
@@ -930,8 +903,8 @@ test "the same club, saved with semicolons and decimal commas, changes no letter
       .map(row => "{row};{if row.starts_with("Olga") { "paid" } else { "" }}\r\n")
     revised = revise_june("\u{feff}{rows.join("")};;;;;;;;;;\r\n")
     expect revised.stderr == "dinner: warning: column 11 wasn't read, since it has no heading\n"
-    expect changes_in(revised)
-      == nobody_moves + ["New guests or diets: none", "Send a letter to: none"]
+    expect changes_in(revised) == Changes {}
+    expect letters_in(revised).is_empty()
   })
 }
 
@@ -943,9 +916,9 @@ test "a letter that was edited by hand is sent again, and an edited copy is igno
     write_file("june/4-tom-sam.txt", edited.replace("Distances", "Come at six. Distances"))
     copied = read_file("june/5-zoe-luc.txt") else panic("every letter was saved")
     write_file("june/5-zoe-luc copy.txt", copied + "P.S. Bring chairs.\n")
-    expect changes_in(revise_june(nine_pairs))
-      == nobody_moves
-        + ["New guests or diets: none", "Send a letter to: Tom & Sam", "Itinerary for Tom & Sam"]
+    revised = revise_june(nine_pairs)
+    expect changes_in(revised) == Changes { recipients: "Tom & Sam" }
+    expect letters_in(revised) == ["Tom & Sam"]
   })
 }
 
@@ -954,12 +927,9 @@ test "sorting the spreadsheet moves nobody, but changes a cook's list of guests"
     save_as_june(nine_pairs, nine_tables)
     var rows = nine_pairs.lines()
     rows.swap(2, 3)  // Mei & Jun and Priya & Dev are both guests of Ana & Luis.
-    expect changes_in(revise_june(rows.join("\n")))
-      == nobody_moves + [
-        "New guests or diets: Ana & Luis",
-        "Send a letter to: Ana & Luis",
-        "Itinerary for Ana & Luis",
-      ]
+    revised = revise_june(rows.join("\n"))
+    expect changes_in(revised) == Changes { new_notes: "Ana & Luis", recipients: "Ana & Luis" }
+    expect letters_in(revised) == ["Ana & Luis"]
   })
 }
 
