@@ -3,7 +3,7 @@
 import ./menus
 import ./plans { Plan }
 import ./roster
-import ./samples { routes_of }
+import ./samples { headings, routes_of }
 
 fn left_out(diet: Diet) -> Text {
   Food.all.filter(food => diet.excludes.has(food)).map(food => food.title).join(", ")
@@ -86,14 +86,14 @@ test "a diet that isn't understood leaves out just the foods that it names" (
 
 test "under either heading, an allergy to a food is left out by both cooks, and never called fine" {
   phrasing = each("_", "no _", "Allergic to _", "_-free", "_ allergy", "_ (badly)")
-  cells = each("no honey; _,", "no honey,_", ",cats; _", "_,_")
+  (diets, allergies) = each(("no honey; _", ""), ("no honey", "_"), ("", "cats; _"), ("_", "_"))
   for (word, foods) in food_words {
     written = phrasing.replace("_", word)
     club = roster.read("""
-      name,latitude,longitude,seats,languages,pets,met_last_time,diets,pet_allergies
-      A,0,0,6,English,,,{cells.replace("_", written)}
-      B,0,0,6,English,,,no soy,
-      C,0,0,6,English,,,no soy,
+      {headings}
+      A,0,0,6,English,{diets.replace("_", written)},,{allergies.replace("_", written)},
+      B,0,0,6,English,no soy,,,
+      C,0,0,6,English,no soy,,,
       """)
     plan = Plan.check(club.pairs, routes_of([(0, 1, 2), (0, 1, 2), (0, 1, 2)]))
     for cook in 1..=2 {

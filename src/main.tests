@@ -2,10 +2,11 @@
 import server/scenarios {
   CommandResult, check_concurrent, main_host, power_loss, read_file, run_command, write_file,
 }
+import ./samples { club_file, headings, headings_with_address }
 import ./scenes/printed { Changes, changes_in, letter_for, letters_in, pages_of }
 
 const three_pairs = """
-  name,latitude,longitude,seats,languages,diets,pets,pet_allergies,met_last_time
+  {headings}
   Ann & Bo,52.00,4,6,English,vegan,,,
   Cy & Di,52.01,4,6,Dutch; English,,cat,,
   Ed & Flo,52.02,4,6,English,no nuts,,dogs,
@@ -149,9 +150,6 @@ test "whatever fails, a folder that has plan.txt has every letter, whole" with s
   })
 }
 
-// Returns a file with these rows, which have no address.
-fn club_file(rows: [Str]) -> Text { "{three_pairs.lines()[0]}\n{rows.join("\n")}" }
-
 test "a pair that wrote a cat allergy under diets isn't sent to a cat" with scenarios {
   with_tool(() => {
     rows = [
@@ -278,7 +276,7 @@ test "--more-languages adds names for that run" with scenarios {
 test "a line break separates a list's items, and is a space in an address" with scenarios {
   with_tool(() => {
     file = """
-      name,address,latitude,longitude,seats,languages,diets,pets,pet_allergies,met_last_time
+      {headings_with_address}
       Ana & Luis,"12 Mill Lane\nFlat 2",52.0921,5.1187,6,"Dutch\nEnglish",,,"dog\nparrot",
       Mei & Jun,,52.0874,5.1242,6,English,"vegan\ngluten-free",,,
       Priya & Dev,,52.1012,5.1301,6,English,,"cat\nrabbit",,"Ana & Luis\nMei & Jun"
@@ -778,7 +776,7 @@ test "a Turkish name matches its capitals" with scenarios {
 }
 
 const nine_pairs = """
-  name,address,latitude,longitude,seats,languages,diets,pets,pet_allergies,met_last_time
+  {headings_with_address}
   Ana & Luis,,52.0921,5.1187,6,English,,,,
   Mei & Jun,,52.0874,5.1242,6,English,,,,
   Priya & Dev,,52.1012,5.1301,6,English,no nuts; gluten-free,,,

@@ -5,7 +5,7 @@ import ./old_letters { File }
 import ./overview
 import ./plans { Plan }
 import ./roster
-import ./samples { nine_routes, plain_club }
+import ./samples { headings, nine_routes, plain_club }
 import ./seatings
 
 // Each letter has all of its spellings, and no two letters count as one.
@@ -36,8 +36,7 @@ fn written(name: Name, time: Size) -> Text {
 
 // Returns whether each place takes these for one pair's name.
 fn matches(one: Str, other: Str) -> List<Bool> {
-  file = "name,latitude,longitude,seats,languages,diets,pets,pet_allergies,met_last_time\n"
-    + "{one},0,0,6,Thai,,,,\n"
+  file = "{headings}\n{one},0,0,6,Thai,,,,\n"
   is_second_refused = roster.read("{file}{other},0,0,6,Thai,,,,").pairs.is_empty() catch _ { true }
   has_met = roster.read("{file}P1,0,0,6,Thai,,,,{other}").pairs[1].met_last_time == [0]
 

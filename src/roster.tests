@@ -2,9 +2,7 @@ import csv
 import random
 import ./animals { Animal }
 import ./plans
-
-pub const headings =
-  "name,latitude,longitude,seats,languages,pets,pet_allergies,met_last_time,diets"
+import ./samples { headings }
 
 // Reads rows that are under the usual headings, and may leave off their last cells.
 pub fn read_under_headings(rows: Str, added: [Text] = []) -> Roster {
@@ -33,7 +31,7 @@ test "yes under assistance_dog means that the pair has one, in any case" {
 
 test "a word for nothing under assistance_dog is the same as having no such column" {
   answer = each("", " ", "no", "No", "none", "NONE", "-", "n/a", "N/A")
-  row = "A,0,0,6,English,dog,,,"
+  row = "A,0,0,6,English,,dog,,"
   roster = read("{headings},assistance_dog\n{row},{answer}")
   expect not roster.pairs[0].has_assistance_dog and roster == read("{headings}\n{row}")
 }
@@ -49,7 +47,7 @@ test "anything else under assistance_dog is a mistake" {
 }
 
 test "pairs from last time are found by name, and a stranger gets a warning" {
-  roster = read("{headings}\nA,0,0,6,English,,,\"lee, b; A; Zed\",\n\"Lee, B\",0,0,6,English,,,,")
+  roster = read("{headings}\nA,0,0,6,English,,,,\"lee, b; A; Zed\"\n\"Lee, B\",0,0,6,English,,,,")
   expect roster.pairs[0].met_last_time == [1]
   expect roster.warnings == [`line 2: "Zed" under met_last_time isn't in this dinner`]
 }
@@ -128,10 +126,10 @@ fn spreadsheet(entries: [Entry], separator: csv.Separator, between: Str, seed: I
       "2,5",
       "{entry.seats}",
       entry.languages().join(between),
+      entry.diets.map(eating => eating.written).join(between),
       entry.pets.map(beast => beast.written).join(between),
       entry.avoids.map(beast => beast.written).join(between),
       "",
-      entry.diets.map(eating => eating.written).join(between),
     ])
   }
 
@@ -177,13 +175,13 @@ test "every name that's accepted can be listed under met_last_time" (endings: Li
     names.push(name)
   }
 
-  roster = read("{text}Z,0,0,6,English,,,\"{names.join("; ")}\",")
+  roster = read("{text}Z,0,0,6,English,,,,\"{names.join("; ")}\"")
   expect roster.pairs[names.size].met_last_time == plans.everyone(names.size)
   expect roster.warnings.is_empty()
 }
 
 test "damaged input is read or refused, and never panics" (position: u16, new_byte: u8?) {
-  var input = copy "{headings}\n\"A, B\",1.5,-2,6,English; Dutch,2 cats,,C,vegan\nC,0,0,8,English,,fur,,\n".bytes
+  var input = copy "{headings}\n\"A, B\",1.5,-2,6,English; Dutch,vegan,2 cats,,C\nC,0,0,8,English,,,fur,\n".bytes
   index = Int(position) % input.size
   if new_byte is some(byte) { input[index] = byte } else { input.truncate(index) }
   _ = read(input.utf8_lossy()) catch _ { return }

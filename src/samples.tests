@@ -6,6 +6,15 @@ import ./places { Place }
 import ./plans { Plan, Route }
 import ./seatings
 
+// The required headings, in the order of every row that the tests write out.
+pub const headings =
+  "name,latitude,longitude,seats,languages,diets,pets,pet_allergies,met_last_time"
+
+pub const headings_with_address = headings.replace("name,", "name,address,")
+
+// Returns a spreadsheet with these rows, which have no address.
+pub fn club_file(rows: [Str]) -> Text { "{headings}\n{rows.join("\n")}" }
+
 // Returns pairs named P0, P1 and so on, who live about 1.1 km apart on a road that runs north. They
 // all speak English, seat eight and have no pets.
 pub fn plain_club(size: Size) -> List<Pair> {

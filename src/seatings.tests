@@ -2,7 +2,7 @@ import ./overview
 import ./pairs { Pair }
 import ./plans { Plan }
 import ./roster
-import ./samples { nine_routes, plain_club }
+import ./samples { headings, nine_routes, plain_club }
 
 fn page_of(club: [Pair]) -> Text { overview.page(Plan.check(club, nine_routes())) }
 
@@ -39,8 +39,7 @@ test "a pair may be called after any part of the page" {
 }
 
 test "every name that a spreadsheet can give is read back" (written: Text) {
-  file = "name,latitude,longitude,seats,languages,diets,pets,pet_allergies,met_last_time\n"
-    + "\"{written.replace("\"", "\"\"")}\",0,0,6,English,,,,"
+  file = "{headings}\n\"{written.replace("\"", "\"\"")}\",0,0,6,English,,,,"
   name = roster.read(file).pairs[0].name catch _ { return }
   var club = plain_club(9)
   for position, edit pair in club {

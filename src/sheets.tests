@@ -2,7 +2,8 @@
 // texts.stet too.
 import ./diets { Diet }
 import ./places { Place }
-import ./roster { headings, read_under_headings }
+import ./roster { read_under_headings }
+import ./samples { headings, headings_with_address }
 
 test "a spreadsheet's own habits are accepted" {
   text = "\u{feff}Phone; Address ;{headings.replace(",", ";").upper_ascii()}\r\n"
@@ -16,14 +17,14 @@ test "a spreadsheet's own habits are accepted" {
 
 test "a list may be written over several lines of its cell" {
   pairs =
-    roster.read("{headings}\nA,0,0,6,English,,\"cats ;\n; dogs ;\n; birds ;\n; mice\",,").pairs
+    roster.read("{headings}\nA,0,0,6,English,,,\"cats ;\n; dogs ;\n; birds ;\n; mice\",").pairs
   expect pairs[0].avoids == [:cat, :dog, :bird, :rodent]
 }
 
 test "the headings say what separates the cells, even if they're quoted" {
   separator = each(",", ";", "\t", "|")
   quoted = headings.split(',').map(heading => "\"{heading}\"").join(separator)
-  text = "\u{feff}\n{quoted}\n{"A,0,0,6,English,cat,,,".replace(",", separator)}"
+  text = "\u{feff}\n{quoted}\n{"A,0,0,6,English,,cat,,".replace(",", separator)}"
   expect roster.read(text).pairs[0].pets == [:cat]
 }
 
@@ -59,7 +60,7 @@ test "blank rows are ignored, even above the headings" {
 }
 
 test "a row with too many or too few cells is a mistake, since they may be under the wrong headings" {
-  row = each("A,0,0,6,English,cat,dog,birds,,vegan", "A,0,0,6,English,birds,,vegan")
+  row = each("A,0,0,6,English,vegan,cat,dog,birds,", "A,0,0,6,English,vegan,birds,")
   expect roster.read("{headings}\n{row}") fails Mistake { line: 2, .. }
 }
 
@@ -69,7 +70,7 @@ test "any line break is a ; between a list's items, and a space anywhere else" {
 
   // Each ^ is between items, and each ~ isn't.
   file = """
-    name,address,latitude,longitude,seats,languages,diets,pets,"pet~allergies",met_last_time
+    {headings_with_address.replace("pet_allergies", `"pet~allergies"`)}
     "A~(x","1~Elm St","~1",2,"6~","Thai^Dutch^?","vegan^no nuts",,"~none~","B^C"
     B,,0,0,6,"^Thai^ ^Dutch^",,"cat^2 dogs","hens^kiwi (raw~or~cooked)^mice","A (x^C"
     C,,0,0,6,Thai,"no soy^no fruit (figs~limes",,,
@@ -88,7 +89,7 @@ test "a mistake in a cell of several lines is reported on one" {
 type Clutter = column(at: u8, heading: u8) | blank_row(at: u8, width: u8)
 
 test "spare columns and blank rows change no pair, wherever they are" (clutter: List<Clutter>) {
-  plain = "{headings}\nA,1,2,6,English,cat,dog,B,vegan\nB,3,4,8,Dutch,,,,"
+  plain = "{headings}\nA,1,2,6,English,vegan,cat,dog,B\nB,3,4,8,Dutch,,,,"
   var rows = csv.rows(plain, ',')
   for piece in clutter {
     :column(at, heading) = piece else continue
@@ -161,7 +162,7 @@ test "each ignored column that has anything in it gets one warning" (spares: Lis
 
 test "an invisible character changes nothing, wherever it is" {
   invisible = each("\u{200b}", "\u{ad}", "\u{feff}", "\u{2060}", "\u{200c}", "\u{200d}", "\u{fe0f}")
-  plain = "{headings}\nA,1.5,2,6,English; Dutch,cat,-,B,no nuts\n\nB,3,4,8,English,,dog,,"
+  plain = "{headings}\nA,1.5,2,6,English; Dutch,no nuts,cat,-,B\n\nB,3,4,8,English,,,dog,"
   for at in 0..=plain.size {
     expect roster.read("{plain[..at]}{invisible}{plain[at..]}") == roster.read(plain)
   }
@@ -173,14 +174,14 @@ test "a name keeps the invisible characters that shape its letters" {
 }
 
 test "a remark in brackets isn't cut into languages or diets" {
-  row = `A,0,0,6,"Thai (native, fluent)",,,,"no nuts (almonds, cashews)"`
+  row = `A,0,0,6,"Thai (native, fluent)","no nuts (almonds, cashews)",,,`
   pair = roster.read("{headings}\n{row}", ["Thai (native, fluent)"]).pairs[0]
   expect pair.languages == ["Thai (native, fluent)"]
   expect pair.diets.map(diet => diet.written) == ["no nuts (almonds, cashews)"]
 }
 
 test "a bracket that isn't closed hides no animal and no diet" {
-  pair = read_under_headings("A,0,0,6,English,,cats (badly; dogs,,no nuts (badly; vegan").pairs[0]
+  pair = read_under_headings("A,0,0,6,English,no nuts (badly; vegan,,cats (badly; dogs").pairs[0]
   expect pair.avoids == [:any_kind]
   expect pair.diets == [
     Diet {
@@ -200,12 +201,12 @@ test "a list goes on after any kind of quotes or brackets" {
 
 test "a long list is kept whole" {
   diets = List.filled_by(300, number => "no additive E{number}")
-  pair = read_under_headings("A,0,0,6,English,,,,{diets.join("; ")}").pairs[0]
+  pair = read_under_headings("A,0,0,6,English,{diets.join("; ")}").pairs[0]
   expect pair.diets.map(diet => diet.written) == diets
 }
 
 test "a word for nothing doesn't empty a cell that says more" {
-  pair = read_under_headings("A,0,0,6,English,none; cat,no cats,,no; no nuts").pairs[0]
+  pair = read_under_headings("A,0,0,6,English,no; no nuts,none; cat,no cats").pairs[0]
   expect pair.pets == [:any_kind, :cat] and pair.avoids == [:any_kind]
   expect pair.diets.map(diet => diet.written) == ["no", "no nuts", "no cats"]
 }
