@@ -2,17 +2,16 @@
 import server/scenarios {
   CommandResult, check_concurrent, main_host, power_loss, read_file, run_command, write_file,
 }
-import ./samples { club_file, headings, headings_with_address }
+import ./samples { club_file, headings_with_address }
+import ./scenes/clubs {
+  example_club, fifteen_pairs, fifteen_tables, fifteen_without, nine_pairs, nine_tables,
+  three_pairs, two_pairs, with_column, with_dog_column,
+}
+import ./scenes/june { revise_june, save_as_june, with_june }
 import ./scenes/printed { Changes, changes_in, letter_for, letters_in, pages_of }
 
-const three_pairs = """
-  {headings}
-  Ann & Bo,52.00,4,6,English,vegan,,,
-  Cy & Di,52.01,4,6,Dutch; English,,cat,,
-  Ed & Flo,52.02,4,6,English,no nuts,,dogs,
-  """
-
-fn with_tool(scene: fn()) {
+// Runs a scene on a machine that has the command, and the three pairs in three.csv.
+pub fn with_tool(scene: fn()) {
   scenarios.run(main, autostart: false, files: [("three.csv", three_pairs)], scene)
 }
 
@@ -23,8 +22,6 @@ test "the pairs come from a file or from standard input" with scenarios {
     expect run_command("- --effort 1", input: three_pairs) == from_file
   })
 }
-
-const example_club: [u8] = embed "../examples/club.csv"
 
 test "the example club gets the plan for the seed and effort that were asked for" with scenarios {
   with_tool(() => {
@@ -55,7 +52,7 @@ test "input that can't be read exits with 2" with scenarios {
 
 test "without a plan, it prints only the reason and exits with 1" with scenarios {
   with_tool(() => {
-    expect run_command("-", input: three_pairs.lines()[..3].join("\n")) == CommandResult {
+    expect run_command("-", input: two_pairs()) == CommandResult {
       exit_code: 1,
       stderr: "dinner: no plan is possible:\n  Three courses need at least three pairs.\n",
     }
@@ -294,59 +291,10 @@ test "a line break separates a list's items, and is a space in an address" with 
   })
 }
 
-// The club of fifteen whose plan the tests below revise.
-fn fifteen_pairs() -> Text {
-  example_club.utf8_lossy()
-    + "Sara & Omid,14 Tannery Lane,52.0998,5.1076,8,Persian; English,,,,\n"
-    + "Ewa & Piotr,8 Ferry Road,52.0852,5.1391,6,Polish; English; French,,,,\n"
-}
-
-const june_tables = """
-  Progressive dinner for 15 pairs
-
-  Starter
-    Hosts          Guests                     People  Language
-    Ana & Luis     Olga & Ivan; Sara & Omid   6       English
-    Amira & Karim  Priya & Dev; Hana & Kenji  6       English
-    Noor & Jo      Inés & Marta; Paulo & Bia  6       Spanish
-    Lars & Ebba    Tom & Sam; Kofi & Abena    6       English
-    Ewa & Piotr    Mei & Jun; Zoë & Luc       6       English
-
-  Main course
-    Hosts         Guests                      People  Language
-    Mei & Jun     Olga & Ivan; Paulo & Bia    6       English
-    Priya & Dev   Sara & Omid; Ewa & Piotr    6       English
-    Tom & Sam     Amira & Karim; Noor & Jo    6       English
-    Zoë & Luc     Kofi & Abena; Inés & Marta  6       French
-    Hana & Kenji  Ana & Luis; Lars & Ebba     6       English
-
-  Dessert
-    Hosts         Guests                      People  Language
-    Olga & Ivan   Priya & Dev; Zoë & Luc      6       English
-    Kofi & Abena  Mei & Jun; Noor & Jo        6       English
-    Inés & Marta  Amira & Karim; Lars & Ebba  6       French
-    Paulo & Bia   Ana & Luis; Ewa & Piotr     6       English
-    Sara & Omid   Tom & Sam; Hana & Kenji     6       English
-
-  """
-
-// Saves their plan in the folder june.
-fn with_june(scene: fn()) {
-  scenarios.run(main, autostart: false, files: [("tables/plan.txt", june_tables)], () => {
-    write_file("club.csv", fifteen_pairs())
-    expect run_command("club.csv --revise tables --out june").exit_code == 0
-    scene()
-  })
-}
-
-fn revise_june(club: Str, flags: Str = "") -> CommandResult {
-  run_command("- --revise june --effort 5 {flags}", input: club)
-}
-
 test "with the same spreadsheet, the seating is kept and no letter is sent" with scenarios {
   with_june(() => {
     revised = revise_june(fifteen_pairs(), "--seed 7")
-    expect revised.stdout.starts_with(june_tables)
+    expect revised.stdout.starts_with(fifteen_tables)
     expect changes_in(revised) == Changes {}
     expect letters_in(revised).is_empty()
   })
@@ -394,7 +342,7 @@ test "a plan.txt that's missing or wrong exits with 2, and prints and saves noth
   with_june(() => {
     write_file(
       "wrong/plan.txt",
-      june_tables.replace("Mei & Jun; Zoë & Luc", "Mei & Jun; Tom & Sam"),
+      fifteen_tables.replace("Mei & Jun; Zoë & Luc", "Mei & Jun; Tom & Sam"),
     )
     write_file("latin1/plan.txt", [u8(0xe9)])
     write_file("other/notes.txt", "")
@@ -409,7 +357,7 @@ test "a plan.txt that's missing or wrong exits with 2, and prints and saves noth
 
 test "without a plan, a revision ends as a fresh run does" with scenarios {
   with_june(() => {
-    for club in [three_pairs.lines()[..3].join("\n"), three_pairs.replace("dogs", "cats")] {
+    for club in [two_pairs(), three_pairs.replace("dogs", "cats")] {
       refused = revise_june(club)
       expect refused.exit_code == 1 and refused == run_command("- --effort 5", input: club)
     }
@@ -430,13 +378,9 @@ test "whatever fails, a cook whose guest has a new diet is told, unless the run 
   })
 }
 
-fn fifteen_without(name: Str) -> Text {
-  fifteen_pairs().lines().filter(row => not row.starts_with(name)).join("\n") + "\n"
-}
-
 // Returns the hosts and guests of each table that june doesn't have.
 fn new_tables(revised: CommandResult) -> List<Text> {
-  tables_on(revised.stdout).filter(table => not tables_on(june_tables).has(table))
+  tables_on(revised.stdout).filter(table => not tables_on(fifteen_tables).has(table))
 }
 
 fn tables_on(page: Str) -> List<Text> {
@@ -530,17 +474,6 @@ test "one pair cooks another course when its seats are needed there" with scenar
       "Sara & Omid: Tom & Sam; Zoë & Luc; Hana & Kenji",
     ]
   })
-}
-
-// Returns the club with a column assistance_dog, which has these pairs' answers and is else blank.
-fn with_dog_column(club: Str, answers: [(Str, Str)]) -> Text {
-  var file = "{club.lines()[0]},assistance_dog\n"
-  for row in club.lines()[1..] {
-    answer = answers.first_where(((name, _)) => row.starts_with("{name},"))
-    file.add("{row},{answer.map(found => found.1) else ""}\n")
-  }
-
-  file
 }
 
 test "a mistake under assistance_dog exits with 2, and prints and saves nothing" with scenarios {
@@ -711,15 +644,13 @@ test "a column that isn't read gets a warning, with a plan, in a revision or wit
     (heading, cell) = each(("Food allergies", "peanuts"), ("assistance_dogs", "yes"))
     warning =
       "dinner: warning: the column \"{heading}\" wasn't read, since that isn't a known heading\n"
-    two_pairs = three_pairs.lines()[..3].join("\n")
     for (club, flags, exit_code) in [
       (fifteen_pairs(), "", 0),
       (fifteen_pairs(), "--revise june", 0),
-      (two_pairs, "", 1),
+      (two_pairs(), "", 1),
     ] {
       plain = run_command("- --effort 1 {flags}", input: club)
-      extended = with_dog_column(club, [("Ana & Luis", cell), ("Ann & Bo", cell)])
-        .replace("assistance_dog", heading)
+      extended = with_column(club, heading, [("Ana & Luis", cell), ("Ann & Bo", cell)])
       expect plain.exit_code == exit_code
       expect run_command("- --effort 1 {flags}", input: extended)
         == CommandResult { ..plain, stderr: warning + plain.stderr }
@@ -757,7 +688,7 @@ test "the foods that a guest named are left out, though the diet isn't understoo
 
 test "a Turkish name matches its capitals" with scenarios {
   with_tool(() => {
-    write_file("tables/plan.txt", june_tables.replace("Lars & Ebba", "Işık & İpek"))
+    write_file("tables/plan.txt", fifteen_tables.replace("Lars & Ebba", "Işık & İpek"))
     club = fifteen_pairs().replace("Lars & Ebba", "Işık & İpek")
     expect run_command("- --revise tables --out june", input: club).exit_code == 0
 
@@ -773,49 +704,6 @@ test "a Turkish name matches its capitals" with scenarios {
     expect twice.exit_code == 2
       and twice.stderr.contains("\"IŞIK & İPEK\" is also the name on line")
   })
-}
-
-const nine_pairs = """
-  {headings_with_address}
-  Ana & Luis,,52.0921,5.1187,6,English,,,,
-  Mei & Jun,,52.0874,5.1242,6,English,,,,
-  Priya & Dev,,52.1012,5.1301,6,English,no nuts; gluten-free,,,
-  Tom & Sam,7 Station Square,52.0893,5.1098,6,English,,,,
-  Zoe & Luc,,52.0812,5.1335,6,English,,,,
-  Olga & Ivan,,52.0958,5.1419,6,English,,,,
-  Kofi & Abena,,52.0779,5.1156,6,English,,,,
-  Hana & Kenji,,52.1034,5.0987,6,English,,,,
-  Noor & Jo,,52.0905,5.1221,6,English,,,,
-
-  """
-
-const nine_tables = """
-  Progressive dinner for 9 pairs
-
-  Starter
-    Hosts         Guests                   People  Language
-    Ana & Luis    Mei & Jun; Priya & Dev   6       English
-    Tom & Sam     Zoe & Luc; Olga & Ivan   6       English
-    Kofi & Abena  Hana & Kenji; Noor & Jo  6       English
-
-  Main course
-    Hosts         Guests                     People  Language
-    Mei & Jun     Tom & Sam; Noor & Jo       6       English
-    Zoe & Luc     Priya & Dev; Kofi & Abena  6       English
-    Hana & Kenji  Ana & Luis; Olga & Ivan    6       English
-
-  Dessert
-    Hosts        Guests                   People  Language
-    Priya & Dev  Tom & Sam; Hana & Kenji  6       English
-    Olga & Ivan  Mei & Jun; Kofi & Abena  6       English
-    Noor & Jo    Ana & Luis; Zoe & Luc    6       English
-
-  """
-
-// Saves the club's page and letters in the folder june, with the seating that `tables` gives.
-fn save_as_june(club: Str, tables: Str) {
-  write_file("tables/plan.txt", tables)
-  expect run_command("- --revise tables --out june", input: club).exit_code == 0
 }
 
 test "an old folder with both Sıla and Sila is revised once one of them is renamed" with scenarios {
