@@ -1,11 +1,10 @@
-// These tests run the real main on a simulated machine.
-import server/scenarios {
-  CommandResult, check_concurrent, main_host, power_loss, read_file, run_command, write_file,
-}
-import ./samples { club_file, headings_with_address }
+// These tests run the real main on a simulated machine, for a fresh plan. Those in scenes/ do the
+// same, with a file for each other subject.
+import server/scenarios { CommandResult, main_host, read_file, run_command, write_file }
+import ./samples { club_file }
 import ./scenes/clubs {
   example_club, fifteen_pairs, fifteen_tables, fifteen_without, nine_pairs, nine_tables,
-  three_pairs, two_pairs, with_column, with_dog_column,
+  three_pairs, two_pairs, with_dog_column,
 }
 import ./scenes/june { revise_june, save_as_june, with_june }
 import ./scenes/printed { Changes, changes_in, letter_for, letters_in, pages_of }
@@ -90,204 +89,6 @@ test "every pair's letter follows the organizer's page" with scenarios {
       "Itinerary for Cy & Di",
       "Itinerary for Ed & Flo",
     ]
-  })
-}
-
-test "--out saves the pages that would have been printed" with scenarios {
-  with_tool(() => {
-    pages = pages_of(run_command("three.csv --effort 1").stdout)
-    expect run_command("three.csv --effort 1 --out june") == CommandResult { stdout: pages[0] }
-    for page, name in ["plan", "1-ann-bo", "2-cy-di", "3-ed-flo"] {
-      expect read_file("june/{name}.txt") == pages[page]
-    }
-  })
-}
-
-test "an earlier plan's letters are left alone" with scenarios {
-  with_tool(() => {
-    _ = run_command("three.csv --effort 1 --out june")
-    before = read_file("june/1-ann-bo.txt")
-    expect run_command("three.csv --effort 1 --seed 2 --out june")
-      == CommandResult { exit_code: 2, stderr: "dinner: the folder for --out isn't empty\n" }
-    expect read_file("june/1-ann-bo.txt") == before
-  })
-}
-
-test "two runs at once don't mix their letters" with scenarios {
-  with_tool(() => {
-    write_file("other.csv", three_pairs.replace("Ann", "Amy"))
-    check_concurrent("three.csv --effort 1 --out june", "other.csv --effort 1 --out june")
-  })
-}
-
-test "a full disk exits with 3, and leaves no plan.txt" with scenarios {
-  with_tool(() => {
-    main_host().edit_disk(disk => { disk.free_bytes = 1000 })
-    full = run_command("three.csv --effort 1 --out june")
-    expect full.exit_code == 3 and full.stdout == ""
-    expect full.stderr.starts_with("dinner: the letters weren't all saved: ")
-    expect read_file("june/plan.txt") is none
-  })
-}
-
-test "whatever fails, a folder that has plan.txt has every letter, whole" with scenarios {
-  with_tool(() => {
-    pages = pages_of(run_command("three.csv --effort 1").stdout)
-    saved = simulate(() => run_command("three.csv --effort 1 --out june"))
-    power_loss()
-    is_complete = read_file("june/plan.txt") is not none
-    expect is_complete or saved.exit_code != 0
-    for page, name in ["plan", "1-ann-bo", "2-cy-di", "3-ed-flo"] {
-      if read_file("june/{name}.txt") is some(text) {
-        expect text == pages[page]
-      } else {
-        expect not is_complete
-      }
-    }
-  })
-}
-
-test "a pair that wrote a cat allergy under diets isn't sent to a cat" with scenarios {
-  with_tool(() => {
-    rows = [
-      "Ana & Luis,52.0921,5.1187,6,English,cat allergy,,,",
-      "Mei & Jun,52.0874,5.1242,6,English,,cat,,",
-      "Priya & Dev,52.1012,5.1301,6,English,,dog,,",
-      "Tom & Sam,52.0893,5.1098,6,English,,cat,,",
-      "Zoe & Luc,52.0812,5.1335,6,English,,,,",
-      "Olga & Ivan,52.0958,5.1419,6,English,allergic to cats and dogs,,,",
-      "Kofi & Abena,52.0779,5.1156,6,English,,,,",
-      "Hana & Kenji,52.1034,5.0987,6,English,,,,",
-      "Noor & Jo,52.0905,5.1221,6,English,,cat,,",
-    ]
-    planned = run_command("- --effort 1", input: club_file(rows))
-    expect planned.exit_code == 0 and planned.stderr.count("warning") == 2
-    expect planned.stdout.count("  Ana & Luis: cat allergy\n") == 2
-    for host in ["Mei & Jun", "Tom & Sam", "Noor & Jo"] {
-      expect not letter_for("Ana & Luis", planned.stdout).contains("at the home of {host}")
-      expect not letter_for("Olga & Ivan", planned.stdout).contains("at the home of {host}")
-    }
-
-    expect not letter_for("Olga & Ivan", planned.stdout).contains("at the home of Priya & Dev")
-
-    too_few = run_command("- --effort 1", input: club_file(rows[..3]))
-    expect too_few.exit_code == 1 and too_few.stdout == ""
-    expect too_few.stderr.contains("no plan is possible")
-  })
-}
-
-test "no fish and no chicken are only diets" with scenarios {
-  with_tool(() => {
-    rows = [
-      "Ana & Luis,52.0921,5.1187,6,English,no fish; no chicken,,,",
-      "Mei & Jun,52.0874,5.1242,6,English,,goldfish,,",
-      "Priya & Dev,52.1012,5.1301,6,English,,hens,,",
-    ]
-    planned = run_command("- --effort 1", input: club_file(rows))
-    expect planned.exit_code == 0 and planned.stderr == ""
-    expect planned.stdout.count("  Leave out: poultry, fish.\n") == 2
-  })
-}
-
-test "a food under pet_allergies reaches both cooks" with scenarios {
-  with_tool(() => {
-    rows = [
-      "Ana & Luis,52.0921,5.1187,6,English,vegan,,peanuts,",
-      "Mei & Jun,52.0874,5.1242,6,English,sesame allergy,,sesame allergy; fish,",
-      "Priya & Dev,52.1012,5.1301,6,English,,,dog,",
-    ]
-    planned = run_command("- --effort 1", input: club_file(rows))
-    expect planned.exit_code == 0 and planned.stderr.count("warning") == 3
-    expect planned.stdout.count("  Ana & Luis: vegan; peanuts\n") == 2
-    expect planned.stdout.count("  Mei & Jun: sesame allergy; fish\n") == 2
-    expect planned.stdout.count("  Priya & Dev: anything\n") == 2
-    expect letter_for("Priya & Dev", planned.stdout).ends_with("""
-      What your guests can eat
-        Ana & Luis: vegan; peanuts
-        Mei & Jun: sesame allergy; fish
-        Leave out: beef and lamb, pork, poultry, gelatin, fish, shellfish, dairy, eggs, honey, peanuts, sesame.
-        Before you choose a dish, ask Ana & Luis what "peanuts" means for them.
-        Before you choose a dish, ask Mei & Jun what "fish" means for them.
-
-      """)
-  })
-}
-
-test "pairs who each add fluent to their language aren't seated together" with scenarios {
-  with_tool(() => {
-    rows = [
-      `Ana & Luis,52.0921,5.1187,6,"Thai, fluent",,,,`,
-      `Mei & Jun,52.0874,5.1242,6,"Dutch, fluent",,,,`,
-      `Priya & Dev,52.1012,5.1301,6,"Polish, fluent",,,,`,
-      `Tom & Sam,52.0893,5.1098,6,"Greek, fluent",,,,`,
-      `Zoe & Luc,52.0812,5.1335,6,"Hindi, fluent",,,,`,
-      `Olga & Ivan,52.0958,5.1419,6,"Arabic, fluent",,,,`,
-    ]
-    refused = run_command("- --effort 1 --out june", input: club_file(rows))
-    expect refused.exit_code == 2 and refused.stdout == ""
-    expect read_file("june/plan.txt") is none and read_file("june/1-ana-luis.txt") is none
-    for line in 2..=7 { expect refused.stderr.contains("line {line}: \"fluent\"") }
-  })
-}
-
-test "words around a language are a mistake in the file, and not a lack of a plan" with scenarios {
-  with_tool(() => {
-    rows = [
-      "Ana & Luis,52.0921,5.1187,6,English,,,,",
-      "Mei & Jun,52.0874,5.1242,6,Spanish and English,,,,",
-      "Priya & Dev,52.1012,5.1301,6,English,,,,",
-      "Tom & Sam,52.0893,5.1098,6,English,,,,",
-      "Zoe & Luc,52.0812,5.1335,6,Dutch; English (basic),,,,",
-      "Olga & Ivan,52.0958,5.1419,6,English,,,,",
-    ]
-    expect run_command("- --effort 1", input: club_file(rows)) == CommandResult {
-      exit_code: 2,
-      stderr: """
-        dinner: these items under languages aren't on the planner's list:
-          line 3: "Spanish and English"
-          line 6: "English (basic)"
-        Write just each language's usual English name, with ; between them. To add languages to the list, use --more-languages "Platt; Twi"
-
-        """,
-    }
-  })
-}
-
-test "--more-languages adds names for that run" with scenarios {
-  with_tool(() => {
-    rows = [
-      "Ana & Luis,52.0921,5.1187,6,Platt; English; other,,,,",
-      "Mei & Jun,52.0874,5.1242,6,PLATT; Dutch; ?,,,,",
-      "Priya & Dev,52.1012,5.1301,6,platt,,,,",
-    ]
-    write_file("club.csv", club_file(rows))
-    planned = run_command(`club.csv --effort 1 --more-languages "Twi; platt; English"`)
-    expect planned.exit_code == 0 and planned.stderr == ""
-    expect planned.stdout.count("  Language: Platt\n") == 9
-    expect run_command("club.csv --effort 1").exit_code == 2
-    expect run_command("three.csv --effort 1 --more-languages Twi;english")
-      == run_command("three.csv --effort 1")
-  })
-}
-
-test "a line break separates a list's items, and is a space in an address" with scenarios {
-  with_tool(() => {
-    file = """
-      {headings_with_address}
-      Ana & Luis,"12 Mill Lane\nFlat 2",52.0921,5.1187,6,"Dutch\nEnglish",,,"dog\nparrot",
-      Mei & Jun,,52.0874,5.1242,6,English,"vegan\ngluten-free",,,
-      Priya & Dev,,52.1012,5.1301,6,English,,"cat\nrabbit",,"Ana & Luis\nMei & Jun"
-      """
-    planned = run_command("- --effort 1", input: file)
-    expect planned.stderr == "" and planned.exit_code == 0
-    expect planned.stdout.count("  Where: 12 Mill Lane Flat 2 (52.09210, 5.11870)\n") == 2
-    expect planned.stdout.count("  Mei & Jun: vegan; gluten-free\n") == 2
-    expect planned.stdout.count("all of them: tree nuts, peanuts, soy, sesame, alcohol.\n") == 2
-    expect planned.stdout.contains("""
-      Pairs who also met last time:
-        Ana & Luis with Priya & Dev (starter, main, dessert)
-        Mei & Jun with Priya & Dev (starter, main, dessert)
-      """)
   })
 }
 
@@ -638,54 +439,6 @@ test "there's no plan if an assistance dog has to meet a pair that avoids dogs" 
   })
 }
 
-test "a column that isn't read gets a warning, with a plan, in a revision or with no plan"
-    with scenarios {
-  with_june(() => {
-    (heading, cell) = each(("Food allergies", "peanuts"), ("assistance_dogs", "yes"))
-    warning =
-      "dinner: warning: the column \"{heading}\" wasn't read, since that isn't a known heading\n"
-    for (club, flags, exit_code) in [
-      (fifteen_pairs(), "", 0),
-      (fifteen_pairs(), "--revise june", 0),
-      (two_pairs(), "", 1),
-    ] {
-      plain = run_command("- --effort 1 {flags}", input: club)
-      extended = with_column(club, heading, [("Ana & Luis", cell), ("Ann & Bo", cell)])
-      expect plain.exit_code == exit_code
-      expect run_command("- --effort 1 {flags}", input: extended)
-        == CommandResult { ..plain, stderr: warning + plain.stderr }
-    }
-  })
-}
-
-test "the foods that a guest named are left out, though the diet isn't understood" with scenarios {
-  with_tool(() => {
-    rows = [
-      `Ana & Luis,52.0921,5.1187,6,English,"no nuts, eggs, fish",,,`,
-      "Mei & Jun,52.0874,5.1242,6,English,no eggplant,,,",
-      "Priya & Dev,52.1012,5.1301,6,English,no nuts (severe),,,",
-    ]
-    planned = run_command("- --effort 1", input: club_file(rows))
-    expect letter_for("Priya & Dev", planned.stdout).ends_with("""
-        Ana & Luis: no nuts; eggs; fish
-        Mei & Jun: no eggplant
-        Leave out: fish, eggs, tree nuts, peanuts.
-        Before you choose a dish, ask Ana & Luis what "eggs" means for them.
-        Before you choose a dish, ask Ana & Luis what "fish" means for them.
-        Before you choose a dish, ask Mei & Jun what "no eggplant" means for them.
-
-      """)
-    expect letter_for("Ana & Luis", planned.stdout).ends_with("""
-        Mei & Jun: no eggplant
-        Priya & Dev: no nuts (severe)
-        Leave out: tree nuts, peanuts.
-        Before you choose a dish, ask Mei & Jun what "no eggplant" means for them.
-        Before you choose a dish, ask Priya & Dev what "no nuts (severe)" means for them.
-
-      """)
-  })
-}
-
 test "a Turkish name matches its capitals" with scenarios {
   with_tool(() => {
     write_file("tables/plan.txt", fifteen_tables.replace("Lars & Ebba", "Işık & İpek"))
@@ -819,14 +572,6 @@ test "sorting the spreadsheet moves nobody, but changes a cook's list of guests"
   })
 }
 
-test "--out refuses a folder that has any file in it" with scenarios {
-  with_tool(() => {
-    write_file("june/notes.txt", "Book the hall.\n")
-    expect run_command("- --effort 1 --out june", input: nine_pairs)
-      == CommandResult { exit_code: 2, stderr: "dinner: the folder for --out isn't empty\n" }
-  })
-}
-
 test "eleven pairs with seven seats each are asked for larger tables" with scenarios {
   with_tool(() => {
     club = nine_pairs
@@ -839,15 +584,5 @@ test "eleven pairs with seven seats each are asked for larger tables" with scena
 
         """,
     }
-  })
-}
-
-test "an address with a comma and no quotes is a mistake on its line" with scenarios {
-  with_tool(() => {
-    expect run_command("-", input: nine_pairs.replace("Square", "Square, Flat 2"))
-      == CommandResult {
-        exit_code: 2,
-        stderr: "dinner: line 5: a row has a different number of cells than the header\n",
-      }
   })
 }
