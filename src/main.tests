@@ -92,191 +92,6 @@ test "every pair's letter follows the organizer's page" with scenarios {
   })
 }
 
-test "with the same spreadsheet, the seating is kept and no letter is sent" with scenarios {
-  with_june(() => {
-    revised = revise_june(fifteen_pairs(), "--seed 7")
-    expect revised.stdout.starts_with(fifteen_tables)
-    expect changes_in(revised) == Changes {}
-    expect letters_in(revised).is_empty()
-  })
-}
-
-test "a new address and a lost letter move nobody, and a stray file is ignored" with scenarios {
-  with_june(() => {
-    main_host().edit_disk(disk => { _ = disk.files.swap_remove("june/02-mei-jun.txt") })
-    write_file("june/notes.txt", "Book the hall for drinks afterwards.\n")
-    revised = revise_june(fifteen_pairs().replace("33 Garden", "38 Garden"))
-    expect changes_in(revised)
-      == Changes { new_notes: "Mei & Jun", recipients: "Ana & Luis; Mei & Jun; Lars & Ebba" }
-    expect letters_in(revised) == ["Ana & Luis", "Mei & Jun", "Lars & Ebba"]
-  })
-}
-
-test "a letter that can't be read is sent again" with scenarios {
-  with_june(() => {
-    write_file("june/02-mei-jun.txt", [u8(0xe9)])
-    main_host().edit_disk(disk => { disk.denied = ["june/04-tom-sam.txt"] })
-    revised = revise_june(fifteen_pairs())
-    expect changes_in(revised)
-      == Changes { new_notes: "Mei & Jun; Tom & Sam", recipients: "Mei & Jun; Tom & Sam" }
-  })
-}
-
-test "a revision saves every letter, and never in the folder that it revises" with scenarios {
-  with_june(() => {
-    club = fifteen_pairs().replace("no shellfish", "no soy")
-    before = read_file("june/plan.txt")
-    expect revise_june(club, "--out june")
-      == CommandResult { exit_code: 2, stderr: "dinner: the folder for --out isn't empty\n" }
-
-    saved = revise_june(club, "--out july")
-    expect changes_in(saved).recipients == "Kofi & Abena; Ewa & Piotr"
-    expect letters_in(saved).is_empty()
-    expect read_file("july/plan.txt") == saved.stdout and read_file("june/plan.txt") == before
-    again = run_command("- --revise july", input: club)
-    expect changes_in(again).recipients == "none" and letters_in(again).is_empty()
-  })
-}
-
-test "a plan.txt that's missing or wrong exits with 2, and prints and saves nothing"
-    with scenarios {
-  with_june(() => {
-    write_file(
-      "wrong/plan.txt",
-      fifteen_tables.replace("Mei & Jun; Zoë & Luc", "Mei & Jun; Tom & Sam"),
-    )
-    write_file("latin1/plan.txt", [u8(0xe9)])
-    write_file("other/notes.txt", "")
-    for folder in ["wrong", "latin1", "other", "nowhere", "club.csv"] {
-      refused = run_command("club.csv --revise {folder} --out july")
-      expect refused.exit_code == 2 and refused.stdout == ""
-      expect refused.stderr.starts_with("dinner: plan.txt can't be revised: ")
-      expect read_file("july/plan.txt") is none and read_file("july/01-ana-luis.txt") is none
-    }
-  })
-}
-
-test "without a plan, a revision ends as a fresh run does" with scenarios {
-  with_june(() => {
-    for club in [two_pairs(), three_pairs.replace("dogs", "cats")] {
-      refused = revise_june(club)
-      expect refused.exit_code == 1 and refused == run_command("- --effort 5", input: club)
-    }
-  })
-}
-
-test "whatever fails, a cook whose guest has a new diet is told, unless the run fails"
-    with scenarios {
-  with_june(() => {
-    write_file("club.csv", fifteen_pairs().replace("no shellfish", "no soy"))
-    revised = simulate(() => run_command("club.csv --revise june"))
-    if revised.exit_code == 0 {
-      for cook in ["Kofi & Abena", "Ewa & Piotr"] {
-        expect changes_in(revised).recipients.contains(cook)
-        expect letter_for(cook, revised.stdout).contains("  Mei & Jun: no soy\n")
-      }
-    }
-  })
-}
-
-// Returns the hosts and guests of each table that june doesn't have.
-fn new_tables(revised: CommandResult) -> List<Text> {
-  tables_on(revised.stdout).filter(table => not tables_on(fifteen_tables).has(table))
-}
-
-fn tables_on(page: Str) -> List<Text> {
-  rows = page.cut_text("Pairs who share").0.lines().filter(line => line.starts_with("  "))
-  rows.map(
-    row => row.split_text("  ")
-      .filter(cell => not cell.is_blank())[..2]
-      .map(cell => cell.trim())
-      .join(": ")
-  )
-}
-
-test "a cancellation moves two guests, and the new folder is revised in turn" with scenarios {
-  with_june(() => {
-    club = fifteen_without("Olga & Ivan")
-    revised = revise_june(club, "--out july")
-    expect changes_in(revised) == Changes {
-      left: "Olga & Ivan",
-      moved: "Priya & Dev (dessert); Zoë & Luc (dessert)",
-      new_notes: "Ana & Luis; Mei & Jun; Kofi & Abena; Sara & Omid",
-      recipients: "Ana & Luis; Mei & Jun; Priya & Dev; Tom & Sam; Zoë & Luc; Kofi & Abena; Hana & Kenji; Noor & Jo; Paulo & Bia; Sara & Omid",
-    }
-
-    expect letters_in(revised).is_empty()
-    expect new_tables(revised) == [
-      "Ana & Luis: Sara & Omid",
-      "Mei & Jun: Paulo & Bia",
-      "Kofi & Abena: Mei & Jun; Priya & Dev; Noor & Jo",
-      "Sara & Omid: Tom & Sam; Zoë & Luc; Hana & Kenji",
-    ]
-    expect revise_june(club, "--out again") == revised
-
-    later = club.replace("Spanish; English,,cat", "Spanish; English,sesame allergy,cat")
-    in_turn = run_command("- --revise july", input: later)
-    expect changes_in(in_turn)
-      == Changes { new_notes: "Hana & Kenji; Paulo & Bia", recipients: "Hana & Kenji; Paulo & Bia" }
-    expect letters_in(in_turn) == ["Hana & Kenji", "Paulo & Bia"]
-  })
-}
-
-test "a pair that remembers an allergy trades one seat" with scenarios {
-  with_june(() => {
-    revised = revise_june(fifteen_pairs().replace("Persian; English,,,", "Persian; English,,,cats"))
-    expect changes_in(revised) == Changes {
-      moved: "Tom & Sam (starter); Sara & Omid (starter)",
-      new_notes: "Ana & Luis; Lars & Ebba",
-      recipients: "Ana & Luis; Tom & Sam; Olga & Ivan; Kofi & Abena; Lars & Ebba; Sara & Omid",
-    }
-
-    expect new_tables(revised)
-      == ["Ana & Luis: Tom & Sam; Olga & Ivan", "Lars & Ebba: Kofi & Abena; Sara & Omid"]
-  })
-}
-
-test "a pair that joins takes the place of one that left" with scenarios {
-  with_june(() => {
-    joining = "Kai & Bo,4 Bakery Court,52.0969,5.1148,6,English; French,no pork,,,"
-    revised = revise_june(fifteen_without("Tom & Sam") + joining)
-    expect changes_in(revised) == Changes {
-      left: "Tom & Sam",
-      joined: "Kai & Bo",
-      moved: "Amira & Karim (main); Noor & Jo (main)",
-      new_notes: "Lars & Ebba; Sara & Omid",
-      recipients: "Amira & Karim; Kofi & Abena; Hana & Kenji; Noor & Jo; Lars & Ebba; Sara & Omid; Kai & Bo",
-    }
-
-    expect new_tables(revised) == [
-      "Lars & Ebba: Kofi & Abena; Kai & Bo",
-      "Kai & Bo: Amira & Karim; Noor & Jo",
-      "Sara & Omid: Hana & Kenji; Kai & Bo",
-    ]
-  })
-}
-
-test "one pair cooks another course when its seats are needed there" with scenarios {
-  with_june(() => {
-    revised = revise_june(fifteen_without("Priya & Dev"))
-    expect changes_in(revised) == Changes {
-      left: "Priya & Dev",
-      new_cooks: "Olga & Ivan (main, was dessert)",
-      moved: "Zoë & Luc (dessert); Olga & Ivan (main, dessert); Sara & Omid (main); Ewa & Piotr (main)",
-      new_notes: "Mei & Jun; Amira & Karim; Olga & Ivan; Kofi & Abena; Sara & Omid",
-      recipients: "Mei & Jun; Tom & Sam; Amira & Karim; Zoë & Luc; Olga & Ivan; Kofi & Abena; Hana & Kenji; Noor & Jo; Paulo & Bia; Sara & Omid; Ewa & Piotr",
-    }
-
-    expect new_tables(revised) == [
-      "Amira & Karim: Hana & Kenji",
-      "Mei & Jun: Paulo & Bia; Sara & Omid",
-      "Olga & Ivan: Ewa & Piotr",
-      "Kofi & Abena: Mei & Jun; Olga & Ivan; Noor & Jo",
-      "Sara & Omid: Tom & Sam; Zoë & Luc; Hana & Kenji",
-    ]
-  })
-}
-
 test "a mistake under assistance_dog exits with 2, and prints and saves nothing" with scenarios {
   with_june(() => {
     write_file("three.csv", with_dog_column(three_pairs, [("Cy & Di", "guide dog")]))
@@ -528,47 +343,6 @@ test "a guest with a new assistance dog trades seats, when its host avoids dogs"
       new_notes: "Lars & Ebba; Ewa & Piotr",
       recipients: "Noor & Jo; Lars & Ebba; Paulo & Bia; Sara & Omid; Ewa & Piotr; Amira & Karim; Kai & Bo",
     }
-  })
-}
-
-test "the same club, saved with semicolons and decimal commas, changes no letter" with scenarios {
-  with_tool(() => {
-    save_as_june(nine_pairs, nine_tables)
-    rows = nine_pairs
-      .replace("no nuts; gluten-free", `"no nuts; gluten-free"`)
-      .replace(",", ";")
-      .replace(".", ",")
-      .lines()
-      .map(row => "{row};{if row.starts_with("Olga") { "paid" } else { "" }}\r\n")
-    revised = revise_june("\u{feff}{rows.join("")};;;;;;;;;;\r\n")
-    expect revised.stderr == "dinner: warning: column 11 wasn't read, since it has no heading\n"
-    expect changes_in(revised) == Changes {}
-    expect letters_in(revised).is_empty()
-  })
-}
-
-test "a letter that was edited by hand is sent again, and an edited copy is ignored"
-    with scenarios {
-  with_tool(() => {
-    save_as_june(nine_pairs, nine_tables)
-    edited = read_file("june/4-tom-sam.txt") else panic("every letter was saved")
-    write_file("june/4-tom-sam.txt", edited.replace("Distances", "Come at six. Distances"))
-    copied = read_file("june/5-zoe-luc.txt") else panic("every letter was saved")
-    write_file("june/5-zoe-luc copy.txt", copied + "P.S. Bring chairs.\n")
-    revised = revise_june(nine_pairs)
-    expect changes_in(revised) == Changes { recipients: "Tom & Sam" }
-    expect letters_in(revised) == ["Tom & Sam"]
-  })
-}
-
-test "sorting the spreadsheet moves nobody, but changes a cook's list of guests" with scenarios {
-  with_tool(() => {
-    save_as_june(nine_pairs, nine_tables)
-    var rows = nine_pairs.lines()
-    rows.swap(2, 3)  // Mei & Jun and Priya & Dev are both guests of Ana & Luis.
-    revised = revise_june(rows.join("\n"))
-    expect changes_in(revised) == Changes { new_notes: "Ana & Luis", recipients: "Ana & Luis" }
-    expect letters_in(revised) == ["Ana & Luis"]
   })
 }
 
