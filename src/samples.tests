@@ -102,3 +102,12 @@ pub fn after_a_hall(count: Size) -> History {
 
   History { routes, left: ["The hall"] }
 }
+
+pub fn longest_journey(plan: Plan) -> F64 {
+  var longest = 0.0
+  for pair in 0..plan.pairs.size {
+    for km in plan.journeys(pair) { longest = max(longest, km) }
+  }
+
+  longest
+}

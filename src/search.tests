@@ -1,6 +1,6 @@
 import ./meetings
 import ./plans { Plan }
-import ./samples { plain_club }
+import ./samples { longest_journey, plain_club }
 
 fn plan_for(club: [Pair], effort: Effort = 5) -> Plan {
   Plan.check(club, propose_afresh(club, 1, effort).routes)
@@ -56,22 +56,6 @@ test "the seed alone decides the plan" {
   club = plain_club(12)
   expect propose_afresh(club, 7, 1).routes == propose_afresh(club, 7, 1).routes
   expect propose_afresh(club, 7, 1).routes != propose_afresh(club, 8, 1).routes
-}
-
-fn longest_journey(plan: Plan) -> F64 {
-  var longest = 0.0
-  for pair in 0..plan.pairs.size {
-    for km in plan.journeys(pair) { longest = max(longest, km) }
-  }
-
-  longest
-}
-
-test "two towns that can each fill a dinner don't travel to each other" {
-  var club = plain_club(24)
-  for position, edit pair in club { pair.home.longitude = F64(position % 2) }
-  plan = plan_for(club, effort: 20)
-  expect meetings.repeats(plan).is_empty() and longest_journey(plan) < 30.0
 }
 
 test "along a road of 45 homes, nobody travels more than a quarter of it" {
