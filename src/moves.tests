@@ -1,6 +1,17 @@
 import ./plans { Plan }
 import ./samples { plain_club }
 
+// No move may break these two rules: every pair cooks once, and eats only at homes that are
+// serving.
+pub fn expect_cooks_and_hosts(routes: [Route]) {
+  for pair, route in routes {
+    expect Course.all.count(course => route.host(course) == pair) == 1
+    for course in Course.all {
+      expect routes[route.host(course)].host(course) == route.host(course)
+    }
+  }
+}
+
 type ClubSize = Int where min_pairs <= it <= 12
 
 test "moves keep every pair cooking once, and score no faults just when the plan passes its check" (
@@ -11,13 +22,7 @@ test "moves keep every pair cooking once, and score no faults just when the plan
   var rng = random.new(seed)
   var draft = Draft.new(club, deal(size, edit rng))
   for _ in 0..40 {
-    for pair, route in draft.routes {
-      expect Course.all.count(course => route.host(course) == pair) == 1
-      for course in Course.all {
-        expect draft.routes[route.host(course)].host(course) == route.host(course)
-      }
-    }
-
+    expect_cooks_and_hosts(draft.routes)
     passes = {
       _ = Plan.check(club, draft.routes)
       true

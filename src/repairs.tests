@@ -21,13 +21,7 @@ test "whoever leaves and joins, every pair cooks once and eats at homes that are
   everyone = plans.everyone(club.size)
   var rng = random.new(seed), draft = Draft.new(club, patch(old_routes), old_routes)
   for _ in 0..40 {
-    for pair, route in draft.routes {
-      expect Course.all.count(course => route.host(course) == pair) == 1
-      for course in Course.all {
-        expect draft.routes[route.host(course)].host(course) == route.host(course)
-      }
-    }
-
+    moves.expect_cooks_and_hosts(draft.routes)
     (course, pair) = (Course.all[rng.below(3)], Size(rng.below(club.size)))
     if rng.chance(0.3) {
       recook(edit draft, course, pair, everyone, edit rng)
