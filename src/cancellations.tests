@@ -2,9 +2,7 @@ import random
 import ./history { OldRoute }
 import ./meetings
 import ./plans { Plan }
-import ./samples {
-  Cats, Dogs, Member, Spare, Speaks, after_a_hall, club_of, history_of, plain_club,
-}
+import ./samples { Mix, after_a_hall, club_of, draw_members, history_of, plain_club }
 import ./search
 
 fn is_plan_without_repeats(club: [Pair], routes: [Route]) -> Bool {
@@ -27,29 +25,21 @@ fn can_be_reseated(club: [Pair], old_routes: [OldRoute?], take routes: List<Rout
 }
 
 test "a cancellation's guests are reseated exactly when trying every way finds one" {
-  has_dogs = each(false, true)
+  dogs = each(0.0, 0.15)
+  mix = Mix {
+    both_languages: 0.85,
+    english: 0.7,
+    no_cats: 0.8,
+    dogs,
+    six_seats: 0.15,
+    spare_seats: (0, 2),
+  }
+
   var rng = random.new(1), possible = 0
   for size in [12, 14, 15, 18] {
     routes = search.propose_afresh(plain_club(size), 1, 2).routes
     for _ in 0..60 {
-      var club = club_of(List.filled_by(size, _ => Member {
-        speaks: if rng.chance(0.85) {
-          Speaks.both
-        } else if rng.chance(0.7) {
-          :english
-        } else {
-          :dutch
-        },
-        cats: if rng.chance(0.8) { Cats.indifferent } else { Cats.all[rng.below(3)] },
-        dogs: if has_dogs and rng.chance(0.15) {
-          Dogs.all[rng.between(1, 3)]
-        } else {
-          :indifferent
-        },
-        spare_seats: Spare(if rng.chance(0.15) { -2 } else { rng.between(0, 2) }),
-        met: 255,
-      }))
-
+      var club = club_of(draw_members(size, mix, edit rng))
       _ = club.remove(rng.below(size))
       history = history_of(plain_club(size), routes, club)
       found = reseat_guests(club, history, 1)

@@ -1,9 +1,7 @@
 import random
 import ./drafts { Draft, Score }
 import ./plans { Course }
-import ./samples {
-  Cats, Dogs, Member, Spare, Speaks, after_a_hall, club_of, history_of, plain_club,
-}
+import ./samples { Member, Mix, after_a_hall, club_of, draw_members, history_of, plain_club }
 
 // A slow model of the spec, which tries every way to choose the hosts and seat the guests. The
 // courses don't depend on each other once the hosts are chosen, since meeting twice is allowed.
@@ -65,14 +63,9 @@ fn finds_a_plan(members: [Member]) -> Bool {
 test "a small club gets a plan exactly when one exists" {
   set_time_limit(120s)
   var rng = random.new(1), possible = 0
+  mix = Mix { spare_seats: (-4, 4), has_met_anyone: true }
   for round in 0..210 {
-    members = List.filled_by(2 + round % 7, _ => Member {
-      speaks: Speaks.all[rng.below(3)],
-      cats: Cats.all[rng.below(3)],
-      spare_seats: Spare(rng.between(-4, 4)),
-      met: u8(rng.below(8)),
-    })
-
+    members = draw_members(2 + round % 7, mix, edit rng)
     expected = has_a_plan(members)
     expect finds_a_plan(members) == expected
     possible += Int(expected)
@@ -84,15 +77,9 @@ test "a small club gets a plan exactly when one exists" {
 test "a small club with assistance dogs gets a plan exactly when one exists" {
   set_time_limit(120s)
   var rng = random.new(1), possible = 0
+  mix = Mix { both_languages: 1.0, dogs: 0.45, spare_seats: (-2, 4) }
   for round in 0..90 {
-    members = List.filled_by(3 + round % 6, _ => Member {
-      speaks: :both,
-      cats: Cats.all[rng.below(3)],
-      dogs: if rng.chance(0.4) { :indifferent } else { Dogs.all[rng.below(4)] },
-      spare_seats: Spare(rng.between(-2, 4)),
-      met: 255,
-    })
-
+    members = draw_members(3 + round % 6, mix, edit rng)
     expected = has_a_plan(members)
     expect finds_a_plan(members) == expected
     possible += Int(expected)
@@ -155,15 +142,6 @@ test "in a large club with two places to spare, a cancellation moves just its gu
     is Score { new_cooks: 0, repeats: 0, moves: 2, .. }
 }
 
-fn random_club(size: Size, edit rng: random.Rng) -> List<Pair> {
-  club_of(List.filled_by(size, _ => Member {
-    speaks: if rng.chance(0.7) { :both } else { Speaks.all[rng.below(3)] },
-    cats: if rng.chance(0.6) { :indifferent } else { Cats.all[rng.below(3)] },
-    spare_seats: Spare(rng.between(-3, 4)),
-    met: 255,
-  }))
-}
-
 // A slow model of the order that a revision chooses by, as far as the table sizes.
 fn rank(routes: [Route], history: History) -> (Int, Int, Int, Int) {
   var new_cooks = 0, repeats = 0, moved = 0, unevenness = 0
@@ -223,10 +201,11 @@ fn best_possible_rank(club: [Pair], history: History) -> (Int, Int, Int, Int)? {
 test "a small club gets the best revision there is, or keeps a seating that still holds" {
   set_time_limit(120s)
   var rng = random.new(1), searched = 0
+  mix = Mix { both_languages: 0.7, no_cats: 0.6, spare_seats: (-3, 4) }
   for round in 0..40 {
     var old_club = plain_club(4 + round % 3)
     for edit pair in old_club { pair.seats = 10 }
-    var club = random_club(7, edit rng)
+    var club = club_of(draw_members(7, mix, edit rng))
     club.truncate(if round % 2 == 0 { 7 } else { old_club.size })
     rng.shuffle(edit club)
     club.truncate(if round % 10 == 8 { 6 } else { 5 })
@@ -257,13 +236,7 @@ test "a revision finds a plan whenever a fresh run does, even with the least eff
   var rng = random.new(2), possible = 0
   old_routes = make_plan(plain_club(12), 1, 1).routes
   for seed in 0..40 {
-    club = club_of(List.filled_by(8 + seed % 8, _ => Member {
-      speaks: Speaks.all[rng.below(3)],
-      cats: Cats.all[rng.below(3)],
-      spare_seats: Spare(rng.between(-3, 0)),
-      met: 255,
-    }))
-
+    club = club_of(draw_members(8 + seed % 8, Mix { spare_seats: (-3, 0) }, edit rng))
     _ = make_plan(club, seed, 1) catch _ { continue }
     _ = revise(club, history_of(plain_club(12), old_routes, club), seed, 1)
     possible += 1

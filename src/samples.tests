@@ -1,4 +1,5 @@
 // Clubs and plans that several modules' tests use.
+import random { Rng }
 import ./history { History, OldRoute }
 import ./overview
 import ./pairs { Pair }
@@ -33,6 +34,7 @@ pub type Cats = indifferent | has_one | allergic
 // `has_one` means an assistance dog.
 pub type Dogs = indifferent | has_one | allergic | has_one_but_allergic
 pub type Spare = Int where -4 <= it <= 4
+pub type Acquaintance = Int where 0 <= it < 8
 
 // A pair for tests to generate. It has few choices, so that pairs often clash.
 pub data Member {
@@ -40,7 +42,41 @@ pub data Member {
   cats: Cats,
   dogs: Dogs = :indifferent,
   spare_seats: Spare,
-  met: u8,
+  met: Acquaintance? = none,  // This is ignored if it's the pair itself, or past the club's end.
+}
+
+// How to draw members. A trait that these odds don't decide is as likely to be one choice as
+// another.
+pub data Mix {
+  both_languages: F64 = 0.0,
+  english: F64? = none,  // This is among those who don't get both. The others then speak Dutch.
+  no_cats: F64 = 0.0,
+  dogs: F64 = 0.0,  // These have a dog, an allergy or both, and the others are indifferent.
+  six_seats: F64 = 0.0,
+  spare_seats: (Spare, Spare),  // These are the fewest and the most.
+  has_met_anyone: Bool = false,
+}
+
+// This draws nothing if the answer is certain.
+fn happens(odds: F64, edit rng: Rng) -> Bool { odds >= 1.0 or (odds > 0.0 and rng.chance(odds)) }
+
+fn draw_speaks(mix: Mix, edit rng: Rng) -> Speaks {
+  if happens(mix.both_languages, edit rng) { return :both }
+  english = mix.english else return Speaks.all[rng.below(3)]
+  if rng.chance(english) { :english } else { :dutch }
+}
+
+pub fn draw_members(count: Size, mix: Mix, edit rng: Rng) -> List<Member> {
+  (fewest, most) = mix.spare_seats
+  List.filled_by(count, _ => Member {
+    speaks: draw_speaks(mix, edit rng),
+    cats: if happens(mix.no_cats, edit rng) { :indifferent } else { Cats.all[rng.below(3)] },
+    dogs: if happens(mix.dogs, edit rng) { Dogs.all[rng.between(1, 3)] } else { :indifferent },
+    spare_seats: Spare(
+      if happens(mix.six_seats, edit rng) { -2 } else { rng.between(fewest, most) }
+    ),
+    met: if mix.has_met_anyone { Acquaintance(rng.below(8)) } else { none },
+  })
 }
 
 pub fn club_of(members: [Member]) -> List<Pair> {
@@ -54,7 +90,9 @@ pub fn club_of(members: [Member]) -> List<Pair> {
     if member.cats == :allergic { pair.avoids = [:cat] }
     pair.has_assistance_dog = member.dogs is :has_one | :has_one_but_allergic
     if member.dogs is :allergic | :has_one_but_allergic { pair.avoids.push(:dog) }
-    if member.met < members.size and member.met != position { pair.met_last_time = [member.met] }
+    if member.met is some(other) and other < members.size and other != position {
+      pair.met_last_time = [other]
+    }
   }
 
   club
