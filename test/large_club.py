@@ -80,6 +80,22 @@ def with_dogs(club):
     }
 
 
+def without(club, names):
+    return {name: pair for name, pair in club.items() if name not in names}
+
+
+def in_towns(size, count):
+    """Returns a club with seats to spare, whose towns are 55 km apart."""
+    return {
+        f"Pair {town * size + at}": Pair(
+            "Elm Street", 52.5 - town / 2 + at % 6 * 0.002, 5 + at // 6 * 0.003, 8, ["English"],
+            [], [], [], [],
+        )
+        for town in range(count)
+        for at in range(size)
+    }
+
+
 def saved_letters(folder):
     texts = [path.read_text() for path in pathlib.Path(folder).glob("[0-9]*.txt") if path.is_file()]
     return {re.match("Itinerary for (.*)", text)[1]: text for text in texts}
@@ -227,6 +243,9 @@ def hosts_in(letters):
     return {name: {course: at[course] for course in order} for name, at in hosts.items()}
 
 
+Disruption = collections.namedtuple("Disruption", "new_cooks repeats moves")
+
+
 def check_revision(club, effort, revised, folder):
     """Returns how many new cooks, repeats and moves the revision has."""
     sent, old_page = saved_letters(revised), pathlib.Path(revised, "plan.txt").read_text()
@@ -259,61 +278,73 @@ def check_revision(club, effort, revised, folder):
     lines = [f"  {label}: {'; '.join(names) or 'none'}\n" for label, names in expected.items()]
     page = pathlib.Path(folder, "plan.txt").read_text()
     assert page.endswith("\n\nChanges\n" + "".join(lines)), page
-    return len(new_cooks), repeats, sum(map(len, moves.values()))
+    return Disruption(len(new_cooks), repeats, sum(map(len, moves.values())))
 
 
-def without(club, names):
-    return {name: pair for name, pair in club.items() if name not in names}
+# The scenes. Each saves its own folders, and none needs another to have run.
 
 
-# Seven pairs can't avoid repeats, so they try the report. So few need a language in common, large
-# tables and no pets to be sure of a plan.
-seven = {
-    name: pair._replace(languages=["English"], seats=8, pets=[])
-    for name, pair in make_club(7).items()
-}
-assert check(seven, effort=200, folder="seven") > 0
-assert check(make_club(50), effort=200, folder="fifty") == 0
-check(make_club(200), effort=20)
-check(make_club(1000), effort=20, folder="thousand")
-
-# A named pipe with a letter's name mustn't be waited for.
-os.mkfifo("seven/1-pair-3.txt")
-assert check_revision(dict(reversed(seven.items())), 1, "seven", "sorted")[::2] == (0, 0)
-
-# With so many gone from one course, others have to cook it.
-starters = [name for name, at in hosts_in(saved_letters("fifty")).items() if at["starter"] == name]
-assert check_revision(without(make_club(50), starters[:9]), 40, "fifty", "forty-one")[0] > 0
-
-hosts = hosts_in(saved_letters("thousand"))
-guests = [name for name, at in hosts.items() if "Pair 0" in at.values() and name != "Pair 0"]
-cancelled = without(make_club(1000), ["Pair 0"])
-assert check_revision(cancelled, 5, "thousand", "cancelled") == (0, 0, len(guests))
-
-newcomers = {f"Pair {1000 + number}": pair for number, pair in enumerate(make_club(100).values())}
-turned_over = without(cancelled, list(cancelled)[:100]) | newcomers
-assert check_revision(turned_over, 10, "cancelled", "turned-over")[:2] == (0, 0)
-
-check(with_dogs(make_club(200)), effort=20)
-
-# Some of these dogs were to meet a pair that avoids them, so somebody has to move.
-assert check_revision(with_dogs(make_club(50)), 40, "fifty", "fifty-with-dogs")[2] > 0
-
-
-def in_towns(size, count):
-    """Returns a club with seats to spare, whose towns are 55 km apart."""
-    return {
-        f"Pair {town * size + at}": Pair(
-            "Elm Street", 52.5 - town / 2 + at % 6 * 0.002, 5 + at // 6 * 0.003, 8, ["English"],
-            [], [], [], [],
-        )
-        for town in range(count)
-        for at in range(size)
+def seven_pairs_get_repeats_and_may_be_sorted():
+    # So few need a language in common, large tables and no pets to be sure of a plan.
+    club = {
+        name: pair._replace(languages=["English"], seats=8, pets=[])
+        for name, pair in make_club(7).items()
     }
+    repeats = check(club, effort=200, folder="seven")
+    assert repeats > 0
+
+    # A named pipe with a letter's name mustn't be waited for.
+    os.mkfifo("seven/1-pair-3.txt")
+    resorted = check_revision(dict(reversed(club.items())), 1, "seven", "sorted")
+    assert resorted.new_cooks == 0 and resorted.moves == 0
 
 
-for size, count, effort in (15, 2, 200), (333, 3, 8):
+def fifty_pairs_lose_cooks_or_gain_dogs():
+    club = make_club(50)
+    repeats = check(club, effort=200, folder="fifty")
+    assert repeats == 0
+
+    # With so many gone from one course, others have to cook it.
+    hosts = hosts_in(saved_letters("fifty"))
+    starters = [name for name, at in hosts.items() if at["starter"] == name]
+    assert check_revision(without(club, starters[:9]), 40, "fifty", "forty-one").new_cooks > 0
+
+    # Some of these dogs were to meet a pair that avoids them, so somebody has to move.
+    assert check_revision(with_dogs(club), 40, "fifty", "fifty-with-dogs").moves > 0
+
+
+def two_hundred_pairs_get_printed_letters():
+    check(make_club(200), effort=20)
+    check(with_dogs(make_club(200)), effort=20)
+
+
+def a_thousand_pairs_lose_one_and_then_swap_a_hundred():
+    club = make_club(1000)
+    check(club, effort=20, folder="thousand")
+
+    hosts = hosts_in(saved_letters("thousand"))
+    guests = [name for name, at in hosts.items() if "Pair 0" in at.values() and name != "Pair 0"]
+    rest = without(club, ["Pair 0"])
+    cancelled = check_revision(rest, 5, "thousand", "cancelled")
+    assert cancelled == Disruption(new_cooks=0, repeats=0, moves=len(guests))
+
+    newcomers = {f"Pair {1000 + at}": pair for at, pair in enumerate(make_club(100).values())}
+    now = without(rest, list(rest)[:100]) | newcomers
+    turned_over = check_revision(now, 10, "cancelled", "turned-over")
+    assert turned_over.new_cooks == 0 and turned_over.repeats == 0
+
+
+def nobody_leaves_their_town(size, count, effort):
     folder = f"towns-of-{size}"
-    assert check(in_towns(size, count), effort, folder) == 0
+    repeats = check(in_towns(size, count), effort, folder)
+    assert repeats == 0
     for name, at in hosts_in(saved_letters(folder)).items():
         assert len({int(pair.split()[1]) // size for pair in [name, *at.values()]}) == 1, name
+
+
+seven_pairs_get_repeats_and_may_be_sorted()
+fifty_pairs_lose_cooks_or_gain_dogs()
+two_hundred_pairs_get_printed_letters()
+a_thousand_pairs_lose_one_and_then_swap_a_hundred()
+nobody_leaves_their_town(size=15, count=2, effort=200)
+nobody_leaves_their_town(size=333, count=3, effort=8)
